@@ -1,0 +1,110 @@
+// The running counters that a dispatcher has to keep in her head.
+import json { Json }
+import ./rules { Limit, Rules }
+
+pub table Activity | title: Str {
+  driving          | "Driving"
+  loading          | "Loading"
+  pause            | "Pause"
+}
+
+Activity is Json
+
+pub type SpanLength = Int where 1 <= it <= 24 * 60
+
+// One unbroken stretch of a single activity.
+pub data Span is Json { activity: Activity, minutes: SpanLength }
+
+pub data Counters {
+  wheel: Int = 0,
+  work: Int = 0,
+  daily: Int = 0,
+  shift: Int = 0,
+  // Whether the first part of a split break has been taken since the last break.
+  has_first_part: Bool = false,
+}
+
+// What a pause counts as.
+pub table Credit | is_break: Bool {
+  full_break     | true
+  second_part    | true
+  first_part     | false
+  nothing        | false
+}
+
+pub fn Counters.count(self, limit: Limit) -> Int {
+  match limit {
+    :wheel => @wheel
+    :work => @work
+    :daily => @daily
+    :shift => @shift
+  }
+}
+
+// What a pause of this length would count as, if it began now.
+pub fn Counters.credit(self, rules: Rules, minutes: Int) -> Credit {
+  claim result.is_break
+    == (minutes >= rules.full_break
+      or (@has_first_part and rules.split is some(split) and minutes >= split.second))
+
+  if minutes >= rules.full_break { return :full_break }
+  split = rules.split else return :nothing
+  if @has_first_part {
+    return if minutes >= split.second { :second_part } else { :nothing }
+  }
+
+  if minutes >= split.first { :first_part } else { :nothing }
+}
+
+// The counters after this many minutes of one activity.
+pub fn Counters.after(self, rules: Rules, activity: Activity, minutes: Int) -> Counters {
+  // Nothing winds back the day's driving or the shift.
+  claim result.shift == @shift + minutes
+  claim result.daily == @daily + (if activity == :driving { minutes } else { 0 })
+
+  // Only a break winds back the other two.
+  claim if activity == :pause and @credit(rules, minutes).is_break {
+    result.wheel == 0 and result.work == 0 and not result.has_first_part
+  } else {
+    result.wheel == @wheel + (if activity == :driving { minutes } else { 0 })
+      and result.work == @work + (if activity == :pause { 0 } else { minutes })
+  }
+
+  var next = Counters { ..self, shift: @shift + minutes }
+  match activity {
+    :driving => {
+      next.wheel += minutes
+      next.work += minutes
+      next.daily += minutes
+    }
+    :loading => next.work += minutes
+    :pause => match @credit(rules, minutes) {
+      :full_break | :second_part => next = Counters { daily: next.daily, shift: next.shift }
+      :first_part => next.has_first_part = true
+      :nothing => {}
+    }
+  }
+
+  next
+}
+
+// The counters at a minute of these spans. After the last one, the driver drives on.
+pub fn Counters.at(self, rules: Rules, spans: [Span], minute: Int) -> Counters {
+  span = spans.first() else return @after(rules, :driving, minute)
+  if minute <= span.minutes { return @after(rules, span.activity, minute) }
+  @after(rules, span.activity, span.minutes).at(rules, spans[1..], minute - span.minutes)
+}
+
+// How far a counter is from its limit, or none if that's switched off.
+pub fn Counters.left(self, rules: Rules, limit: Limit) -> Int? {
+  (try rules.allowance(limit)) - @count(limit)
+}
+
+// How long the driver could drive from here before some limit is reached.
+pub fn Counters.room(self, rules: Rules) -> Int {
+  var least = rules.wheel - @wheel
+  if rules.work is some(work) { least = min(least, work - @work) }
+  if rules.daily is some(daily) { least = min(least, daily - @daily) }
+  if rules.shift is some(shift) { least = min(least, shift - @shift) }
+  least
+}
