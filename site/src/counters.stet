@@ -15,14 +15,18 @@ pub type SpanLength = Int where 1 <= it <= 24 * 60
 // One unbroken stretch of a single activity.
 pub data Span is Json { activity: Activity, minutes: SpanLength }
 
-pub data Counters {
-  wheel: Int = 0,
-  work: Int = 0,
-  daily: Int = 0,
-  shift: Int = 0,
+pub type Counters {
+  pub readonly wheel: Int = 0,
+  pub readonly work: Int = 0,
+  pub readonly daily: Int = 0,
+  pub readonly shift: Int = 0,
   // Whether the first part of a split break has been taken since the last break.
-  has_first_part: Bool = false,
+  pub readonly has_first_part: Bool = false,
 }
+  claim 0 <= @wheel <= @work <= @shift and @wheel <= @daily <= @shift
+
+// The counters at clock-in.
+pub fn Counters.new() -> Counters { Counters {} }
 
 // What a pause counts as.
 pub table Credit | is_break: Bool {
@@ -58,6 +62,8 @@ pub fn Counters.credit(self, rules: Rules, minutes: Int) -> Credit {
 
 // The counters after this many minutes of one activity.
 pub fn Counters.after(self, rules: Rules, activity: Activity, minutes: Int) -> Counters {
+  require minutes >= 0
+
   // Nothing winds back the day's driving or the shift.
   claim result.shift == @shift + minutes
   claim result.daily == @daily + (if activity == :driving { minutes } else { 0 })
@@ -70,26 +76,30 @@ pub fn Counters.after(self, rules: Rules, activity: Activity, minutes: Int) -> C
       and result.work == @work + (if activity == :pause { 0 } else { minutes })
   }
 
-  var next = Counters { ..self, shift: @shift + minutes }
+  shift = @shift + minutes
   match activity {
-    :driving => {
-      next.wheel += minutes
-      next.work += minutes
-      next.daily += minutes
+    :driving => Counters {
+      ..self,
+      shift,
+      wheel: @wheel + minutes,
+      work: @work + minutes,
+      daily: @daily + minutes,
     }
-    :loading => next.work += minutes
+    :loading => Counters { ..self, shift, work: @work + minutes }
     :pause => match @credit(rules, minutes) {
-      :full_break | :second_part => next = Counters { daily: next.daily, shift: next.shift }
-      :first_part => next.has_first_part = true
-      :nothing => {}
+      :full_break | :second_part => Counters { shift, daily: @daily }
+      :first_part => Counters { ..self, shift, has_first_part: true }
+      :nothing => Counters { ..self, shift }
     }
   }
-
-  next
 }
 
 // The counters at a minute of these spans. After the last one, the driver drives on.
 pub fn Counters.at(self, rules: Rules, spans: [Span], minute: Int) -> Counters {
+  require minute >= 0 and @shift + minute <= Int.max_value()
+  claim result.shift == @shift + minute
+  claim never panics except ["deep recursion"]
+
   span = spans.first() else return @after(rules, :driving, minute)
   if minute <= span.minutes { return @after(rules, span.activity, minute) }
   @after(rules, span.activity, span.minutes).at(rules, spans[1..], minute - span.minutes)
@@ -102,6 +112,12 @@ pub fn Counters.left(self, rules: Rules, limit: Limit) -> Int? {
 
 // How long the driver could drive from here before some limit is reached.
 pub fn Counters.room(self, rules: Rules) -> Int {
+  claim every limit: Limit {
+    if @left(rules, limit) is some(left) { result <= left }
+  }
+
+  claim any limit: Limit { @left(rules, limit) == result }
+
   var least = rules.wheel - @wheel
   if rules.work is some(work) { least = min(least, work - @work) }
   if rules.daily is some(daily) { least = min(least, daily - @daily) }

@@ -3,7 +3,7 @@ import ./rules { invented }
 
 // Wheel time, work time, daily driving and shift length at the end of the spans.
 fn counts(spans: [Span], rules: Rules = invented) -> List<Int> {
-  counters = Counters {}.at(rules, spans, spans.sum(span => Int(span.minutes)))
+  counters = Counters().at(rules, spans, spans.sum(span => Int(span.minutes)))
   Limit.all.map(limit => counters.count(limit))
 }
 

@@ -1,0 +1,32 @@
+// A driver's day, up to the moment when the dispatcher is asked about it.
+import json { Json }
+import ./counters { Span }
+
+pub const longest_history = 15 * 60
+
+pub type TimeOfDay = Int where 0 <= it < 24 * 60
+pub type LegLength = Int where 1 <= it <= 8 * 60 + 30
+
+// The next leg, which the dispatcher has to give out or hold back.
+pub data Leg is Json { to: Text, minutes: LegLength }
+
+// Apart from `clock_in`, every minute in the program is counted from the start of the first span.
+pub data Day is Json { driver: Text, clock_in: TimeOfDay, spans: List<Span>, leg: Leg }
+  where length(spans) <= longest_history and has_whole_spans(spans)
+
+pub fn length(spans: [Span]) -> Int { spans.sum(span => Int(span.minutes)) }
+
+// Two pauses in a row would look like one, and be counted as two.
+pub fn has_whole_spans(spans: [Span]) -> Bool {
+  for i in 1..spans.size {
+    if spans[i - 1].activity == spans[i].activity { return false }
+  }
+
+  true
+}
+
+// The minute at which the history ends, and the question is asked.
+pub fn Day.now(self) -> Int { length(@spans) }
+
+pub fn Day.start_of(self, index: Int) -> Int { length(@spans[..index]) }
+pub fn Day.end_of(self, index: Int) -> Int { length(@spans[..index + 1]) }
