@@ -1,0 +1,90 @@
+// What the drill has learned about the trainee, and what it forgets when a rule changes.
+import json { Json }
+import ./rules { Limit, Rule, Rules }
+
+pub table Skill | title: Str {
+  short_pauses  | "Short pauses"
+  split_breaks  | "Split breaks"
+  loading       | "Long loading"
+  wheel         | "Wheel time"
+  work          | "Work time"
+  daily         | "Daily driving"
+  shift         | "Shift length"
+}
+
+pub Skill is Json
+
+// The skill of noticing when this limit comes first.
+pub table skill_for(limit: Limit) -> Skill {
+  :wheel => :wheel
+  :work  => :work
+  :daily => :daily
+  :shift => :shift
+}
+
+// A skill depends on the rules whose numbers someone has to know in order to have it.
+pub table depends_on(skill: Skill, rule: Rule) -> Bool {
+  :short_pauses | :full_break or :split => true
+  :split_breaks | :split                => true
+  :loading      | :full_break           => true
+  :wheel        | :wheel                => true
+  :work         | :work                 => true
+  :daily        | :daily                => true
+  :shift        | :shift                => true
+  _             | _                     => false
+}
+
+pub fn is_reset(skill: Skill, before: Rules, after: Rules) -> Bool {
+  claim result == any rule: Rule { depends_on(skill, rule) and before.differs(after, rule) }
+
+  Rule.all.any(rule => depends_on(skill, rule) and before.differs(after, rule))
+}
+
+pub const results_kept = 8
+pub const passes_for_solid = 3
+
+// `weight` is how often a day is built for a skill that stands there.
+pub table Standing | title: Str     | weight: Int {
+  untested         | "Not seen yet" | 4
+  shaky            | "Shaky"        | 12
+  learning         | "Good so far"  | 3
+  solid            | "Solid"        | 1
+}
+
+// A skill's latest results, oldest first. True is a day got right, and false is a slip.
+pub data Record is Json { results: List<Bool> = [] }
+
+// How many days in a row have been got right, up to the latest.
+pub fn Record.streak(self) -> Int {
+  last_slip = @results.find_last_where(is_right => not is_right) else return @results.size
+  @results.size - last_slip - 1
+}
+
+pub fn Record.standing(self) -> Standing {
+  if @results.is_empty() { return :untested }
+  if @streak() >= passes_for_solid { return :solid }
+  if @results.has(false) { :shaky } else { :learning }
+}
+
+pub data Progress is Json { records: Map<Skill, Record> = Map() }
+
+pub fn Progress.record(self, skill: Skill) -> Record { @records.get(skill) else Record {} }
+
+pub fn Progress.note(edit self, skill: Skill, is_right: Bool) {
+  claim @record(skill).results.last() == is_right
+  claim every other: Skill { other == skill or @record(other) == old @record(other) }
+
+  var results = @record(skill).results
+  if results.size >= results_kept { _ = results.remove(0) }
+  results.push(is_right)
+  @records[skill] = Record { results }
+}
+
+// Forgets the skills that depend on a changed rule, and no others.
+pub fn Progress.follow_change(edit self, before: Rules, after: Rules) {
+  claim every skill: Skill {
+    @record(skill) == (if is_reset(skill, before, after) { Record {} } else { old @record(skill) })
+  }
+
+  @records.retain((skill, _) => not is_reset(skill, before, after))
+}
