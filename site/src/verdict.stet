@@ -50,8 +50,10 @@ pub fn skills_tested(question: Question) -> List<Skill> {
   Skill.all.filter(skill => traps.any(slip => slip.skill() == skill))
 }
 
-// Whether someone who lacks this skill would mark a wrong minute that gives her away.
+// Whether someone who lacks this skill would mark a wrong minute, which no other skill explains.
 pub fn exposes(question: Question, skill: Skill) -> Bool {
-  slips.that_matter(question)
-    .any(slip => slip.skill() == skill and judge(question, slip.mark(question)) is :slipped(_))
+  traps = slips.that_matter(question)
+  own_marks = traps.filter(slip => slip.skill() == skill).map(slip => slip.mark(question))
+  not own_marks.is_empty()
+    and traps.all(slip => slip.skill() == skill or not own_marks.has(slip.mark(question)))
 }

@@ -1,0 +1,93 @@
+// Builds a day on which a chosen skill matters. A sketch proposes, and the proved rules decide.
+import random { Rng }
+import ./counters { Span }
+import ./day { Day, Leg }
+import ./question { Question, ask }
+import ./rules { Rules }
+import ./sketch
+import ./skills { Skill }
+import ./verdict { exposes }
+
+const sketches_tried = 200
+const days_compared = 12
+const fewest_spans = 3
+const least_room = 10
+
+const drivers: List<Text> = [
+  "Amara", "Bogdan", "Carmen", "Dev", "Elke", "Farid", "Greta", "Hollis", "Imani", "Jonas", "Keiko",
+  "Luis", "Marta", "Nils", "Odile", "Pavel", "Rosa", "Tomas",
+]
+
+const depots: List<Text> = [
+  "Alder Quay", "Brack Hill", "Cold Ash", "Dunmere", "Elm Cross", "Fenwick", "Gull Point", "Harlow",
+  "Iron Gate", "Kiln Road", "Long Ford", "Marsh End",
+]
+
+// A day for this skill, with about `size` spans, or none if none was found.
+pub fn build(rules: Rules, skill: Skill, size: Int, seed: Int) -> Question? {
+  claim if result is some(question) { question.rules == rules and exposes(question, skill) }
+
+  var rng = random.new(seed), found = List<Question>()
+  for _ in 0..sketches_tried {
+    if found.size >= days_compared { break }
+    found.append(cuts(rules, sketch.spans(rules, edit rng), skill))
+  }
+
+  nearest = try found.min_by(cut => (cut.day.spans.size - size).abs())
+  question = try ask(rules, staffed(nearest, edit rng))
+  if exposes(question, skill) { question } else { none }
+}
+
+// Some rules leave a skill nothing to do, as when work time always runs out before wheel time.
+// Whatever passes here can be dealt, since `deal` falls back on the same seed.
+pub fn can_build(rules: Rules, skill: Skill) -> Bool {
+  build(rules, skill, fewest_spans, 0) is not none
+}
+
+pub fn deal(rules: Rules, skill: Skill, size: Int, seed: Int) -> Question? {
+  claim if result is some(question) { question.rules == rules and exposes(question, skill) }
+
+  build(rules, skill, size, seed) else build(rules, skill, fewest_spans, 0)
+}
+
+// A day that's too short to break any rules, for those under which no skill can be drilled.
+pub fn plain(rules: Rules) -> Question {
+  claim result.rules == rules
+
+  spans = [Span { activity: :driving, minutes: 25 }, Span { activity: :loading, minutes: 20 }]
+  ask(rules, unstaffed(spans)) else panic("every limit is at least an hour")
+}
+
+// The sketch, ended at each stop where the skill matters and there's some reckoning to do.
+fn cuts(rules: Rules, spans: [Span], skill: Skill) -> List<Question> {
+  var found = List<Question>()
+  for count in fewest_spans..=spans.size {
+    if spans[count - 1].activity == :driving { continue }
+    cut = ask(rules, unstaffed(spans[..count])) else continue
+    room = cut.answer() - cut.day.now()
+    if least_room <= room < rules.wheel and exposes(cut, skill) { found.push(cut) }
+  }
+
+  found
+}
+
+fn unstaffed(spans: [Span]) -> Day {
+  Day { driver: drivers[0], clock_in: 6 * 60, spans, leg: Leg { to: depots[0], minutes: 30 } }
+}
+
+// Gives the day a driver, a clock-in time, and a leg that's as likely to fit as not.
+fn staffed(cut: Question, edit rng: Rng) -> Day {
+  room = cut.answer() - cut.day.now()
+  minutes = if rng.below(2) == 0 {
+    sketch.fives(max(room / 2, room - 60), room, edit rng)
+  } else {
+    sketch.fives(room + 1, min(room + 60, cut.rules.wheel + 30), edit rng)
+  }
+
+  Day {
+    driver: drivers[rng.below(drivers.size)],
+    clock_in: 4 * 60 + 30 * rng.below(8),
+    spans: cut.day.spans,
+    leg: Leg { to: depots[rng.below(depots.size)], minutes },
+  }
+}

@@ -1,0 +1,61 @@
+import ./model
+import ./rules { Split, invented }
+import ./slips
+import ./verdict { judge }
+
+test "under the starting rules, a day for any skill catches someone who lacks it" (seed: u32) {
+  for skill in Skill.all {
+    question = build(invented, skill, 6, seed) else panic("no day for {skill.name}")
+    traps = slips.that_matter(question).filter(slip => slip.skill() == skill)
+    expect not traps.is_empty()
+    for trap in traps {
+      expect judge(question, trap.mark(question)) is :slipped(blamed) and blamed.skill() == skill
+    }
+  }
+}
+
+test "under any rules, the plain model agrees with a built day's answer" (
+  rules: Rules,
+  skill: Skill,
+  seed: u32,
+) {
+  set_time_limit(120s)
+  question = deal(rules, skill, 8, seed) else plain(rules)
+  expect model.first_minute_at_a_limit(rules, question.day.spans) == question.answer()
+  expect question.day.now() + question.day.leg.minutes <= question.horizon() < 24 * 60
+}
+
+fn drillable(rules: Rules) -> List<Skill> { Skill.all.filter(skill => can_build(rules, skill)) }
+
+test "a skill is left out only where the rules give it nothing to do" {
+  expect drillable(invented) == Skill.all
+  expect drillable(Rules {
+    wheel: 270,
+    work: 360,
+    daily: 540,
+    shift: 780,
+    full_break: 45,
+    split: Split { first: 15, second: 30 },
+  }) == Skill.all
+
+  expect drillable(Rules {
+    wheel: 480,
+    work: none,
+    daily: 660,
+    shift: 840,
+    full_break: 30,
+    split: none,
+  }) == [:short_pauses, :loading, :wheel, :daily, :shift]
+
+  expect not drillable(Rules { ..invented, work: 180 }).has(:wheel)
+}
+
+test "days differ, grow with the size that's asked for, and have legs on both sides of the answer" {
+  small =
+    List.filled_by(30, seed => seed).filter_map(seed => build(invented, :short_pauses, 4, seed))
+  large =
+    List.filled_by(30, seed => seed).filter_map(seed => build(invented, :short_pauses, 10, seed))
+  expect Set.of(small.map(question => question.day.spans)).size == 30
+  expect small.sum(it => it.day.spans.size) + 30 < large.sum(it => it.day.spans.size)
+  expect 8 <= small.count(question => question.leg_fits(question.answer())) <= 22
+}
