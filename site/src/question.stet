@@ -42,6 +42,8 @@ pub fn Question.credits(self) -> List<Credit> {
 // The last minute on the strip. It doesn't follow the answer, so it gives nothing away.
 pub fn Question.horizon(self) -> Int { @day.now() + @rules.wheel + 30 }
 
+pub fn Question.can_mark(self, minute: Int) -> Bool { @day.now() <= minute <= @horizon() }
+
 // The minute at which one limit would be reached, or none if it's switched off.
 pub fn Question.deadline(self, limit: Limit) -> Int? {
   @day.now() + (try @counters_now().left(@rules, limit))

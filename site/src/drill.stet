@@ -1,0 +1,160 @@
+// The whole drill as one value: the day on show, the skills, and the days already answered.
+import json { Json }
+import random { Rng }
+import ./builder
+import ./counters { Span }
+import ./day { Day, Leg }
+import ./question { Question }
+import ./rules { Rules, invented }
+import ./skills { Progress, Record, Skill }
+import ./verdict { Verdict, judge, skills_tested }
+
+pub const attempts_kept = 50
+
+// Why a day was dealt. The trainee is only told once she has answered it.
+pub type Reason = opening | after_slip(Skill) | chosen(Skill) | in_turn(Skill)
+Reason is Json
+
+pub data Attempt is Json { number: Size, question: Question, mark: Int }
+  where question.can_mark(mark)
+
+pub fn Attempt.verdict(self) -> Verdict { judge(@question, @mark) }
+pub fn Attempt.is_right(self) -> Bool { @mark == @question.answer() }
+
+pub data Drill is Json {
+  // The rules in force are the question's own, so the two can't disagree.
+  question: Question,
+  reason: Reason = :opening,
+  // This is none until the question is answered.
+  attempt: Attempt? = none,
+  progress: Progress = Progress {},
+  // The latest attempts, oldest first.
+  log: List<Attempt> = [],
+  answered: Size = 0,
+  right: Size = 0,
+} where attempt is none or attempt?.question == question
+
+// Everyone's first day has one real break, and one pause that's five minutes short of another.
+pub fn Drill.new() -> Drill {
+  spans = [
+    Span { activity: :loading, minutes: 30 },
+    Span { activity: :driving, minutes: 100 },
+    Span { activity: :pause, minutes: 45 },
+    Span { activity: :driving, minutes: 80 },
+    Span { activity: :pause, minutes: 35 },
+    Span { activity: :driving, minutes: 50 },
+    Span { activity: :loading, minutes: 20 },
+  ]
+  day = Day { driver: "Marta", clock_in: 6 * 60, spans, leg: Leg { to: "Harlow", minutes: 130 } }
+  Drill { question: Question { rules: invented, day } }
+}
+
+pub fn Drill.day_number(self) -> Int { @attempt?.number else (@answered + 1) }
+
+// Takes a mark, unless the day has one already or the minute isn't on the strip.
+pub fn Drill.answer(edit self, mark: Int) {
+  claim @question == old @question
+  claim if old @attempt is not none { identical(self, old self) }
+
+  if @attempt is not none or not @question.can_mark(mark) { return }
+  attempt = Attempt { number: @answered + 1, question: @question, mark }
+  learn(edit @progress, attempt)
+  @answered += 1
+  if attempt.is_right() { @right += 1 }
+  if @log.size >= attempts_kept { _ = @log.remove(0) }
+  @log.push(attempt)
+  @attempt = attempt
+}
+
+// A right answer counts for each skill that the day tested. A wrong one counts against a skill only
+// if that alone explains it.
+fn learn(edit progress: Progress, attempt: Attempt) {
+  match attempt.verdict() {
+    :right => for skill in skills_tested(attempt.question) { progress.note(skill, true) }
+    :slipped(slip) => progress.note(slip.skill(), false)
+    :unclear(_) | :unexplained => {}
+  }
+}
+
+// Deals the next day. After a slip, that's a day on which the same slip matters.
+pub fn Drill.next_day(edit self, seed: Int) {
+  claim @question.rules == old @question.rules and @progress == old @progress
+
+  var rng = random.new(seed)
+  suspects = @attempt.map(attempt => attempt.verdict().suspects()) else []
+  if rng.choice(suspects) is some(slip)
+      and deal(@question.rules, @progress, slip.skill(), edit rng) is some(question) {
+    return @show(question, :after_slip(slip.skill()))
+  }
+
+  (question, reason) = deal_in_turn(@question.rules, @progress, edit rng)
+  @show(question, reason)
+}
+
+// Deals a day for a skill that the trainee has picked, if the rules allow one.
+pub fn Drill.practice(edit self, skill: Skill, seed: Int) {
+  claim @question.rules == old @question.rules and @progress == old @progress
+
+  var rng = random.new(seed)
+  if deal(@question.rules, @progress, skill, edit rng) is some(question) {
+    @show(question, :chosen(skill))
+  }
+}
+
+// Puts new rules in force, with a day that obeys them.
+pub fn Drill.change_rules(edit self, rules: Rules, seed: Int) {
+  claim @question.rules == rules
+
+  // A skill is reset if it depends on a rule that changed, and is otherwise left just as it was.
+  claim every skill: Skill {
+    @progress.record(skill)
+      == (if skills.is_reset(skill, old @question.rules, rules) {
+        Record {}
+      } else {
+        old @progress.record(skill)
+      })
+  }
+
+  claim if rules == old @question.rules { identical(self, old self) }
+
+  if rules == @question.rules { return }
+  @progress.follow_change(@question.rules, rules)
+  var rng = random.new(seed)
+  (question, reason) = deal_in_turn(rules, @progress, edit rng)
+  @show(question, reason)
+}
+
+// Forgets the skills and the log, and keeps the rules.
+pub fn Drill.start_over(edit self, seed: Int) {
+  rules = @question.rules
+  self = Drill()
+  @change_rules(rules, seed)
+}
+
+fn Drill.show(edit self, take question: Question, reason: Reason) {
+  self = Drill { ..self, question, reason, attempt: none }
+}
+
+// Days get longer as a skill's streak does.
+fn deal(rules: Rules, progress: Progress, skill: Skill, edit rng: Rng) -> Question? {
+  claim if result is some(question) { question.rules == rules }
+
+  size = 5 + 2 * min(progress.record(skill).streak(), 3)
+  builder.deal(rules, skill, size, 1 + rng.below(1_000_000_000))
+}
+
+// Picks a skill by chance, with the shaky ones likeliest, and passes over any that can't be built.
+fn deal_in_turn(rules: Rules, progress: Progress, edit rng: Rng) -> (Question, Reason) {
+  claim result.0.rules == rules
+
+  var untried: List<Skill> = Skill.all
+  while rng.weighted(untried.map(skill => F64(progress.record(skill).standing().weight)))
+      is some(index) {
+    skill = untried.remove(index)
+    if deal(rules, progress, skill, edit rng) is some(question) {
+      return (question, :in_turn(skill))
+    }
+  }
+
+  (builder.plain(rules), :opening)
+}

@@ -1,0 +1,82 @@
+import ./slips
+import ./verdict { exposes }
+
+// On the first day, now is minute 360, and wheel time has 110 minutes left.
+const first_answer = 470
+const first_short_pause_mark = 550
+
+fn results(drill: Drill) -> List<(Skill, List<Bool>)> {
+  Skill.all
+    .map(skill => (skill, drill.progress.record(skill).results))
+    .filter(pair => not pair.1.is_empty())
+}
+
+test "a right answer counts once, for just the skills that the day tested" {
+  var drill = Drill()
+  drill.answer(first_answer)
+  drill.answer(first_answer)
+  expect results(drill) == [(:short_pauses, [true]), (:wheel, [true])]
+  expect (drill.answered, drill.right, drill.log.size, drill.day_number()) == (1, 1, 1, 1)
+}
+
+test "a mark that no slip explains is wrong, but blames no skill" {
+  var drill = Drill()
+  drill.answer(first_answer + 5)
+  expect (drill.answered, drill.right, results(drill)) == (1, 0, [])
+}
+
+test "a minute that's off the strip isn't taken" {
+  var drill = Drill()
+  drill.answer(each(359, 631))
+  expect drill == Drill()
+}
+
+test "the day after a slip is built for that slip" (seed: u32) {
+  var drill = Drill()
+  drill.answer(first_short_pause_mark)
+  expect results(drill) == [(:short_pauses, [false])]
+  drill.next_day(seed)
+  expect drill.reason == :after_slip(:short_pauses) and exposes(drill.question, :short_pauses)
+  expect drill.attempt is none and drill.day_number() == 2
+}
+
+test "a trainee with one bad habit is found out, and cleared of the others" {
+  habit = each(Skill.all)
+  var drill = Drill(), days_for_habit = 0
+  for seed in 0..60 {
+    slip = slips.that_matter(drill.question).last_where(slip => slip.skill() == habit)
+    if slip is not none { days_for_habit += 1 }
+    drill.answer(slip?.mark(drill.question) else drill.question.answer())
+    drill.next_day(seed)
+  }
+
+  expect Skill.all.filter(skill => drill.progress.record(skill).standing() == :shaky) == [habit]
+  expect days_for_habit >= 30
+  expect drill.log.map(attempt => Int(attempt.number)) == List.filled_by(50, i => i + 11)
+}
+
+test "a trainee who is always right ends up solid at everything" {
+  var drill = Drill()
+  for seed in 0..40 {
+    drill.answer(drill.question.answer())
+    drill.next_day(seed)
+  }
+
+  expect Skill.all.all(skill => drill.progress.record(skill).standing() == :solid)
+}
+
+test "any rules can be put in force, and survive starting over" (rules: Rules, seed: u32) {
+  set_time_limit(120s)
+  var drill = Drill()
+  drill.answer(first_answer)
+  drill.change_rules(rules, seed)
+  expect json.try_decode<Drill>(json.encode(drill)) == drill
+  drill.start_over(seed)
+  expect (drill.question.rules, drill.answered, results(drill)) == (rules, 0, [])
+}
+
+test "a saved day that breaks its rules isn't read" {
+  saved = json.encode(Drill())
+  expect json.try_decode<Drill>(saved.replace(`"minutes":100`, `"minutes":239`)) is not none
+  expect json.try_decode<Drill>(saved.replace(`"minutes":100`, `"minutes":240`)) is none
+}
