@@ -1,5 +1,6 @@
 // A driver's day, up to the moment when the dispatcher is asked about it.
 import json { Json }
+import ./clock
 import ./counters { Span }
 
 pub const longest_history = 15 * 60
@@ -30,3 +31,6 @@ pub fn Day.now(self) -> Int { length(@spans) }
 
 pub fn Day.start_of(self, index: Int) -> Int { length(@spans[..index]) }
 pub fn Day.end_of(self, index: Int) -> Int { length(@spans[..index + 1]) }
+
+// What the depot's clock says at a minute of this day.
+pub fn Day.time(self, minute: Int) -> Text { clock.time(@clock_in + minute) }

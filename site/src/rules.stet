@@ -2,11 +2,11 @@
 import json { Json }
 
 // The four limits. Each has a counter, and driving must stop when one of them gets to its limit.
-pub table Limit | title: Str      | counts: Str                         | is_cleared_by_break: Bool {
-  wheel         | "Wheel time"    | "driving since a break"             | true
-  work          | "Work time"     | "driving and loading since a break" | true
-  daily         | "Daily driving" | "driving in the whole day"          | false
-  shift         | "Shift length"  | "since clock-in, pauses included"   | false
+pub table Limit | title: Str      | counts: Str                       | is_cleared_by_break: Bool {
+  wheel         | "Wheel time"    | "driving since a break"           | true
+  work          | "Work time"     | "driving + loading since a break" | true
+  daily         | "Daily driving" | "driving in the whole day"        | false
+  shift         | "Shift length"  | "since clock-in, pauses included" | false
 }
 
 // What can be edited: the four limits, and the two ways to take a break.

@@ -1,0 +1,57 @@
+/* The page's frame, and the card of rules. */
+
+html { background: var(--desk); font-variant-numeric: tabular-nums; }
+
+main, .masthead > div { max-width: 78rem; margin-inline: auto; padding-inline: 1.5rem; }
+main { display: grid; grid-template-columns: minmax(0, 1fr); gap: 1rem; padding-block: 1rem 3rem; }
+
+.masthead {
+  color: #fff;
+  padding-block: 0.75rem 1.1rem;
+  background:
+    repeating-linear-gradient(90deg, var(--road-paint) 0 2.25rem, transparent 0 4rem) 0 calc(100% - 5px) / 100% 3px no-repeat,
+    var(--asphalt);
+}
+.masthead > div { display: flex; align-items: center; justify-content: space-between; gap: 0.25rem 1rem; flex-wrap: wrap; }
+.masthead h1 { display: flex; align-items: center; gap: 0.6rem; margin: 0; font-size: 1.25rem; color: inherit; }
+.masthead svg { width: 1.6rem; height: 1.6rem; color: var(--road-paint); }
+
+main > section > header:not(.lead) { display: flex; align-items: center; flex-wrap: wrap; gap: 0.1rem 0.75rem; margin-bottom: 0.5rem; }
+main > section > header:not(.lead) h2 { margin: 0; font-size: 1.05rem; }
+main > section > header:not(.lead) p { flex: 1; margin: 0; font-size: 0.875rem; color: var(--muted-foreground); }
+
+.sheet, .rule-card { background: var(--paper); border: 1px solid var(--grid); border-radius: 12px; }
+.sheet { padding: 1.25rem 1.5rem; box-shadow: 0 2px 10px #0000000d; }
+
+.lead { display: flex; align-items: start; justify-content: space-between; gap: 0.75rem 2rem; min-height: 7.25rem; }
+.lead h2 { margin: 0 0 0.35rem; font-size: 1.6rem; line-height: 1.2; }
+.lead p { margin: 0; max-width: 56rem; }
+.eyebrow { font-size: 0.75rem; font-weight: 700; letter-spacing: 0.08em; text-transform: uppercase; color: var(--muted-foreground); }
+
+.rule-card { display: flex; flex-wrap: wrap; margin: 0; overflow: hidden; }
+.rule-card > div {
+  flex: 1 1 9.5rem;
+  display: grid;
+  grid-template-columns: 1fr auto;
+  align-content: start;
+  padding: 0.55rem 0.8rem;
+  box-shadow: 1px 0 var(--grid), 0 1px var(--grid);
+}
+.rule-card dt { font-size: 0.8125rem; font-weight: 600; color: var(--foreground); }
+.rule-card dd { grid-column: 1 / -1; margin: 0; }
+.rule-card .figure { font-size: 1.35rem; font-weight: 700; line-height: 1.25; }
+.rule-card .relief { background: color-mix(in srgb, var(--pause) 7%, var(--paper)); }
+.rule-card .relief .figure { color: var(--success); }
+.rule-card .detail { font-size: 0.75rem; line-height: 1.3; color: var(--muted-foreground); }
+.rule-card .origin { grid-area: 1 / 2; align-self: center; font-size: 0.6875rem; font-style: italic; color: var(--muted-foreground); }
+.rule-card .edited { font-style: normal; font-weight: 700; color: var(--primary-text); }
+
+@media (max-width: 720px) {
+  main, .masthead > div { padding-inline: 0.75rem; }
+  .masthead h1 { font-size: 1.1rem; }
+  .sheet { padding: 1rem 0.75rem; }
+  .lead { flex-direction: column; min-height: 0; margin-bottom: 0.75rem; }
+  .lead h2 { font-size: 1.3rem; }
+  .rule-card > div { padding: 0.4rem 0.6rem; }
+  .rule-card .figure { font-size: 1.1rem; }
+}
