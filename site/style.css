@@ -1,6 +1,7 @@
 @import "stet/look";
 @import "./styles/page.css";
 @import "./styles/strip.css";
+@import "./styles/asking.css";
 
 @palette { color: #1f5fa8; gray: warm; buttons: ink }
 

@@ -1,5 +1,5 @@
 import icons { Icon }
-import ./round { Asking }
+import ./asking { Asking }
 import ./rule_card { RuleCard }
 import ./session
 
@@ -18,7 +18,20 @@ view Page() {
       <RuleCard rules={session.rules}/>
     </section>
     <section class="sheet" aria-label="The day">
-      <Asking question={session.drill.question} number={session.drill.day_number()}/>
+      if session.drill.attempt is some(attempt) {
+        <h2>
+          "{attempt.question.day.driver} must stop at {attempt.question.day.time(attempt.question.answer())}."
+        </h2>
+        <button class="primary" on.click={session.next_day()}>"Next day"</button>
+      } else {
+        question = session.drill.question
+        <Asking
+          key={question}
+          question={question}
+          number={session.drill.day_number()}
+          on.answer={session.answer(question, value)}
+        />
+      }
     </section>
   </main>
 }

@@ -1,8 +1,21 @@
 // The drill as this browser has saved it. Every change to it goes through here.
 import storage
 import ./drill { Drill }
+import ./question { Question }
 
 live saved = storage.slot("drill", Drill())
 
 pub live drill = @saved.value
 pub live rules = @drill.question.rules
+
+// Another tab may have moved on to another day, which this mark isn't meant for.
+pub fn answer(question: Question, mark: Int) {
+  @saved.change(it => if it.question == question { it.answer(mark) })
+}
+
+pub fn next_day() {
+  seed = new_seed()
+  @saved.change(it => it.next_day(seed))
+}
+
+fn new_seed() -> Int { Random.below(1_000_000_000) }

@@ -68,6 +68,18 @@ view Bar(question: Question, index: Int) {
   </div>
 }
 
+// A line at a minute that's still to come, with a flag.
+pub view Pin(question: Question, minute: Int, label: Str, ...div) {
+  <div
+    class="pin"
+    style.left="{percent(question, minute)}%"
+    style.--slide="{chart.percent_ahead(question, minute)}%"
+    ...
+  >
+    <span class="flag">"{label} {question.day.time(minute)}"</span>
+  </div>
+}
+
 // The same day in words, for a screen reader, a small screen, or whoever prefers it.
 pub view Log(question: Question) {
   day = question.day

@@ -1,0 +1,160 @@
+// A day before it's answered, when the counters are hidden.
+import ./chart { percent }
+import ./clock
+import ./question { Question }
+import ./strip { Log, Pin, Strip }
+
+pub view Asking(question: Question, number: Int, on.answer: Int) {
+  // The strip writes its marks into the field, so the two always agree.
+  var typed = ""
+  var has_tried = false
+  live mark = read_mark(question, @typed)
+
+  fn set_mark(minute: Int?) {
+    @typed = minute.map(it => question.day.time(it)) else ""
+    @has_tried = false
+  }
+
+  fn nudge(minutes: Int) {
+    now = question.day.now()
+    set_mark(((@mark else now) + minutes).clamp(now, question.horizon()))
+  }
+
+  fn check() {
+    @has_tried = true
+    if @mark is some(minute) { on.answer(minute) }
+  }
+
+  day = question.day
+
+  <header class="lead">
+    <div>
+      <p class="eyebrow">"Day {number}"</p>
+      <h2 id="headline" tabindex="-1">"When must {day.driver} stop?"</h2>
+      <p class="brief">
+        "{day.driver} clocked in at {day.time(0)}. It's {day.time(day.now())} now, and a leg of {clock.length(day.leg.minutes)} to {day.leg.to} is waiting. "
+        "If {day.driver} sets off now and keeps driving, at what minute is the first limit reached? A break clears wheel time and work time, and nothing else."
+      </p>
+    </div>
+  </header>
+  <Strip question={question}>
+    <Marker
+      question={question}
+      mark={@mark}
+      on.mark={set_mark(value)}
+      on.nudge={nudge(value)}
+      on.confirm={check()}
+    />
+    if @mark is some(minute) {
+      <Pin class="yours" question={question} minute={minute} label="You"/>
+    }
+  </Strip>
+  <form class="answer" on.submit={check()}>
+    <label for="mark">"Must stop at"</label>
+    <div class="dial">
+      <Nudge minutes={-5} on.nudge={nudge(value)}/>
+      <Nudge minutes={-1} on.nudge={nudge(value)}/>
+      <input
+        id="mark"
+        inputmode="numeric"
+        autocomplete="off"
+        placeholder="hh:mm"
+        aria-describedby="call"
+        value={edit @typed}
+      />
+      <Nudge minutes={1} on.nudge={nudge(value)}/>
+      <Nudge minutes={5} on.nudge={nudge(value)}/>
+    </div>
+    <p id="call" role="status" class.danger={@has_tried and @mark is none}>
+      if @mark is some(minute) {
+        {call(question, minute)}
+      } else {
+        "Mark the strip, or type a time from {day.time(day.now())} to {day.time(question.horizon())}."
+      }
+    </p>
+    <button class="primary">"Check and show counters"</button>
+  </form>
+  <Log question={question}/>
+}
+
+fn read_mark(question: Question, typed: Str) -> Int? {
+  minute = try question.day.read_time(typed)
+  if question.can_mark(minute) { minute } else { none }
+}
+
+// What a mark means for the leg, whether or not it's right.
+fn call(question: Question, mark: Int) -> Text {
+  decision = if question.leg_fits(mark) { "you'd give out" } else { "you'd hold back" }
+  "That's {clock.length(mark - question.day.now())} more driving, so {decision} the leg to {question.day.leg.to}."
+}
+
+view Nudge(minutes: Int, on.nudge: Int) {
+  (sign, direction) = if minutes < 0 { ("−", "earlier") } else { ("+", "later") }
+
+  <button
+    type="button"
+    aria-label="{minutes.abs().with_noun("minute", "minutes")} {direction}"
+    on.click={on.nudge(minutes)}
+  >
+    "{sign}{minutes.abs()}"
+  </button>
+}
+
+// The part of the strip that's still to come, which takes a mark from the pointer or the keys.
+view Marker(question: Question, mark: Int?, on.mark: Int?, on.nudge: Int, on.confirm) {
+  var is_dragging = false
+
+  // If a finger turns out to be scrolling the page, this mark is put back.
+  var mark_before: Int? = none
+
+  fn mark_at(event: PointerEvent) { on.mark(chart.minute_ahead(question, event.x / event.width)) }
+
+  fn start_drag(event: PointerEvent) {
+    if event.button != 0 { return }
+    @mark_before = mark
+    @is_dragging = true
+    mark_at(event)
+  }
+
+  fn cancel_drag() {
+    if @is_dragging { on.mark(@mark_before) }
+    @is_dragging = false
+  }
+
+  fn press(event: KeyEvent) {
+    step = if event.shift { 1 } else { 5 }
+    match event.key {
+      "ArrowLeft" | "ArrowDown" => on.nudge(-step)
+      "ArrowRight" | "ArrowUp" => on.nudge(step)
+      "PageDown" => on.nudge(-30)
+      "PageUp" => on.nudge(30)
+      "Home" => on.mark(question.day.now())
+      "End" => on.mark(question.horizon())
+      "Enter" => on.confirm()
+      else => return
+    }
+
+    event.prevent_default()
+  }
+
+  now = question.day.now()
+
+  <div
+    class="marker"
+    role="slider"
+    tabindex="0"
+    aria-label="Mark on the strip"
+    aria-valuemin={now}
+    aria-valuemax={question.horizon()}
+    aria-valuenow={mark else now}
+    aria-valuetext={mark.map(minute => question.day.time(minute)) else "No mark yet"}
+    style.left="{percent(question, now)}%"
+    on.pointerdown={start_drag(event)}
+    on.pointermove={if @is_dragging { mark_at(event) }}
+    on.pointerup={@is_dragging = false}
+    on.pointercancel={cancel_drag()}
+    on.keydown={press(event)}
+  >
+    if mark is none { <span>"Click or drag here to mark the minute"</span> }
+  </div>
+}

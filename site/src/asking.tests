@@ -1,0 +1,69 @@
+import test_tabs { css, open_tab }
+
+with test_tabs
+
+const marker = "Mark on the strip"
+
+test "a typed time is marked on the strip, and says what becomes of the leg" {
+  tab = open_tab("/")
+  tab.type("Must stop at", "1410")
+  expect tab.texts(css(".pin.yours")) == ["You 14:10"]
+  expect tab.texts(css("#call"))
+    == ["That's 2h10 more driving, so you'd give out the leg to Harlow."]
+  tab.click("1 minute earlier")
+  expect tab.value("Must stop at") == "14:09"
+  expect tab.texts(css("#call"))
+    == ["That's 2h09 more driving, so you'd hold back the leg to Harlow."]
+}
+
+test "a blank, half-typed or impossible time isn't taken as an answer" {
+  tab = open_tab("/")
+  tab.type("Must stop at", each("", "13:5", "11:59", "16:31", "soon"))
+  tab.click("Check and show counters")
+  expect tab.texts(css("#call.danger")) == ["Mark the strip, or type a time from 12:00 to 16:30."]
+  expect tab.count(css(".pin.yours")) == 0 and tab.is_visible("When must Marta stop?")
+}
+
+test "the keys move the mark, and keep it on the strip" {
+  tab = open_tab("/")
+  for (keys, time) in [
+    ("left", "12:00"), ("right", "12:05"), ("shift+right", "12:06"), ("pageup", "12:36"),
+    ("end", "16:30"), ("right", "16:30"), ("home", "12:00"),
+  ] {
+    tab.press_in(marker, keys)
+    expect tab.value("Must stop at") == time
+  }
+}
+
+test "a drag moves the mark in fives until it's let go" {
+  tab = open_tab("/")
+  pixels_a_minute = tab.bounding_box(marker).width / 270.0
+  tab.point_at(marker, 61.0 * pixels_a_minute, 90.0)
+  tab.pointer_down()
+  expect tab.value("Must stop at") == "13:00"
+  tab.point_at(marker, -50.0, 90.0)
+  expect tab.value("Must stop at") == "12:00"
+  tab.point_at(marker, 108.0 * pixels_a_minute, 90.0)
+  tab.pointer_up()
+  tab.point_at(marker, 10.0, 90.0)
+  expect tab.value("Must stop at") == "13:50"
+}
+
+test "a finger that scrolls the page leaves the mark where it was" {
+  tab = open_tab("/")
+  tab.resize(390, 700)
+  tab.type("Must stop at", "16:00")
+  tab.finger_down(marker, 20.0, 150.0)
+  expect tab.value("Must stop at") != "16:00"
+  tab.finger_move(marker, 20.0, 20.0)
+  tab.finger_up()
+  expect tab.value("Must stop at") == "16:00"
+}
+
+test "the next day starts with no mark" {
+  tab = open_tab("/")
+  tab.type("Must stop at", "13:50")
+  tab.press("enter")
+  tab.click("Next day")
+  expect tab.value("Must stop at") == "" and tab.texts(css(".lead .eyebrow")) == ["Day 2"]
+}
