@@ -2,6 +2,7 @@
 @import "./styles/page.css";
 @import "./styles/strip.css";
 @import "./styles/asking.css";
+@import "./styles/review.css";
 
 @palette { color: #1f5fa8; gray: warm; buttons: ink }
 

@@ -1,5 +1,7 @@
 import icons { Icon }
 import ./asking { Asking }
+import ./explain
+import ./review { Review }
 import ./rule_card { RuleCard }
 import ./session
 
@@ -17,21 +19,37 @@ view Page() {
       </header>
       <RuleCard rules={session.rules}/>
     </section>
-    <section class="sheet" aria-label="The day">
-      if session.drill.attempt is some(attempt) {
-        <h2>
-          "{attempt.question.day.driver} must stop at {attempt.question.day.time(attempt.question.answer())}."
-        </h2>
-        <button class="primary" on.click={session.next_day()}>"Next day"</button>
-      } else {
-        question = session.drill.question
-        <Asking
-          key={question}
-          question={question}
-          number={session.drill.day_number()}
-          on.answer={session.answer(question, value)}
-        />
-      }
-    </section>
+    <Today/>
   </main>
+}
+
+// Each button here removes itself, so the focus is passed on to the new headline.
+view Today() {
+  fn answer(mark: Int) {
+    session.answer(session.drill.question, mark)
+    Window.focus("headline")
+  }
+
+  fn next_day() {
+    session.next_day()
+    Window.focus("headline")
+  }
+
+  <section class="sheet" aria-label="The day">
+    if session.drill.attempt is some(attempt) {
+      <Review attempt={attempt} note={explain.reason(session.drill.reason)} headline_id="headline">
+        <button class="primary" on.click={next_day()}>
+          "Next day"<Icon name={icons.arrow_right}/>
+        </button>
+      </Review>
+    } else {
+      question = session.drill.question
+      <Asking
+        key={question}
+        question={question}
+        number={session.drill.day_number()}
+        on.answer={answer(value)}
+      />
+    }
+  </section>
 }

@@ -29,11 +29,11 @@ pub type Counters {
 pub fn Counters.new() -> Counters { Counters {} }
 
 // What a pause counts as.
-pub table Credit | is_break: Bool {
-  full_break     | true
-  second_part    | true
-  first_part     | false
-  nothing        | false
+pub table Credit | is_break: Bool | caption: Str | meaning: Str {
+  full_break     | true           | "Break"      | "a full break"
+  second_part    | true           | "Part 2"     | "completes a split break"
+  first_part     | false          | "Part 1"     | "only starts a split break"
+  nothing        | false          | "Short"      | "too short to count"
 }
 
 pub fn Counters.count(self, limit: Limit) -> Int {

@@ -81,8 +81,9 @@ pub view Pin(question: Question, minute: Int, label: Str, ...div) {
 }
 
 // The same day in words, for a screen reader, a small screen, or whoever prefers it.
-pub view Log(question: Question) {
+pub view Log(question: Question, shows_credits: Bool = false) {
   day = question.day
+  credits = question.credits()
 
   <details class="log">
     <summary>"Read the day as a list"</summary>
@@ -92,6 +93,7 @@ pub view Log(question: Question) {
           <time>"{day.time(day.start_of(index))}–{day.time(day.end_of(index))}"</time>
           " {span.activity.title} "
           <b>{clock.length(span.minutes)}</b>
+          if shows_credits and span.activity == :pause { ", {credits[index].meaning}" }
         </li>
       }
     </ol>

@@ -1,6 +1,5 @@
 /* Marking the strip. */
 
-#headline:focus { outline: none; }
 .pin.yours { --pin: var(--yours); }
 
 .marker { position: absolute; inset-block: 0 var(--band); right: 0; border-radius: 4px; cursor: crosshair; touch-action: pan-y; }

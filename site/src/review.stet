@@ -1,0 +1,86 @@
+// A day once it's answered: the verdict, and the strip with its workings.
+import icons { Icon }
+import ./chart { percent }
+import ./drill { Attempt }
+import ./explain
+import ./question { Question }
+import ./strip { Log, Pin, Strip }
+
+// `children` are the buttons that go beside the headline.
+pub view Review(attempt: Attempt, note: Text?, headline_id: HtmlName, children: view()) {
+  question = attempt.question
+
+  <header class="lead">
+    <div>
+      <p class="eyebrow">
+        "Day {attempt.number}" if note is some(words) { " · {words}" }
+      </p>
+      <h2 id={headline_id} tabindex="-1" class={if attempt.is_right() { "right" } else { "wrong" }}>
+        <Icon name={if attempt.is_right() { icons.circle_check } else { icons.octagon_x }}/>
+        {explain.headline(attempt)}
+      </h2>
+      <p class="brief">"{explain.first_limit(question)} {explain.leg(attempt)}"</p>
+    </div>
+    children()
+  </header>
+  <Diagnosis attempt={attempt}/>
+  <Strip question={question}>
+    for i, slip in attempt.verdict().suspects() key i {
+      if slip.span() is some(index) { <Misread question={question} index={index}/> }
+    }
+    <Credits question={question}/>
+    <Pin class="yours" question={question} minute={attempt.mark} label="You"/>
+    <Pin class="stop" question={question} minute={question.answer()} label="Stop"/>
+  </Strip>
+  <Log question={question} shows_credits/>
+}
+
+view Diagnosis(attempt: Attempt) {
+  if attempt.is_right() { return }
+
+  verdict = attempt.verdict()
+
+  <div class="diagnosis">
+    match verdict {
+      :unclear(_) => <p>
+        <b>"{explain.finding(attempt)}. "</b>
+        "None is held against you, and the next day will check one of them."
+      </p>
+      :unexplained => <p>
+        <b>"{explain.finding(attempt)}. "</b>
+        "It may have been the arithmetic, so no skill is marked down. Check your sums against the counters below."
+      </p>
+      else => {}
+    }
+    for i, slip in verdict.suspects() key i {
+      <p><b>"{explain.slip_title(slip)}. "</b>{explain.slip_detail(attempt.question, slip)}</p>
+    }
+  </div>
+}
+
+// Says under each pause what it counted as.
+view Credits(question: Question) {
+  for index, credit in question.credits() key index {
+    span = question.day.spans[index]
+    if span.activity != :pause { continue }
+    middle = question.day.start_of(index) + span.minutes / 2
+    <span
+      class="credit"
+      class.cleared={credit.is_break}
+      style.left="{percent(question, middle)}%"
+      aria-hidden="true"
+    >
+      {credit.caption}
+    </span>
+  }
+}
+
+view Misread(question: Question, index: Int) {
+  span = question.day.spans[index]
+
+  <div
+    class="misread {span.activity.name}"
+    style.left="{percent(question, question.day.start_of(index))}%"
+    style.width="{percent(question, span.minutes)}%"
+  ></div>
+}

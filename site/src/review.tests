@@ -1,0 +1,78 @@
+import test_tabs { css, open_tab }
+import ./day { Day }
+import ./helpers { drive, load, pause, question_of }
+import ./visits { answer, open_on, saved }
+
+with test_tabs
+
+test "a right answer is confirmed, and no slip is named" {
+  tab = open_tab("/")
+  expect tab.count(css(".credit, .pin.stop")) == 0
+  answer(tab, "13:50")
+  expect tab.texts(css("#headline")) == ["Right. Marta must stop at 13:50."]
+  expect tab.texts(css(".brief")) == [
+    "The first limit reached is wheel time, with 1h50 left at 12:00. The leg to Harlow is 20 min too long.",
+  ]
+  expect tab.texts(css(".credit")) == ["Break", "Part 1"]
+  expect tab.count(css(".diagnosis, .misread")) == 0 and tab.is_focused(css("#headline"))
+}
+
+test "crediting the short pause is named, and the next day is built for it" {
+  tab = open_tab("/")
+  answer(tab, "15:10")
+  expect tab.texts(css("#headline")) == ["Marta must stop at 13:50, 1h20 before your mark."]
+  expect tab.texts(css(".flag")) == ["Now 12:00", "You 15:10", "Stop 13:50"]
+  expect tab.texts(css(".diagnosis p")) == [
+    "Credited a short pause. Your minute follows if the 35 min pause at 10:15 cleared the counters. It's 5 min short of a break, and only starts a split.",
+  ]
+  expect tab.count(css(".misread.pause")) == 1
+
+  tab.click("Next day")
+  expect tab.texts(css(".lead .eyebrow")) == ["Day 2"]
+  question = saved(tab).question
+  answer(tab, question.day.time(question.answer()))
+  expect tab.texts(css(".lead .eyebrow"))
+    == ["Day 2 · Built to check short pauses, after your last answer"]
+}
+
+test "each other kind of mark gets its own finding" {
+  (time, finding) = each(
+    ("11:20", "Missed a split break."),
+    ("13:50", "Took loading for a break."),
+    ("13:00", "No known slip fits."),
+  )
+  tab = open_on(question_of([drive(60), pause(15), drive(80), pause(25), drive(10), load(40)]))
+  answer(tab, time)
+  expect tab.texts(css(".diagnosis b")) == [finding]
+}
+
+test "watching one limit is named, and so is a mark that two slips explain" {
+  tab = open_on(question_of([drive(200), pause(40), drive(180), pause(10)]))
+  (time, findings) = each<(Str, List<Text>)>(
+    ("15:25", ["Watched only work time."]),
+    (
+      "15:20",
+      ["More than one slip fits.", "Credited a short pause.", "Watched only daily driving."],
+    ),
+  )
+  answer(tab, time)
+  expect tab.texts(css(".diagnosis b")) == findings
+}
+
+test "a day that runs past midnight is marked by the clock" {
+  late = question_of([drive(100), load(20)])
+  tab = open_on(Question { ..late, day: Day { ..late.day, clock_in: 21 * 60 } })
+  answer(tab, "1:20")
+  expect tab.texts(css("#headline")) == ["Right. Ana must stop at 01:20."]
+}
+
+test "a reload gives no second try, and nor does a second tab" {
+  tab = open_tab("/")
+  other = open_tab("/")
+  other.type("Must stop at", "13:50")
+  answer(tab, "13:00")
+  tab.reload()
+  expect tab.texts(css("#headline")) == ["Marta must stop at 13:50, 50 min after your mark."]
+  expect other.texts(css("#headline")) == tab.texts(css("#headline"))
+  expect (saved(tab).answered, saved(tab).right) == (1, 0)
+}

@@ -1,0 +1,39 @@
+/* An answered day. */
+
+.lead h2 { outline: none; scroll-margin-top: 3rem; }
+.lead h2 svg { display: inline; width: 1em; height: 1em; margin-right: 0.4rem; vertical-align: -0.12em; }
+.lead .right { color: var(--success); }
+.lead .wrong svg { color: var(--stop); }
+.lead > button { flex: none; height: 2.6rem; margin-top: 1rem; }
+.lead:has(+ .diagnosis) { min-height: 0; }
+
+.diagnosis {
+  margin-block: 0.6rem;
+  padding: 0.5rem 0.8rem;
+  border-left: 4px solid var(--yours);
+  border-radius: 4px;
+  background: color-mix(in srgb, var(--yours) 9%, transparent);
+}
+.diagnosis p { margin: 0; }
+.diagnosis p + p { margin-top: 0.3rem; }
+.diagnosis b { color: var(--yours); }
+
+.pin.stop { --pin: var(--stop); inset-block: var(--head) 0.2rem; }
+.pin.stop .flag { top: auto; bottom: 0; }
+
+.credit { position: absolute; bottom: 0.45rem; translate: -50%; font-size: 0.75rem; line-height: 1.3; white-space: nowrap; color: var(--muted-foreground); }
+.credit.cleared { font-weight: 700; color: var(--success); }
+.misread {
+  position: absolute;
+  top: calc(var(--head) + var(--row) * var(--row-height) + var(--bar-top));
+  height: var(--bar);
+  border-radius: 2px;
+  outline: 2.5px solid var(--yours);
+  outline-offset: 2px;
+  z-index: 4;
+}
+
+@media (max-width: 720px) {
+  .lead > button { margin-top: 0; }
+  .credit { bottom: 0; font-size: 0.5625rem; writing-mode: vertical-rl; }
+}
