@@ -3,6 +3,7 @@
 @import "./styles/strip.css";
 @import "./styles/asking.css";
 @import "./styles/review.css";
+@import "./styles/lanes.css";
 
 @palette { color: #1f5fa8; gray: warm; buttons: ink }
 

@@ -1,8 +1,9 @@
-// A day once it's answered: the verdict, and the strip with its workings.
+// A day once it's answered: the verdict, the strip, and the counters that were hidden.
 import icons { Icon }
 import ./chart { percent }
 import ./drill { Attempt }
 import ./explain
+import ./lanes { Lanes }
 import ./question { Question }
 import ./strip { Log, Pin, Strip }
 
@@ -32,6 +33,7 @@ pub view Review(attempt: Attempt, note: Text?, headline_id: HtmlName, children: 
     <Pin class="yours" question={question} minute={attempt.mark} label="You"/>
     <Pin class="stop" question={question} minute={question.answer()} label="Stop"/>
   </Strip>
+  <Lanes attempt={attempt}/>
   <Log question={question} shows_credits/>
 }
 
