@@ -4,6 +4,7 @@
 @import "./styles/asking.css";
 @import "./styles/review.css";
 @import "./styles/lanes.css";
+@import "./styles/skills.css";
 
 @palette { color: #1f5fa8; gray: warm; buttons: ink }
 

@@ -1,14 +1,23 @@
 import icons { Icon }
+import widgets/dialog
 import ./asking { Asking }
 import ./explain
 import ./review { Review }
 import ./rule_card { RuleCard }
 import ./session
+import ./skill_board { SkillBoard }
 
 view Page() {
   <header class="masthead">
     <div>
       <h1><Icon name={icons.truck}/>"When must the driver stop?"</h1>
+      <p class="score">
+        if session.drill.answered == 0 {
+          "A drill for dispatchers"
+        } else {
+          "{session.drill.right} of {session.drill.answered} right"
+        }
+      </p>
     </div>
   </header>
   <main>
@@ -20,7 +29,9 @@ view Page() {
       <RuleCard rules={session.rules}/>
     </section>
     <Today/>
+    <SkillBoard/>
   </main>
+  <dialog.ConfirmDialog/>
 }
 
 // Each button here removes itself, so the focus is passed on to the new headline.

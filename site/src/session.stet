@@ -1,12 +1,15 @@
 // The drill as this browser has saved it. Every change to it goes through here.
 import storage
+import ./builder
 import ./drill { Drill }
 import ./question { Question }
+import ./skills { Skill }
 
 live saved = storage.slot("drill", Drill())
 
 pub live drill = @saved.value
 pub live rules = @drill.question.rules
+pub live drillable = Skill.all.filter(skill => builder.can_build(@rules, skill))
 
 // Another tab may have moved on to another day, which this mark isn't meant for.
 pub fn answer(question: Question, mark: Int) {
@@ -16,6 +19,16 @@ pub fn answer(question: Question, mark: Int) {
 pub fn next_day() {
   seed = new_seed()
   @saved.change(it => it.next_day(seed))
+}
+
+pub fn practice(skill: Skill) {
+  seed = new_seed()
+  @saved.change(it => it.practice(skill, seed))
+}
+
+pub fn start_over() {
+  seed = new_seed()
+  @saved.change(it => it.start_over(seed))
 }
 
 fn new_seed() -> Int { Random.below(1_000_000_000) }

@@ -2,14 +2,14 @@
 import json { Json }
 import ./rules { Limit, Rule, Rules }
 
-pub table Skill | title: Str {
-  short_pauses  | "Short pauses"
-  split_breaks  | "Split breaks"
-  loading       | "Long loading"
-  wheel         | "Wheel time"
-  work          | "Work time"
-  daily         | "Daily driving"
-  shift         | "Shift length"
+pub table Skill | title: Str      | habit: Str {
+  short_pauses  | "Short pauses"  | "crediting pauses that are too short"
+  split_breaks  | "Split breaks"  | "forgetting split breaks"
+  loading       | "Long loading"  | "taking loading for a break"
+  wheel         | "Wheel time"    | "losing track of wheel time"
+  work          | "Work time"     | "losing track of work time"
+  daily         | "Daily driving" | "losing track of daily driving"
+  shift         | "Shift length"  | "losing track of the shift"
 }
 
 pub Skill is Json

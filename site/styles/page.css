@@ -15,6 +15,7 @@ main { display: grid; grid-template-columns: minmax(0, 1fr); gap: 1rem; padding-
 .masthead > div { display: flex; align-items: center; justify-content: space-between; gap: 0.25rem 1rem; flex-wrap: wrap; }
 .masthead h1 { display: flex; align-items: center; gap: 0.6rem; margin: 0; font-size: 1.25rem; color: inherit; }
 .masthead svg { width: 1.6rem; height: 1.6rem; color: var(--road-paint); }
+.score { margin: 0; font-weight: 600; color: var(--road-paint); }
 
 main > section > header:not(.lead) { display: flex; align-items: center; flex-wrap: wrap; gap: 0.1rem 0.75rem; margin-bottom: 0.5rem; }
 main > section > header:not(.lead) h2 { margin: 0; font-size: 1.05rem; }

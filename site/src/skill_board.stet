@@ -1,0 +1,112 @@
+// What the drill has found out about the trainee, with a card for each skill.
+import icons { Icon }
+import widgets/dialog
+import ./session
+import ./skills { Progress, Record, Skill, Standing }
+
+pub view SkillBoard() {
+  fn practice(skill: Skill) {
+    session.practice(skill)
+    Window.focus("headline")
+  }
+
+  fn start_over() {
+    detail =
+      "Your skills and the days that you've answered are forgotten. The rules stay as they are."
+    if await dialog.confirm(
+      "Start over?",
+      detail: detail,
+      accept: "Forget my results",
+      is_destructive: true,
+    ) {
+      session.start_over()
+      Window.focus("headline")
+    }
+  }
+
+  <section class="skills" aria-labelledby="skills-title">
+    <header>
+      <h2 id="skills-title">"Your reckoning"</h2>
+      <p id="findings">{findings(session.drill.progress, session.drillable)}</p>
+      if session.drill.answered > 0 {
+        <button class="ghost small" on.click={await start_over()}>"Start over"</button>
+      }
+    </header>
+    <ul>
+      for skill in Skill.all {
+        <SkillCard
+          skill={skill}
+          record={session.drill.progress.record(skill)}
+          is_drillable={session.drillable.has(skill)}
+          on.practice={practice(skill)}
+        />
+      }
+    </ul>
+  </section>
+}
+
+fn findings(progress: Progress, drillable: [Skill]) -> Text {
+  if drillable.is_empty() {
+    return "These rules leave no skill to drill. Try longer limits."
+  }
+
+  habits =
+    drillable.filter(skill => progress.record(skill).standing() == :shaky).map(skill => skill.habit)
+  if not habits.is_empty() {
+    return "Watch out for {habits.join(", and for ")}. More days are built on which that matters."
+  }
+
+  if drillable.all(skill => progress.record(skill).standing() == :solid) {
+    return "Solid on every skill. The days stay long and mixed, to keep you sharp."
+  }
+
+  "No bad habit on record. A skill is solid after {skills.passes_for_solid} right answers in a row on days that test it."
+}
+
+table tone(standing: Standing) -> Literal {
+  :untested => ""
+  :shaky    => "danger"
+  :learning => "primary"
+  :solid    => "success"
+}
+
+view SkillCard(skill: Skill, record: Record, is_drillable: Bool, on.practice) {
+  <li
+    class="skill-{skill.name}"
+    class.shaky={record.standing() == :shaky}
+    class.idle={not is_drillable}
+  >
+    <h3>{skill.title}</h3>
+    if not is_drillable {
+      <p>"No day was found that tests this under your rules."</p>
+    } else {
+      <span class="badge {tone(record.standing())}">{record.standing().title}</span>
+      <Results results={record.results}/>
+      <button
+        class="small"
+        aria-label="Practice {skill.title.lower_ascii()}"
+        on.click={on.practice()}
+      >
+        "Practice"
+      </button>
+    }
+  </li>
+}
+
+view Results(results: List<Bool>) {
+  words = results.map(is_right => if is_right { "right" } else { "slip" }).join(", ")
+
+  <div
+    class="results"
+    role="img"
+    aria-label={if results.is_empty() { "No results yet" } else { "Oldest first: {words}" }}
+  >
+    for place in 0..skills.results_kept {
+      match results.get(place) {
+        some(true) => <i class="passed"><Icon name={icons.check}/></i>
+        some(false) => <i class="slipped"><Icon name={icons.x}/></i>
+        none => <i></i>
+      }
+    }
+  </div>
+}

@@ -1,0 +1,61 @@
+import test_tabs { css, open_tab }
+import ./helpers { drive, load, question_of }
+import ./rules { Rules, invented }
+import ./verdict { exposes }
+import ./visits { answer, open_on, saved }
+
+with test_tabs
+
+test "a slip is reported as a habit, and three right days clear it" {
+  tab = open_tab("/")
+  expect tab.texts(css(".skills .badge")) == List.filled(7, Text("Not seen yet"))
+  answer(tab, "15:10")
+  expect tab.texts(css("#findings")) == [
+    "Watch out for crediting pauses that are too short. More days are built on which that matters.",
+  ]
+  expect tab.texts(css(".shaky h3")) == ["Short pauses"]
+  expect tab.texts(css(".score")) == ["0 of 1 right"]
+
+  for standing in ["Shaky", "Shaky", "Solid"] {
+    tab.click("Practice short pauses")
+    question = saved(tab).question
+    answer(tab, question.day.time(question.answer()))
+    expect tab.texts(css(".skill-short_pauses .badge")) == [standing]
+  }
+
+  expect tab.attribute(css(".skill-short_pauses .results"), "aria-label")
+    == "Oldest first: slip, right, right, right"
+  expect (
+    tab.count(css(".skill-short_pauses .slipped")),
+    tab.count(css(".skill-short_pauses .passed")),
+  ) == (1, 3)
+  expect tab.texts(css(".score")) == ["3 of 4 right"]
+  expect tab.has_text(css("#findings"), "No bad habit on record.")
+}
+
+test "practice deals a day for that skill, and drops a mark that was half made" {
+  skill = each(Skill.all)
+  tab = open_tab("/")
+  tab.type("Must stop at", "13:50")
+  tab.click("Practice {skill.title.lower_ascii()}")
+  expect exposes(saved(tab).question, skill) and tab.value("Must stop at") == ""
+  expect tab.texts(css(".lead .eyebrow")) == ["Day 1"] and tab.is_focused(css("#headline"))
+}
+
+test "a skill that the rules give nothing to do can't be practiced" {
+  tab = open_on(question_of([drive(60), load(20)], rules: Rules { ..invented, split: none }))
+  expect tab.texts(css(".idle h3")) == ["Split breaks"]
+  expect tab.count(css(".skills li button")) == 6
+}
+
+test "starting over asks first" {
+  tab = open_tab("/")
+  answer(tab, "13:50")
+  tab.click("Start over")
+  tab.click("Cancel")
+  expect tab.texts(css(".score")) == ["1 of 1 right"]
+  tab.click("Start over")
+  tab.click("Forget my results")
+  expect tab.texts(css(".skills .badge")) == List.filled(7, Text("Not seen yet"))
+  expect tab.is_visible("When must Marta stop?") and saved(tab).answered == 0
+}
