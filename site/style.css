@@ -5,6 +5,7 @@
 @import "./styles/review.css";
 @import "./styles/lanes.css";
 @import "./styles/skills.css";
+@import "./styles/editor.css";
 
 @palette { color: #1f5fa8; gray: warm; buttons: ink }
 

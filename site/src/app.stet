@@ -4,6 +4,8 @@ import ./asking { Asking }
 import ./explain
 import ./review { Review }
 import ./rule_card { RuleCard }
+import ./rule_editor { RuleEditor }
+import ./rules { Rules }
 import ./session
 import ./skill_board { SkillBoard }
 
@@ -21,17 +23,38 @@ view Page() {
     </div>
   </header>
   <main>
-    <section class="rules" aria-labelledby="rules-title">
-      <header>
-        <h2 id="rules-title">"Depot rules"</h2>
-        <p>"The starting rules are invented for practice. They aren't the law anywhere."</p>
-      </header>
-      <RuleCard rules={session.rules}/>
-    </section>
+    <DepotRules/>
     <Today/>
     <SkillBoard/>
   </main>
   <dialog.ConfirmDialog/>
+}
+
+view DepotRules() {
+  var is_editing = false
+
+  fn save(rules: Rules) {
+    session.change_rules(rules)
+    @is_editing = false
+  }
+
+  <section class="rules" aria-labelledby="rules-title">
+    <header>
+      <h2 id="rules-title">"Depot rules"</h2>
+      <p>"The starting rules are invented for practice. They aren't the law anywhere."</p>
+      <button class="small" on.click={@is_editing = true}>
+        <Icon name={icons.pencil}/>"Edit rules"
+      </button>
+    </header>
+    <RuleCard rules={session.rules_in_force}/>
+    if @is_editing {
+      <RuleEditor
+        current={session.rules_in_force}
+        on.save={save(value)}
+        on.close={@is_editing = false}
+      />
+    }
+  </section>
 }
 
 // Each button here removes itself, so the focus is passed on to the new headline.

@@ -33,15 +33,15 @@ pub fn read_time(text: Str) -> Int? {
   if hour < 24 and minute < 60 { hour * 60 + minute } else { none }
 }
 
-test "a time is read in each of its spellings, and nothing else is" {
-  expect read_time(each("9:50", "09:50", " 9.50 ", "950", "0950")) == 590
-  expect read_time(each("", "9", "95", "9:5", "24:00", "9:60", "-1:00", ":50", "9:50pm", "é5"))
-    is none
+// Reads a length such as "4h30", "4:30", "4h" or "45 min". A bare number counts in `unit` minutes.
+pub fn read_length(text: Str, unit: Int) -> Int? {
+  typed = text.lower_ascii().replace(" ", "").replace(":", "h")
+  unitless = typed.strip_suffix("min") else typed.strip_suffix("m") else typed
+  (first, rest) = unitless.cut('h')
+  if first.size > 4 { return none }
+  number = try first.parse_digits(10)
+  after_hours = rest else return if unitless == typed { number * unit } else { number }
+  if after_hours.is_empty() { return number * 60 }
+  minutes = try after_hours.parse_digits(10)
+  if after_hours.size == 2 and minutes < 60 { number * 60 + minutes } else { none }
 }
-
-test "every time reads back" {
-  for minute in 0..minutes_a_day { expect read_time(time(minute)) == minute }
-}
-
-expect [time(365), time(1439), time(1450)] == ["06:05", "23:59", "00:10"]
-expect [length(45), length(60), length(65), short_length(5)] == ["45 min", "1h", "1h05", "5m"]

@@ -3,13 +3,14 @@ import storage
 import ./builder
 import ./drill { Drill }
 import ./question { Question }
+import ./rules { Rules }
 import ./skills { Skill }
 
 live saved = storage.slot("drill", Drill())
 
 pub live drill = @saved.value
-pub live rules = @drill.question.rules
-pub live drillable = Skill.all.filter(skill => builder.can_build(@rules, skill))
+pub live rules_in_force = @drill.question.rules
+pub live drillable = Skill.all.filter(skill => builder.can_build(@rules_in_force, skill))
 
 // Another tab may have moved on to another day, which this mark isn't meant for.
 pub fn answer(question: Question, mark: Int) {
@@ -24,6 +25,11 @@ pub fn next_day() {
 pub fn practice(skill: Skill) {
   seed = new_seed()
   @saved.change(it => it.practice(skill, seed))
+}
+
+pub fn change_rules(edited: Rules) {
+  seed = new_seed()
+  @saved.change(it => it.change_rules(edited, seed))
 }
 
 pub fn start_over() {

@@ -1,0 +1,73 @@
+import test_tabs { BrowserTab, css, open_tab }
+import ./rules { Rules, invented }
+import ./visits { answer, saved }
+
+with test_tabs
+
+// A right answer to the first day counts for short pauses and for wheel time.
+fn editor_after_one_day() -> BrowserTab {
+  tab = open_tab("/")
+  answer(tab, "13:50")
+  tab.click("Edit rules")
+  tab
+}
+
+fn skills_seen(tab: BrowserTab) -> List<Text> { tab.texts(css(".skills li:has(.passed) h3")) }
+
+test "changing a rule resets the skills that the editor names, and keeps the rest" {
+  (field, text, named, kept) = each<(Str, Str, Str, List<Text>)>(
+    ("Wheel time", "4h30", "1 skill: wheel time", ["Short pauses"]),
+    ("Work time", "6", "1 skill: work time", ["Short pauses", "Wheel time"]),
+    ("Break", "45", "2 skills: short pauses, long loading", ["Wheel time"]),
+    ("Second part", "30", "2 skills: short pauses, split breaks", ["Wheel time"]),
+  )
+  tab = editor_after_one_day()
+  tab.type(field, text)
+  expect tab.texts(css(".effect")) == ["Saving deals a new day, and resets {named}."]
+  tab.click("Save rules")
+  expect skills_seen(tab) == kept
+  expect tab.texts(css(".lead .eyebrow")) == ["Day 2"] and tab.count(css(".origin.edited")) == 1
+}
+
+test "the card shows the edited rules after a reload, and the invented ones can be put back" {
+  tab = editor_after_one_day()
+  tab.type("Daily driving", "9:00")
+  tab.type("Shift length", "13h")
+  tab.type("First part", "10")
+  tab.click("Use work time")
+  tab.click("Save rules")
+  tab.reload()
+  expect tab.texts(css(".rule-card .figure")) == ["4h", "9h", "13h", "40 min", "10 + 25 min"]
+  expect tab.texts(css(".origin")) == ["invented", "edited", "edited", "invented", "edited"]
+
+  tab.click("Edit rules")
+  tab.click("Use the invented rules")
+  tab.click("Save rules")
+  expect saved(tab).question.rules == invented
+}
+
+test "saving the same rules, or canceling, changes nothing" {
+  tab = editor_after_one_day()
+  before = saved(tab)
+  tab.type("Wheel time", "240 min")
+  expect tab.texts(css(".effect")) == ["Nothing has changed, so no skill is reset."]
+  tab.click("Save rules")
+  tab.click("Edit rules")
+  tab.type("Wheel time", "3h")
+  tab.press("escape")
+  expect saved(tab) == before
+  tab.click("Edit rules")
+  expect tab.value("Wheel time") == "4h"
+}
+
+test "rules that make no sense can't be saved, and a rule that's off isn't checked" {
+  tab = editor_after_one_day()
+  tab.type("Break", "25")
+  tab.press("enter")
+  expect tab.texts(css(".problem"))
+    == ["Each part must be at least 5 min, and shorter than a break."]
+  expect tab.is_disabled("Save rules") and saved(tab).question.rules == invented
+  tab.click("Use split break")
+  tab.click("Save rules")
+  expect saved(tab).question.rules == Rules { ..invented, full_break: 25, split: none }
+}
