@@ -2,6 +2,7 @@ import icons { Icon }
 import widgets/dialog
 import ./asking { Asking }
 import ./explain
+import ./logbook { Logbook }
 import ./review { Review }
 import ./rule_card { RuleCard }
 import ./rule_editor { RuleEditor }
@@ -26,6 +27,7 @@ view Page() {
     <DepotRules/>
     <Today/>
     <SkillBoard/>
+    <Logbook log={session.drill.log}/>
   </main>
   <dialog.ConfirmDialog/>
 }

@@ -1,0 +1,32 @@
+import test_tabs { css, open_tab }
+import ./visits { answer, saved }
+
+with test_tabs
+
+test "answered days are listed, newest first" {
+  tab = open_tab("/")
+  expect tab.has_text(css(".logbook"), "Answer a day, and it's logged here.")
+  answer(tab, "14:45")
+  expect tab.texts(css(".logbook tbody td"))
+    == ["Day 1", "Marta", "14:45", "13:50", "Wheel time", "Watched only work time"]
+  tab.click("Next day")
+  question = saved(tab).question
+  answer(tab, question.day.time(question.answer()))
+  expect tab.texts(css(".logbook .link")) == ["Day 2", "Day 1"]
+  expect tab.texts(css(".logbook .status")) == ["Right", "Watched only work time"]
+}
+
+test "a past day is opened under the rules that it had, and leaves today's mark alone" {
+  tab = open_tab("/")
+  answer(tab, "15:10")
+  tab.click("Edit rules")
+  tab.type("Break", "30")
+  tab.click("Save rules")
+  tab.type("Must stop at", "12:34")
+  tab.click("Open day 1")
+  expect tab.texts(css("#past-headline")) == ["Marta must stop at 13:50, 1h20 before your mark."]
+  expect tab.texts(css(".past-day .relief .figure")) == ["40 min", "15 + 25 min"]
+  expect tab.count(css(".past-day .lane")) == 4
+  tab.click("Close")
+  expect tab.count(css(".lane")) == 0 and tab.value("Must stop at") == "12:34"
+}

@@ -1,0 +1,11 @@
+/* The table of answered days, and the dialog that shows one again. */
+
+.logbook { margin-top: 0.5rem; }
+.logbook .answered { --row-background: var(--paper); padding: 0.25rem 1.25rem 0.5rem; overflow: hidden; border: 1px solid var(--grid); border-radius: 12px; background: var(--paper); }
+
+dialog.past-day { width: min(75rem, 100vw - 1rem); max-width: none; background: var(--paper); }
+.past-day h3 { margin: 0.5rem 0; font-size: 0.9375rem; }
+
+@media (max-width: 720px) {
+  dialog.past-day { padding-inline: 0.75rem; }
+}
