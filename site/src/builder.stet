@@ -6,6 +6,7 @@ import ./question { Question, ask }
 import ./rules { Rules }
 import ./sketch
 import ./skills { Skill }
+import ./slips
 import ./verdict { exposes }
 
 const sketches_tried = 200
@@ -64,11 +65,18 @@ fn cuts(rules: Rules, spans: [Span], skill: Skill) -> List<Question> {
   for count in fewest_spans..=spans.size {
     if spans[count - 1].activity == :driving { continue }
     cut = ask(rules, unstaffed(spans[..count])) else continue
-    room = cut.answer() - cut.day.now()
-    if least_room <= room < rules.wheel and exposes(cut, skill) { found.push(cut) }
+    if is_fair(cut, skill) { found.push(cut) }
   }
 
   found
+}
+
+// A slip that made the history itself look illegal would warn her off it, and so go unseen.
+fn is_fair(cut: Question, skill: Skill) -> Bool {
+  now = cut.day.now()
+  least_room <= cut.answer() - now < cut.rules.wheel
+    and exposes(cut, skill)
+    and slips.that_matter(cut).all(slip => slip.skill() != skill or slip.mark(cut) > now)
 }
 
 fn unstaffed(spans: [Span]) -> Day {
@@ -81,7 +89,7 @@ fn staffed(cut: Question, edit rng: Rng) -> Day {
   minutes = if rng.below(2) == 0 {
     sketch.fives(max(room / 2, room - 60), room, edit rng)
   } else {
-    sketch.fives(room + 1, min(room + 60, cut.rules.wheel + 30), edit rng)
+    sketch.fives(room + 1, min(room + 60, cut.rules.wheel), edit rng)
   }
 
   Day {

@@ -1,14 +1,14 @@
 import ./model
 import ./rules { Split, invented }
-import ./slips
 import ./verdict { judge }
 
 test "under the starting rules, a day for any skill catches someone who lacks it" (seed: u32) {
   for skill in Skill.all {
     question = build(invented, skill, 6, seed) else panic("no day for {skill.name}")
     traps = slips.that_matter(question).filter(slip => slip.skill() == skill)
-    expect not traps.is_empty()
+    expect not traps.is_empty() and question.day.leg.minutes <= invented.wheel
     for trap in traps {
+      expect trap.mark(question) > question.day.now()
       expect judge(question, trap.mark(question)) is :slipped(blamed) and blamed.skill() == skill
     }
   }
