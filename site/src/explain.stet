@@ -64,7 +64,7 @@ pub fn slip_detail(question: Question, slip: Slip) -> Text {
     :missed_split(index) => {
       first = question.credits()[..index].find_last_where(credit => credit == :first_part)
         else panic("a second part follows a first")
-      "Your minute follows if split breaks don't count. But {span_name(question, first)} and {span_name(question, index)} make a break, which cleared the counters at {question.day.time(question.day.end_of(index))}."
+      "Your minute follows if split breaks don't count. But {span_name(question, first)} and {span_name(question, index)} together make a break."
     }
     :stopped_shift_clock => "Your minute follows if the shift stands still during pauses. It runs from clock-in at {question.day.time(0)}, and never stops."
     :overlooked(missed, watched) => "Your minute is when {watched.title.lower_ascii()} runs out, but {missed.title.lower_ascii()} runs out first. Work out what's left of every limit, and take the least."

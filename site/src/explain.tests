@@ -15,7 +15,7 @@ test "a short pause is explained by what it fell short of" {
 test "a missed split names both of its parts" {
   question = question_of([drive(60), pause(15), drive(30), pause(5), drive(15), pause(25)])
   expect slip_detail(question, :missed_split(5))
-    == "Your minute follows if split breaks don't count. But the 15 min pause at 07:00 and the 25 min pause at 08:05 make a break, which cleared the counters at 08:30."
+    == "Your minute follows if split breaks don't count. But the 15 min pause at 07:00 and the 25 min pause at 08:05 together make a break."
 }
 
 // The leg is two hours long, and both numbers are minutes from now.

@@ -1,8 +1,10 @@
 // What the drill has found out about the trainee, with a card for each skill.
 import icons { Icon }
 import widgets/dialog
+import ./explain
 import ./session
 import ./skills { Progress, Record, Skill, Standing }
+import ./slips { Slip }
 
 pub view SkillBoard() {
   fn practice(skill: Skill) {
@@ -24,6 +26,8 @@ pub view SkillBoard() {
     }
   }
 
+  live blamed = session.drill.log.filter_map(attempt => attempt.verdict().blamed())
+
   <section class="skills" aria-labelledby="skills-title">
     <header>
       <h2 id="skills-title">"Your reckoning"</h2>
@@ -37,6 +41,7 @@ pub view SkillBoard() {
         <SkillCard
           skill={skill}
           record={session.drill.progress.record(skill)}
+          last_slip={@blamed.last_where(slip => slip.skill() == skill)}
           is_drillable={session.drillable.has(skill)}
           on.practice={practice(skill)}
         />
@@ -53,7 +58,7 @@ fn findings(progress: Progress, drillable: [Skill]) -> Text {
   habits =
     drillable.filter(skill => progress.record(skill).standing() == :shaky).map(skill => skill.habit)
   if not habits.is_empty() {
-    return "Watch out for {habits.join(", and for ")}. More days are built on which that matters."
+    return "Watch out for {in_a_list(habits)}. More days are built on which that matters."
   }
 
   if drillable.all(skill => progress.record(skill).standing() == :solid) {
@@ -63,6 +68,12 @@ fn findings(progress: Progress, drillable: [Skill]) -> Text {
   "No bad habit on record. A skill is solid after {skills.passes_for_solid} right answers in a row on days that test it."
 }
 
+// Such as "a", "a and b" or "a, b and c".
+fn in_a_list(items: [Str]) -> Text {
+  last = items.last() else return ""
+  if items.size == 1 { last } else { "{items[..items.size - 1].join(", ")} and {last}" }
+}
+
 table tone(standing: Standing) -> Literal {
   :untested => ""
   :shaky    => "danger"
@@ -70,7 +81,7 @@ table tone(standing: Standing) -> Literal {
   :solid    => "success"
 }
 
-view SkillCard(skill: Skill, record: Record, is_drillable: Bool, on.practice) {
+view SkillCard(skill: Skill, record: Record, last_slip: Slip?, is_drillable: Bool, on.practice) {
   <li
     class="skill-{skill.name}"
     class.shaky={record.standing() == :shaky}
@@ -82,6 +93,9 @@ view SkillCard(skill: Skill, record: Record, is_drillable: Bool, on.practice) {
     } else {
       <span class="badge {tone(record.standing())}">{record.standing().title}</span>
       <Results results={record.results}/>
+      if record.standing() == :shaky and last_slip is some(slip) {
+        <p class="last-slip">"Last slip: {explain.slip_title(slip).lower_ascii()}"</p>
+      }
       <button
         class="small"
         aria-label="Practice {skill.title.lower_ascii()}"

@@ -33,6 +33,16 @@ test "a slip is reported as a habit, and three right days clear it" {
   expect tab.has_text(css("#findings"), "No bad habit on record.")
 }
 
+test "watching only one limit is charged to the limit that was missed" {
+  tab = open_tab("/")
+  answer(tab, "14:45")
+  expect tab.texts(css(".shaky h3")) == ["Wheel time"]
+  expect tab.texts(css(".last-slip")) == ["Last slip: watched only work time"]
+}
+
+expect [in_a_list(["a"]), in_a_list(["a", "b"]), in_a_list(["a", "b", "c"])]
+  == ["a", "a and b", "a, b and c"]
+
 test "practice deals a day for that skill, and drops a mark that was half made" {
   skill = each(Skill.all)
   tab = open_tab("/")

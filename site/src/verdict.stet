@@ -35,6 +35,10 @@ pub fn judge(question: Question, mark: Int) -> Verdict {
   }
 }
 
+pub fn Verdict.blamed(self) -> Slip? {
+  if self is :slipped(slip) { slip } else { none }
+}
+
 // The slips that may have been made.
 pub fn Verdict.suspects(self) -> List<Slip> {
   match self {

@@ -2,12 +2,13 @@
 
 .skills { margin-top: 0.5rem; }
 .skills ul { display: grid; grid-template-columns: repeat(auto-fit, minmax(9.5rem, 1fr)); gap: 0.6rem; margin: 0; padding: 0; list-style: none; }
-.skills li { display: grid; justify-items: start; align-content: start; gap: 0.5rem; margin: 0; padding: 0.75rem; border: 1px solid var(--grid); border-radius: 12px; background: var(--paper); }
+.skills li { display: flex; flex-direction: column; align-items: start; gap: 0.5rem; margin: 0; padding: 0.75rem; border: 1px solid var(--grid); border-radius: 12px; background: var(--paper); }
 .skills li.shaky { border-color: var(--stop); }
 .skills li.idle { border-style: dashed; background: none; color: var(--muted-foreground); }
 .skills h3 { margin: 0; font-size: 0.9375rem; }
 .skills li p { margin: 0; font-size: 0.8125rem; }
-.skills li button { width: 100%; }
+.skills li button { width: 100%; margin-top: auto; }
+.skills .last-slip { line-height: 1.3; color: var(--muted-foreground); }
 .skills:has(.shaky) #findings { font-weight: 600; color: var(--foreground); }
 
 .results { display: flex; gap: 2px; width: 100%; }
