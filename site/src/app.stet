@@ -41,7 +41,7 @@ view DepotRules() {
   }
 
   <section class="rules" aria-labelledby="rules-title">
-    <header>
+    <header class="heading">
       <h2 id="rules-title">"Depot rules"</h2>
       <p>"The starting rules are invented for practice. They aren't the law anywhere."</p>
       <button class="small" on.click={@is_editing = true}>

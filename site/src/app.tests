@@ -1,4 +1,10 @@
+import json
 import test_tabs { css, open_tab }
+import ./builder
+import ./drill { Drill }
+import ./helpers { drive, load, pause, question_of }
+import ./rules { invented }
+import ./visits { answer, open_on, saved }
 
 with test_tabs
 
@@ -17,6 +23,10 @@ test "the first day reads the same on the strip and in the list" {
   expect tab.texts(css(".bar.loading")) == ["30m", "20m"]
   expect tab.texts(css(".bar.pause")) == ["45m", "35m"]
   expect tab.texts(css(".bar.leg")) == ["2h10 leg"]
+  expect tab.texts(css(".brief")) == [
+    "Marta clocked in at 06:00. It's 12:00 now, and a leg of 2h10 to Harlow is waiting. If Marta sets off now and keeps driving, at what minute is the first limit reached? A break clears only wheel time and work time.",
+  ]
+  expect tab.texts(css(".hour")).join(" ") == "06 07 08 09 10 11 12 13 14 15 16"
   expect tab.texts(css(".now")) == ["Now 12:00"]
   tab.click("Read the day as a list")
   expect tab.texts(css(".log li")) == [
@@ -24,4 +34,41 @@ test "the first day reads the same on the strip and in the list" {
     "08:55–10:15 Driving 1h20", "10:15–10:50 Pause 35 min", "10:50–11:40 Driving 50 min",
     "11:40–12:00 Loading 20 min",
   ]
+}
+
+test "a long day fits a phone, and no two of its labels collide" {
+  tab = open_on(builder.deal(invented, :daily, 12, each(1, 2)) else panic("no day"))
+  tab.resize(360, 740)
+  expect not tab.overflows_horizontally(css("html"))
+  question = saved(tab).question
+  answer(tab, question.day.time(question.horizon()))
+  expect not tab.overflows_horizontally(css("html"))
+  labels = tab.bounding_boxes(css(".bar > span, .flag"))
+  for i, label in labels { expect not labels[..i].any(other => other.overlaps(label)) }
+}
+
+test "saved text that can't be read gives the first day" {
+  tab = open_tab("/")
+  answer(tab, "13:50")
+  text = tab.stored(:local, "drill") else panic("nothing is saved")
+  tab.store(:local, "drill", each(Text("not JSON"), text.replace(`"wheel":240`, `"wheel":60`)))
+  tab.reload()
+  expect tab.is_visible("When must Marta stop?")
+  expect tab.texts(css(".rule-card .figure"))[0] == "4h"
+}
+
+test "random use breaks nothing, before or after an answer" {
+  set_time_limit(120s)
+  tab = open_tab("/")
+  if each(true, false) { answer(tab, "15:10") }
+  tab.run_random_steps(80)
+}
+
+test "a mark from a tab that has fallen behind isn't taken for another day" {
+  tab = open_tab("/")
+  tab.type("Must stop at", "13:50")
+  newer = Drill { question: question_of([drive(100), pause(40), drive(200), load(20)]) }
+  tab.store(:local, "drill", json.encode(newer), is_heard: false)
+  tab.click("Check and show counters")
+  expect saved(tab) == newer and tab.is_visible("When must Ana stop?")
 }

@@ -26,6 +26,7 @@ pub view Asking(question: Question, number: Int, on.answer: Int) {
   }
 
   day = question.day
+  cleared = question.rules.limits().filter(limit => limit.is_cleared_by_break)
 
   <header class="lead">
     <div>
@@ -33,7 +34,7 @@ pub view Asking(question: Question, number: Int, on.answer: Int) {
       <h2 id="headline" tabindex="-1">"When must {day.driver} stop?"</h2>
       <p class="brief">
         "{day.driver} clocked in at {day.time(0)}. It's {day.time(day.now())} now, and a leg of {clock.length(day.leg.minutes)} to {day.leg.to} is waiting. "
-        "If {day.driver} sets off now and keeps driving, at what minute is the first limit reached? A break clears wheel time and work time, and nothing else."
+        "If {day.driver} sets off now and keeps driving, at what minute is the first limit reached? A break clears only {cleared.map(limit => limit.title.lower_ascii()).join(" and ")}."
       </p>
     </div>
   </header>

@@ -36,17 +36,17 @@ pub view Logbook(log: List<Attempt>) {
   var opened: Attempt? = none
   live columns = [
     data_table.column("number", "Day", width: 96),
-    data_table.column("driver", "Driver"),
+    data_table.column("driver", "Driver", cell_class: "wide-only"),
     data_table.column("mark", "Your mark"),
     data_table.column("answer", "Must stop"),
-    data_table.column("limit", "First limit"),
-    data_table.column("finding", "Finding"),
+    data_table.column("limit", "First limit", cell_class: "wide-only"),
+    data_table.column("finding", "Finding", cell_class: "card-top"),
   ]
   live table =
     data_table.table(log.map(entry), row => "{row.number}", @columns, default_sort: "-number")
 
   <section class="logbook" aria-labelledby="logbook-title">
-    <header>
+    <header class="heading">
       <h2 id="logbook-title">"Logbook"</h2>
       <p>
         "Your last {drill.attempts_kept} answers are kept in this browser. Open a day to see its counters again."
@@ -56,7 +56,6 @@ pub view Logbook(log: List<Attempt>) {
       <data_table.Table
         table={@table}
         label="Answered days"
-        cards={false}
         empty="Answer a day, and it's logged here."
       >
         view cell(row, field) {

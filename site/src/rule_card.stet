@@ -24,7 +24,7 @@ pub view RuleCard(rules: Rules) {
       <Tile
         title="Split break"
         figure="{split.first} + {split.second} min"
-        detail="or more, apart and in that order"
+        detail="or more, as two pauses in order"
         is_invented={not rules.differs(invented, :split)}
         is_break
       />

@@ -6,7 +6,7 @@ pub table Limit | title: Str      | counts: Str                       | is_clear
   wheel         | "Wheel time"    | "driving since a break"           | true
   work          | "Work time"     | "driving + loading since a break" | true
   daily         | "Daily driving" | "driving in the whole day"        | false
-  shift         | "Shift length"  | "since clock-in, pauses included" | false
+  shift         | "Shift length"  | "all time since clock-in"         | false
 }
 
 // What can be edited: the four limits, and the two ways to take a break.

@@ -29,7 +29,7 @@ pub view SkillBoard() {
   live blamed = session.drill.log.filter_map(attempt => attempt.verdict().blamed())
 
   <section class="skills" aria-labelledby="skills-title">
-    <header>
+    <header class="heading">
       <h2 id="skills-title">"Your reckoning"</h2>
       <p id="findings">{findings(session.drill.progress, session.drillable)}</p>
       if session.drill.answered > 0 {
@@ -84,7 +84,7 @@ table tone(standing: Standing) -> Literal {
 view SkillCard(skill: Skill, record: Record, last_slip: Slip?, is_drillable: Bool, on.practice) {
   <li
     class="skill-{skill.name}"
-    class.shaky={record.standing() == :shaky}
+    class.shaky={is_drillable and record.standing() == :shaky}
     class.idle={not is_drillable}
   >
     <h3>{skill.title}</h3>

@@ -17,12 +17,15 @@ main { display: grid; grid-template-columns: minmax(0, 1fr); gap: 1rem; padding-
 .masthead svg { width: 1.6rem; height: 1.6rem; color: var(--road-paint); }
 .score { margin: 0; font-weight: 600; color: var(--road-paint); }
 
-main > section > header:not(.lead) { display: flex; align-items: center; flex-wrap: wrap; gap: 0.1rem 0.75rem; margin-bottom: 0.5rem; }
-main > section > header:not(.lead) h2 { margin: 0; font-size: 1.05rem; }
-main > section > header:not(.lead) p { flex: 1; margin: 0; font-size: 0.875rem; color: var(--muted-foreground); }
+.heading { display: flex; align-items: center; flex-wrap: wrap; gap: 0.1rem 0.75rem; margin-bottom: 0.5rem; }
+.heading h2 { margin: 0; font-size: 1.05rem; }
+.heading p { flex: 1; margin: 0; font-size: 0.875rem; color: var(--muted-foreground); }
+
+.heading button { margin-left: auto; }
+.rules .heading button { border: 1px solid var(--input); background: var(--paper); }
 
 .sheet, .rule-card { background: var(--paper); border: 1px solid var(--grid); border-radius: 12px; }
-.sheet { padding: 1.25rem 1.5rem; box-shadow: 0 2px 10px #0000000d; }
+.sheet { padding: 1.25rem 1.5rem 0.75rem; box-shadow: 0 2px 10px #0000000d; }
 
 .lead { display: flex; align-items: start; justify-content: space-between; gap: 0.75rem 2rem; min-height: 7.25rem; }
 .lead h2 { margin: 0 0 0.35rem; font-size: 1.6rem; line-height: 1.2; }
@@ -50,6 +53,7 @@ main > section > header:not(.lead) p { flex: 1; margin: 0; font-size: 0.875rem; 
 @media (max-width: 720px) {
   main, .masthead > div { padding-inline: 0.75rem; }
   .masthead h1 { font-size: 1.1rem; }
+  .heading p { flex-basis: 100%; order: 1; font-size: 0.8125rem; }
   .sheet { padding: 1rem 0.75rem; }
   .lead { flex-direction: column; min-height: 0; margin-bottom: 0.75rem; }
   .lead h2 { font-size: 1.3rem; }

@@ -4,7 +4,7 @@
 .skills ul { display: grid; grid-template-columns: repeat(auto-fit, minmax(9.5rem, 1fr)); gap: 0.6rem; margin: 0; padding: 0; list-style: none; }
 .skills li { display: flex; flex-direction: column; align-items: start; gap: 0.5rem; margin: 0; padding: 0.75rem; border: 1px solid var(--grid); border-radius: 12px; background: var(--paper); }
 .skills li.shaky { border-color: var(--stop); }
-.skills li.idle { border-style: dashed; background: none; color: var(--muted-foreground); }
+.skills li.idle { border: 1px dashed var(--input); background: none; color: var(--muted-foreground); }
 .skills h3 { margin: 0; font-size: 0.9375rem; }
 .skills li p { margin: 0; font-size: 0.8125rem; }
 .skills li button { width: 100%; margin-top: auto; }
