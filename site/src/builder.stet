@@ -72,10 +72,12 @@ fn cuts(rules: Rules, spans: [Span], skill: Skill) -> List<Question> {
 }
 
 // A slip that made the history itself look illegal would warn her off it, and so go unseen.
+// Where two limits tie, a right answer wouldn't show which of them she had watched.
 fn is_fair(cut: Question, skill: Skill) -> Bool {
   now = cut.day.now()
   least_room <= cut.answer() - now < cut.rules.wheel
     and exposes(cut, skill)
+    and cut.first_limits().size == 1
     and slips.that_matter(cut).all(slip => slip.skill() != skill or slip.mark(cut) > now)
 }
 

@@ -7,6 +7,7 @@ test "under the starting rules, a day for any skill catches someone who lacks it
     question = build(invented, skill, 6, seed) else panic("no day for {skill.name}")
     traps = slips.that_matter(question).filter(slip => slip.skill() == skill)
     expect not traps.is_empty() and question.day.leg.minutes <= invented.wheel
+    expect question.first_limits().size == 1
     for trap in traps {
       expect trap.mark(question) > question.day.now()
       expect judge(question, trap.mark(question)) is :slipped(blamed) and blamed.skill() == skill
