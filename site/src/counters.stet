@@ -76,6 +76,13 @@ pub fn Counters.after(self, rules: Rules, activity: Activity, minutes: Int) -> C
       and result.work == @work + (if activity == :pause { 0 } else { minutes })
   }
 
+  // A split is begun by a long enough pause that isn't a break, and lasts until the next break.
+  claim if activity != :pause or not @credit(rules, minutes).is_break {
+    result.has_first_part
+      == (@has_first_part
+        or (activity == :pause and rules.split is some(split) and minutes >= split.first))
+  }
+
   shift = @shift + minutes
   match activity {
     :driving => Counters {

@@ -55,6 +55,10 @@ pub fn Drill.day_number(self) -> Int { @attempt?.number else (@answered + 1) }
 pub fn Drill.answer(edit self, mark: Int) {
   claim @question == old @question
   claim if old @attempt is not none { identical(self, old self) }
+  claim if old @attempt is none and @question.can_mark(mark) {
+    @answered == old @answered + 1
+      and @right == old @right + (if mark == @question.answer() { 1 } else { 0 })
+  }
 
   if @attempt is not none or not @question.can_mark(mark) { return }
   attempt = Attempt { number: @answered + 1, question: @question, mark }

@@ -56,6 +56,12 @@ pub fn skills_tested(question: Question) -> List<Skill> {
 
 // Whether someone who lacks this skill would mark a wrong minute, which no other skill explains.
 pub fn exposes(question: Question, skill: Skill) -> Bool {
+  claim if result {
+    any slip in slips.that_matter(question) {
+      slip.skill() == skill and slip.mark(question) != question.answer()
+    }
+  }
+
   traps = slips.that_matter(question)
   own_marks = traps.filter(slip => slip.skill() == skill).map(slip => slip.mark(question))
   not own_marks.is_empty()
