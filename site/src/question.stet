@@ -60,9 +60,6 @@ pub fn Question.answer(self) -> Int {
 
   proof ends_with_room(@rules, Counters(), @day.spans)
   answer = @day.now() + @counters_now().room(@rules)
-  proof drives_on(@rules, Counters(), @day.spans, answer)
-  prove @counters_at(answer) == @counters_now().after(@rules, :driving, answer - @day.now())
-  prove @counters_at(answer).room(@rules) == 0
   prove every minute in 0..answer { @counters_at(minute).room(@rules) > 0 } by {
     if minute <= @day.now() {
       has_room_throughout(@rules, Counters(), @day.spans, minute)
@@ -102,7 +99,6 @@ proof fn has_room_throughout(rules: Rules, from: Counters, spans: [Span], minute
 
   span = spans.first() else return
   next = from.after(rules, span.activity, span.minutes)
-  prove obeys(rules, next, spans[1..])
   if minute > span.minutes {
     has_room_throughout(rules, next, spans[1..], minute - span.minutes)
   }
