@@ -80,3 +80,36 @@ test "a saved day that breaks its rules isn't read" {
   expect json.try_decode<Drill>(saved.replace(`"minutes":100`, `"minutes":239`)) is not none
   expect json.try_decode<Drill>(saved.replace(`"minutes":100`, `"minutes":240`)) is none
 }
+
+// A hundred days that are dealt in turn, after these results for short pauses.
+fn days_after(results: [Bool]) -> List<Drill> {
+  var start = Drill()
+  for is_right in results { start.progress.note(:short_pauses, is_right) }
+  List.filled_by(100, seed => {
+    var drill = copy start
+    drill.next_day(seed)
+    drill
+  })
+}
+
+test "a shaky skill comes up about one day in three, and a solid one seldom" {
+  expect days_after([false]).count(drill => drill.reason == :in_turn(:short_pauses)) >= 25
+  expect days_after([true, true, true]).count(drill => drill.reason == :in_turn(:short_pauses))
+    <= 10
+}
+
+test "a skill's days get longer with its streak" {
+  var drill = Drill(), totals = List<Int>()
+  for _ in 0..4 {
+    var total = 0
+    for seed in 0..20 {
+      drill.practice(:short_pauses, seed)
+      total += drill.question.day.spans.size
+    }
+
+    totals.push(total)
+    drill.progress.note(:short_pauses, true)
+  }
+
+  expect totals[0] < totals[1] < totals[2] < totals[3]
+}

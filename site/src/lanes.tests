@@ -42,6 +42,12 @@ test "a missed split is drawn as a count that never fell" {
   expect line(tab, ".wheel .believed") == "179,-140 180,-140 190,-150 230,-150 320,-240"
 }
 
+test "a shift without its pauses is drawn standing still in each" {
+  tab = open_on(question_of([load(300), pause(45), load(200), pause(50)]))
+  answer(tab, "19:35")
+  expect line(tab, ".shift .believed") == "300,-300 345,-300 545,-500 595,-500 815,-720"
+}
+
 test "the limit that was watched is tagged, and one that's switched off has no counter" {
   tab = open_on(question_of([drive(100), load(120)], rules: Rules { ..invented, daily: none }))
   answer(tab, "12:00")
@@ -50,7 +56,14 @@ test "the limit that was watched is tagged, and one that's switched off has no c
   expect tab.texts(css(".work .tag")) == ["Reached first"]
 }
 
-// The first day's strip is 630 minutes long.
+// The minute at the middle of each match, on the first day's strip, which is 630 minutes long.
+fn middles(tab: BrowserTab, selector: Str) -> List<Int> {
+  plot = tab.bounding_box(css(".plot"))
+  tab.bounding_boxes(css(selector)).map(
+    box => ((box.x + box.width / 2.0 - plot.x) / plot.width * 630.0).round().to_int_clamped(0, 630)
+  )
+}
+
 test "everything is drawn at its minute, and the pointer reads the counters there" {
   tab = open_tab("/")
   tab.resize(1280, 1000)
@@ -70,6 +83,11 @@ test "everything is drawn at its minute, and the pointer reads the counters ther
     == [0, 30, 130, 175, 255, 290, 340]
   expect bars.map(bar => (bar.width / plot.width * 630.0).round().to_int_clamped(0, 630))
     == [30, 100, 45, 80, 35, 50, 20]
+
+  expect middles(tab, ".reached") == [470, 525]
+  expect middles(tab, ".graph .pin.yours") == [550, 550, 550, 550]
+  expect middles(tab, ".credit") == [152, 272]
+  expect middles(tab, ".hour") == List.filled_by(11, hour => 60 * hour)
 
   tab.point_at(css(".wheel .graph"), plot.width * 270.0 / 630.0, 20.0)
   expect tab.texts(css(".probe"))

@@ -14,6 +14,8 @@ test "answered days are listed, newest first" {
   answer(tab, question.day.time(question.answer()))
   expect tab.texts(css(".logbook .link")) == ["Day 2", "Day 1"]
   expect tab.texts(css(".logbook .status")) == ["Right", "Watched only work time"]
+  tab.click("Open day 2")
+  expect tab.texts(css(".past-day .eyebrow")) == ["Day 2"]
 }
 
 test "a past day is opened under the rules that it had, and leaves today's mark alone" {

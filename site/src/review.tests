@@ -76,3 +76,13 @@ test "a reload gives no second try, and nor does a second tab" {
   expect other.texts(css("#headline")) == tab.texts(css("#headline"))
   expect (saved(tab).answered, saved(tab).right) == (1, 0)
 }
+
+test "the list says what each pause counted as, once the day is answered" {
+  tab = open_tab("/")
+  answer(tab, "13:50")
+  tab.click("Read the day as a list")
+  expect tab.texts(css(".log .pause")) == [
+    "08:10–08:55 Pause 45 min, a full break",
+    "10:15–10:50 Pause 35 min, only starts a split break",
+  ]
+}

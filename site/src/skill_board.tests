@@ -1,4 +1,6 @@
+import json
 import test_tabs { css, open_tab }
+import ./drill { Drill }
 import ./helpers { drive, load, question_of }
 import ./rules { Rules, invented }
 import ./verdict { exposes }
@@ -38,6 +40,13 @@ test "watching only one limit is charged to the limit that was missed" {
   answer(tab, "14:45")
   expect tab.texts(css(".shaky h3")) == ["Wheel time"]
   expect tab.texts(css(".last-slip")) == ["Last slip: watched only work time"]
+
+  // Wheel time has 30 minutes left at 10:00, and the shift runs to 12:00.
+  rules = Rules { ..invented, shift: 360 }
+  question = question_of([drive(210), load(30)], rules: rules)
+  tab.store(:local, "drill", json.encode(Drill { ..saved(tab), question, attempt: none }))
+  answer(tab, "12:00")
+  expect tab.texts(css(".last-slip")) == ["Last slip: watched only shift length"]
 }
 
 expect [in_a_list(["a"]), in_a_list(["a", "b"]), in_a_list(["a", "b", "c"])]
