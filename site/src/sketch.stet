@@ -42,14 +42,7 @@ fn next_span(rules: Rules, counters: Counters, last: Activity?, pace: Pace, edit
   activity = next_activity(last, pace, edit rng)
   minutes = match activity {
     :driving => fives(rules.wheel / 7, min(rules.wheel * 3 / 5, until_break - 10), edit rng)
-    :loading => fives(
-      20,
-      min(
-        pace.longest_load + max(0, rules.full_break - 45),
-        (counters.left(rules, :work) else 200) - 10,
-      ),
-      edit rng,
-    )
+    :loading => load_length(rules, counters, pace, edit rng)
     :pause if rng.below(4) == 0 => break_length(rules, counters, pace, edit rng)
     :pause => short_length(rules, edit rng)
   }
@@ -65,6 +58,13 @@ fn next_activity(last: Activity?, pace: Pace, edit rng: Rng) -> Activity {
     some(:loading) => if rng.below(4) == 0 { :pause } else { :driving }
     some(:pause) => if wants_load and rng.below(2) == 0 { :loading } else { :driving }
   }
+}
+
+// Where breaks are long, so are loadings, or none could be taken for a break.
+fn load_length(rules: Rules, counters: Counters, pace: Pace, edit rng: Rng) -> Int {
+  longest = pace.longest_load + max(0, rules.full_break - 45)
+  work_left = counters.left(rules, :work) else return fives(20, longest, edit rng)
+  fives(20, min(longest, work_left - 10), edit rng)
 }
 
 // A pause that does clear the counters, and is often only just long enough.
