@@ -19,6 +19,8 @@ pub fn length(spans: [Span]) -> Int { spans.sum(span => Int(span.minutes)) }
 
 // Two pauses in a row would look like one, and be counted as two.
 pub fn has_whole_spans(spans: [Span]) -> Bool {
+  claim result == every i in 1..spans.size { spans[i - 1].activity != spans[i].activity }
+
   for i in 1..spans.size {
     if spans[i - 1].activity == spans[i].activity { return false }
   }

@@ -1,8 +1,11 @@
 // A day under some rules, and its answer. The brief's first two rules are proved here.
 import json { Json }
+import ./book
 import ./counters { Counters, Credit, Span }
 import ./day { Day, length }
 import ./rules { Limit, Rules }
+
+part proofs/question
 
 // A day that has already reached a limit can't be made into a question, even by editing what's
 // saved.
@@ -16,12 +19,37 @@ pub fn obeys(rules: Rules, from: Counters, spans: [Span]) -> Bool {
 }
 
 pub fn ask(rules: Rules, day: Day) -> Question? {
+  // A day is refused just if a limit is reached at some minute of its history.
+  claim (result is none)
+    == any minute in 0..=book.elapsed(day.spans) { book.is_any_reached(rules, day.spans, minute) }
+  claim if result is some(question) { question.rules == rules and question.day == day }
+
+  proof obeys_by_the_book(rules, day)
   if not obeys(rules, Counters(), day.spans) { return none }
   Question { rules, day }
 }
 
+// That goes for a question however it was made, including one that was loaded.
+pub proof fn history_obeys_the_rules(question: Question) {
+  claim every minute in 0..=book.elapsed(question.day.spans) {
+    not book.is_any_reached(question.rules, question.day.spans, minute)
+  }
+
+  obeys_by_the_book(question.rules, question.day)
+}
+
 // The counters at any minute, if the driver drives on from the end of the history.
 pub fn Question.counters_at(self, minute: Int) -> Counters {
+  claim if book.is_in_reach(@day.spans, minute) {
+    every limit: Limit {
+      result.count(limit) == book.count_at(@rules, @day.spans, limit, minute)
+    }
+  }
+
+  proof if book.is_in_reach(@day.spans, minute) {
+    agrees_all_day(@rules, [], Counters(), @day.spans, minute)
+  }
+
   Counters().at(@rules, @day.spans, minute)
 }
 
@@ -54,6 +82,10 @@ pub fn Question.answer(self) -> Int {
   // It's the earliest minute of the whole day at which any displayed limit is reached.
   claim is_at_a_limit(@rules, @counters_at(result))
   claim every minute in 0..result { is_under_every_limit(@rules, @counters_at(minute)) }
+
+  // The same holds by the book, which keeps no counters.
+  claim book.is_any_reached(@rules, @day.spans, result)
+  claim every minute in 0..result { not book.is_any_reached(@rules, @day.spans, minute) }
 
   // That comes after the history, which therefore obeys the rules, and it's on the strip.
   claim @day.now() < result < @horizon()
@@ -88,41 +120,4 @@ spec fn is_under_every_limit(rules: Rules, counters: Counters) -> Bool {
 
 spec fn is_at_a_limit(rules: Rules, counters: Counters) -> Bool {
   any limit: Limit { rules.allowance(limit) == counters.count(limit) }
-}
-
-// `obeys` looks only at the end of each span, and that's enough for every minute in between.
-proof fn has_room_throughout(rules: Rules, from: Counters, spans: [Span], minute: Int) {
-  require obeys(rules, from, spans)
-    and 0 <= minute <= length(spans)
-    and from.shift + minute <= Int.max_value()
-  claim from.at(rules, spans, minute).room(rules) > 0
-
-  span = spans.first() else return
-  next = from.after(rules, span.activity, span.minutes)
-  if minute > span.minutes {
-    has_room_throughout(rules, next, spans[1..], minute - span.minutes)
-  }
-}
-
-proof fn ends_with_room(rules: Rules, from: Counters, spans: [Span]) {
-  require obeys(rules, from, spans) and from.shift + length(spans) <= Int.max_value()
-  claim 0 < from.at(rules, spans, length(spans)).room(rules) <= rules.wheel
-
-  span = spans.first() else return
-  ends_with_room(rules, from.after(rules, span.activity, span.minutes), spans[1..])
-}
-
-// After the history, the counters are those at its end, plus the minutes driven since.
-proof fn drives_on(rules: Rules, from: Counters, spans: [Span], minute: Int) {
-  require minute > length(spans) and from.shift + minute <= Int.max_value()
-  claim from.at(rules, spans, minute)
-    == from.at(rules, spans, length(spans)).after(rules, :driving, minute - length(spans))
-
-  span = spans.first() else return
-  drives_on(
-    rules,
-    from.after(rules, span.activity, span.minutes),
-    spans[1..],
-    minute - span.minutes,
-  )
 }
