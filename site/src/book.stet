@@ -109,3 +109,32 @@ pub spec fn driven(spans: [Span]) -> Int {
 pub spec fn worked(spans: [Span]) -> Int {
   spans.sum(span => if span.activity == :pause { 0 } else { Int(span.minutes) })
 }
+
+// Cutting the day off where a span ends leaves whole spans.
+pub proof fn cut_between_spans(spans: [Span], size: Int) {
+  require 0 <= size <= spans.size
+  claim up_to(spans, elapsed(spans[..size])) == spans[..size]
+
+  if size > 0 { cut_between_spans(spans[1..], size - 1) }
+}
+
+// After the history, every counter gains a minute each minute.
+pub proof fn counts_ahead(rules: Rules, spans: [Span], limit: Limit, minute: Int) {
+  require elapsed(spans) <= minute and is_in_reach(spans, minute)
+  claim count_at(rules, spans, limit, minute)
+    == count(rules, spans, limit) + minute - elapsed(spans)
+
+  if minute == elapsed(spans) {
+    cut_between_spans(spans, spans.size)
+  } else {
+    cut_ahead(spans, minute)
+  }
+}
+
+proof fn cut_ahead(spans: [Span], minute: Int) {
+  require elapsed(spans) < minute and is_in_reach(spans, minute)
+  claim up_to(spans, minute)
+    == spans + [Span { activity: :driving, minutes: minute - elapsed(spans) }]
+
+  if spans.first() is some(first) { cut_ahead(spans[1..], minute - first.minutes) }
+}

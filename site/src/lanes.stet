@@ -37,7 +37,7 @@ view Lane(attempt: Attempt, limit: Limit, suspects: List<Slip>, edit probe: Int?
   most = question.rules.allowance(limit) else return
   deadline = question.deadline(limit) else return
   used = question.counters_now().count(limit)
-  is_first = deadline == question.answer()
+  is_first = question.first_limits().has(limit)
 
   <li class="lane {limit.name}" class.first={is_first}>
     <div class="sums">

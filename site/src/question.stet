@@ -57,14 +57,39 @@ pub fn Question.counters_now(self) -> Counters { @counters_at(@day.now()) }
 
 // What each span counted as. Driving and loading count as nothing.
 pub fn Question.credits(self) -> List<Credit> {
+  claim result.size == @day.spans.size
+  claim every i, span in @day.spans {
+    result[i] == book.credit(@rules, book.since_break(@rules, @day.spans[..i]), span)
+  }
+
   var counters = Counters(), credits = List<Credit>()
-  for span in @day.spans {
+  for i, span in @day.spans {
+    invariant agrees(@rules, counters, @day.spans[..i])
+
+    proof agrees_after(@rules, @day.spans[..i], counters, span)
     is_pause = span.activity == :pause
     credits.push(if is_pause { counters.credit(@rules, span.minutes) } else { :nothing })
     counters = counters.after(@rules, span.activity, span.minutes)
   }
 
   credits
+}
+
+// The captions and the counters' lines tell one story: wheel time and work time are back at zero
+// after a pause that's shown as a break, and no other span lowers any counter.
+pub proof fn credits_match_the_counters(question: Question, index: Int, limit: Limit) {
+  require 0 <= index < question.day.spans.size
+
+  spec before = question.counters_at(question.day.start_of(index)).count(limit)
+  spec after = question.counters_at(question.day.end_of(index)).count(limit)
+  claim if question.credits()[index].is_break and limit.is_cleared_by_break {
+    after == 0
+  } else {
+    after >= before
+  }
+
+  book.cut_between_spans(question.day.spans, index)
+  book.cut_between_spans(question.day.spans, index + 1)
 }
 
 // The last minute on the strip. It doesn't follow the answer, so it gives nothing away.
@@ -74,6 +99,23 @@ pub fn Question.can_mark(self, minute: Int) -> Bool { @day.now() <= minute <= @h
 
 // The minute at which one limit would be reached, or none if it's switched off.
 pub fn Question.deadline(self, limit: Limit) -> Int? {
+  claim (result is none) == (book.allowance(@rules, limit) is none)
+
+  // It's the earliest minute of the whole day at which this limit is reached.
+  claim if result is some(deadline) {
+    book.is_in_reach(@day.spans, deadline)
+      and book.count_at(@rules, @day.spans, limit, deadline) == book.allowance(@rules, limit)
+      and every minute in 0..deadline { not book.is_reached(@rules, @day.spans, limit, minute) }
+  }
+
+  proof history_obeys_the_rules(self)
+  prove every minute in @day.now()..=@day.now() + 24 * 60 {
+    book.count_at(@rules, @day.spans, limit, minute)
+      == book.count(@rules, @day.spans, limit) + minute - @day.now()
+  } by {
+    book.counts_ahead(@rules, @day.spans, limit, minute)
+  }
+
   @day.now() + (try @counters_now().left(@rules, limit))
 }
 
@@ -106,7 +148,32 @@ pub fn Question.answer(self) -> Int {
 
 // The limits that are reached at the answer. There's more than one only if they tie.
 pub fn Question.first_limits(self) -> List<Limit> {
+  claim every limit: Limit {
+    result.has(limit) == book.is_reached(@rules, @day.spans, limit, @answer())
+  }
+
+  claim not result.is_empty() and result.all_distinct(limit => limit)
+
   Limit.all.filter(limit => @deadline(limit) == @answer())
+}
+
+// No lane shows a stopping time before the answer, and those that are reached first show the answer
+// itself. What a lane shows as left is the time from now until then.
+pub proof fn deadlines_match_the_answer(question: Question, limit: Limit) {
+  claim question.first_limits().has(limit) == (question.deadline(limit) == question.answer())
+  claim if question.deadline(limit) is some(deadline) {
+    deadline >= question.answer()
+      and question.rules.allowance(limit)
+        == question.counters_now().count(limit) + deadline - question.day.now()
+  }
+}
+
+// A leg that's said to fit never takes the driver past a limit, and one that isn't always would.
+pub proof fn a_leg_fits_just_if_it_is_legal(question: Question) {
+  spec arrival = book.elapsed(question.day.spans) + question.day.leg.minutes
+  claim question.leg_fits(question.answer()) == every minute in 0..arrival {
+    not book.is_any_reached(question.rules, question.day.spans, minute)
+  }
 }
 
 // Whether the next leg can be driven by someone who has to stop at this minute.
