@@ -138,3 +138,22 @@ proof fn cut_ahead(spans: [Span], minute: Int) {
 
   if spans.first() is some(first) { cut_ahead(spans[1..], minute - first.minutes) }
 }
+
+// `since_break` starts just after a break, and has none in it.
+pub proof fn last_break_is_last(rules: Rules, spans: [Span], index: Int) {
+  require 0 <= index < spans.size
+
+  spec resumed = spans.size - since_break(rules, spans).size
+  spec is_break = credit(rules, since_break(rules, spans[..index]), spans[index]).is_break
+  claim if index >= resumed - 1 { is_break == (index == resumed - 1) }
+
+  if index < spans.size - 1 { last_break_is_last(rules, spans[..spans.size - 1], index) }
+}
+
+// From the last break on, spans are only added.
+pub proof fn adds_after_last_break(rules: Rules, spans: [Span], size: Int) {
+  require spans.size - since_break(rules, spans).size <= size <= spans.size
+  claim since_break(rules, spans) == since_break(rules, spans[..size]) + spans[size..]
+
+  if size < spans.size { adds_after_last_break(rules, spans[..spans.size - 1], size) }
+}

@@ -38,6 +38,16 @@ pub proof fn history_obeys_the_rules(question: Question) {
   obeys_by_the_book(question.rules, question.day)
 }
 
+// Running the counters along a day gives what the book gets by adding up its spans.
+pub proof fn counts_by_the_book(rules: Rules, spans: [Span], minute: Int) {
+  require book.is_in_reach(spans, minute) and minute <= Int.max_value()
+  claim every limit: Limit {
+    Counters().at(rules, spans, minute).count(limit) == book.count_at(rules, spans, limit, minute)
+  }
+
+  agrees_all_day(rules, [], Counters(), spans, minute)
+}
+
 // The counters at any minute, if the driver drives on from the end of the history.
 pub fn Question.counters_at(self, minute: Int) -> Counters {
   claim if book.is_in_reach(@day.spans, minute) {

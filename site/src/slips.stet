@@ -1,7 +1,8 @@
 // The ways to misread a day. Each is a small model of a dispatcher who makes just that mistake, so
 // the minute that she marks tells which one she made.
+import ./book
 import ./counters { Counters }
-import ./question { Question }
+import ./question { Question, counts_by_the_book }
 import ./rules { Limit, Rules }
 import ./skills { Skill, skill_for }
 
@@ -33,15 +34,29 @@ pub fn Slip.span(self) -> Int? {
 
 // What she believes that a counter stands at.
 pub fn Slip.count_at(self, question: Question, limit: Limit, minute: Int) -> Int {
+  claim if can_be_made(question, self) and minute == question.day.now() {
+    result == believed_count(question, self, limit)
+  }
+
+  proof book.cut_between_spans(question.day.spans, question.day.spans.size)
   count = question.counters_at(minute).count(limit)
   match self {
     :credited_pause(index) | :credited_loading(index) => {
       end = question.day.end_of(index)
       if minute < end or not limit.is_cleared_by_break { return count }
+      proof book.cut_between_spans(question.day.spans, index + 1)
+      proof if can_be_made(question, self) {
+        book.adds_after_last_break(question.rules, question.day.spans, index + 1)
+      }
+
       count - question.counters_at(end).count(limit)
     }
     :missed_split(_) => {
       rules = Rules { ..question.rules, split: none }
+      proof if minute == question.day.now() {
+        counts_by_the_book(rules, question.day.spans, minute)
+      }
+
       Counters().at(rules, question.day.spans, minute).count(limit)
     }
     :stopped_shift_clock if limit == :shift => count - minutes_paused(question, minute)
@@ -51,6 +66,14 @@ pub fn Slip.count_at(self, question: Question, limit: Limit, minute: Int) -> Int
 
 // The minute that she marks. If she thinks that a limit has passed already, that's now.
 pub fn Slip.mark(self, question: Question) -> Int {
+  // It's the earliest minute at which, by her own reckoning, a limit that she watches is reached.
+  claim if can_be_made(question, self) {
+    (any limit: Limit { believed_deadline(question, self, limit) == result })
+      and every limit: Limit {
+        if believed_deadline(question, self, limit) is some(deadline) { result <= deadline }
+      }
+  }
+
   now = question.day.now()
   limits: List<Limit> = if self is :overlooked(_, watched) {
     [watched]
@@ -72,6 +95,16 @@ pub fn that_matter(question: Question) -> List<Slip> {
     slip.mark(question) != question.answer() and slip.mark(question) <= question.horizon()
   }
 
+  // Each of them could be made on this day, and no other such slip is left out.
+  claim every slip in result { can_be_made(question, slip) }
+  claim every slip: Slip {
+    if can_be_made(question, slip)
+        and slip.mark(question) != question.answer()
+        and slip.mark(question) <= question.horizon() {
+      result.has(slip)
+    }
+  }
+
   (answer, horizon) = (question.answer(), question.horizon())
   (break_slips(question) + limit_slips(question)).filter(slip => {
     mark = slip.mark(question)
@@ -79,12 +112,68 @@ pub fn that_matter(question: Question) -> List<Slip> {
   })
 }
 
-// Only the last break, and what follows it, bears on the counters now.
+// Whether the day has what it takes to make this slip. Only the last break, and what follows it,
+// bears on the counters now.
+pub spec fn can_be_made(question: Question, slip: Slip) -> Bool {
+  (rules, spans) = (question.rules, question.day.spans)
+  resumed = spans.size - book.since_break(rules, spans).size
+  match slip {
+    :credited_pause(index) => resumed <= index < spans.size and spans[index].activity == :pause
+    :credited_loading(index) => resumed <= index < spans.size
+      and spans[index].activity == :loading
+      and spans[index].minutes >= rules.full_break
+    :missed_split(index) => 0 <= index == resumed - 1 and spans[index].minutes < rules.full_break
+    :stopped_shift_clock => true
+    :overlooked(missed, watched) =>
+      question.first_limits().has(missed) and book.allowance(rules, watched) is not none
+  }
+}
+
+// What she has on a counter now, by the book as she misreads it.
+pub spec fn believed_count(question: Question, slip: Slip, limit: Limit) -> Int {
+  require can_be_made(question, slip)
+
+  (rules, spans) = (question.rules, question.day.spans)
+  match (slip, limit) {
+    (:credited_pause(index) | :credited_loading(index), :wheel) => book.driven(spans[index + 1..])
+    (:credited_pause(index) | :credited_loading(index), :work) => book.worked(spans[index + 1..])
+    (:missed_split(_), _) => book.count(Rules { ..rules, split: none }, spans, limit)
+    (:stopped_shift_clock, :shift) => book.worked(spans)
+    else => book.count(rules, spans, limit)
+  }
+}
+
+// When she expects a limit to be reached, or none if it's switched off or she doesn't watch it.
+pub spec fn believed_deadline(question: Question, slip: Slip, limit: Limit) -> Int? {
+  require can_be_made(question, slip)
+
+  if slip is :overlooked(_, watched) and watched != limit { return none }
+  left = (try book.allowance(question.rules, limit)) - believed_count(question, slip, limit)
+  book.elapsed(question.day.spans) + max(0, left)
+}
+
 fn break_slips(question: Question) -> List<Slip> {
+  claim every slip: Slip {
+    result.has(slip) == (slip.span() is not none and can_be_made(question, slip))
+  }
+
   credits = question.credits()
   last_break = credits.find_last_where(credit => credit.is_break) else -1
+  spec resumed = credits.size - book.since_break(question.rules, question.day.spans).size
+  prove every i in max(0, resumed - 1)..credits.size {
+    credits[i].is_break == (i == resumed - 1)
+  } by {
+    book.last_break_is_last(question.rules, question.day.spans, i)
+  }
+
+  prove last_break == resumed - 1
+
   var slips = List<Slip>()
   for index, span in question.day.spans {
+    invariant every slip: Slip {
+      slips.has(slip) == (slip.span() is some(at) and at < index and can_be_made(question, slip))
+    }
+
     if index == last_break and credits[index] == :second_part { slips.push(:missed_split(index)) }
     if index <= last_break { continue }
     if span.activity == :pause { slips.push(:credited_pause(index)) }
@@ -97,9 +186,20 @@ fn break_slips(question: Question) -> List<Slip> {
 }
 
 fn limit_slips(question: Question) -> List<Slip> {
+  claim every slip: Slip {
+    result.has(slip) == (slip.span() is none and can_be_made(question, slip))
+  }
+
   var slips = List<Slip>()
-  for missed in question.first_limits() {
-    for watched in question.rules.limits() { slips.push(:overlooked(missed, watched)) }
+  for i, missed in question.first_limits() {
+    invariant every slip: Slip {
+      slips.has(slip)
+        == (slip is :overlooked(a, b)
+          and question.first_limits()[..i].has(a)
+          and question.rules.limits().has(b))
+    }
+
+    slips.append(question.rules.limits().map(watched => Slip.overlooked(missed, watched)))
   }
 
   slips.push(:stopped_shift_clock)
@@ -107,8 +207,15 @@ fn limit_slips(question: Question) -> List<Slip> {
 }
 
 fn minutes_paused(question: Question, until: Int) -> Int {
+  claim if until == question.day.now() { result == until - book.worked(question.day.spans) }
+
   var paused = 0, start = 0
-  for span in question.day.spans {
+  for i, span in question.day.spans {
+    invariant start == book.elapsed(question.day.spans[..i])
+    invariant if until == question.day.now() {
+      paused == start - book.worked(question.day.spans[..i])
+    }
+
     if span.activity == :pause { paused += (until - start).clamp(0, span.minutes) }
     start += span.minutes
   }
