@@ -32,6 +32,13 @@ pub fn Slip.span(self) -> Int? {
   }
 }
 
+// Whether the span or the limit that the slip names is on this day's strip.
+pub fn Slip.is_about(self, question: Question) -> Bool {
+  if self is :overlooked(_, watched) { return question.rules.allowance(watched) is not none }
+  index = @span() else return true
+  0 <= index < question.day.spans.size
+}
+
 // What she believes that a counter stands at.
 pub fn Slip.count_at(self, question: Question, limit: Limit, minute: Int) -> Int {
   claim if can_be_made(question, self) and minute == question.day.now() {
@@ -66,6 +73,9 @@ pub fn Slip.count_at(self, question: Question, limit: Limit, minute: Int) -> Int
 
 // The minute that she marks. If she thinks that a limit has passed already, that's now.
 pub fn Slip.mark(self, question: Question) -> Int {
+  require @is_about(question)
+  claim never panics except ["deep recursion"]
+
   // It's the earliest minute at which, by her own reckoning, a limit that she watches is reached.
   claim if can_be_made(question, self) {
     (any limit: Limit { believed_deadline(question, self, limit) == result })
