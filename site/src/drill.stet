@@ -6,7 +6,7 @@ import ./counters { Span }
 import ./day { Day, Leg }
 import ./question { Question }
 import ./rules { Rules, invented }
-import ./skills { Progress, Record, Skill }
+import ./skills { Progress, Record, Skill, gains }
 import ./verdict { Verdict, judge, skills_tested }
 
 pub const attempts_kept = 50
@@ -60,6 +60,41 @@ pub fn Drill.answer(edit self, mark: Int) {
       and @right == old @right + (if mark == @question.answer() { 1 } else { 0 })
   }
 
+  claim if not @question.can_mark(mark) { identical(self, old self) }
+
+  // The mark is put on show and in the logbook, from which only the oldest day can drop out.
+  claim if old @attempt is none and @question.can_mark(mark) {
+    @attempt is some(attempt)
+      and attempt.mark == mark
+      and attempt.number == @answered
+      and @log == (old @log)[if (old @log).size < attempts_kept { 0 } else { 1 }..] + [attempt]
+  }
+
+  claim if old @attempt is none and @question.can_mark(mark) {
+    is_learned(old @progress, @progress, @question, mark)
+  }
+
+  // Whatever the verdicts say, a wrong answer changes one skill at most, and never for the better.
+  claim if mark != @question.answer() {
+    every skill: Skill {
+      if @progress.record(skill) != old @progress.record(skill) {
+        @progress.record(skill).standing() == :shaky and every other: Skill {
+          other == skill or @progress.record(other) == old @progress.record(other)
+        }
+      }
+    }
+  }
+
+  // Nor does a right answer ever make a skill shaky, or cost one its standing as solid.
+  claim if mark == @question.answer() {
+    every skill: Skill {
+      (@progress.record(skill).standing() != :shaky
+          or old @progress.record(skill).standing() == :shaky)
+        and (@progress.record(skill).standing() == :solid
+          or old @progress.record(skill).standing() != :solid)
+    }
+  }
+
   if @attempt is not none or not @question.can_mark(mark) { return }
   attempt = Attempt { number: @answered + 1, question: @question, mark }
   learn(edit @progress, attempt)
@@ -72,7 +107,26 @@ pub fn Drill.answer(edit self, mark: Int) {
 
 // A right answer counts for each skill that the day tested. A wrong one counts against a skill only
 // if that alone explains it.
+spec fn is_learned(before: Progress, after: Progress, question: Question, mark: Int) -> Bool {
+  is_right = mark == question.answer()
+  every skill: Skill {
+    counts = if is_right {
+      skills_tested(question).has(skill)
+    } else {
+      judge(question, mark).blamed()?.skill() == skill
+    }
+
+    if counts {
+      gains(before.record(skill), after.record(skill), is_right)
+    } else {
+      after.record(skill) == before.record(skill)
+    }
+  }
+}
+
 fn learn(edit progress: Progress, attempt: Attempt) {
+  claim is_learned(old progress, progress, attempt.question, attempt.mark)
+
   match attempt.verdict() {
     :right => for skill in skills_tested(attempt.question) { progress.note(skill, true) }
     :slipped(slip) => progress.note(slip.skill(), false)

@@ -40,6 +40,20 @@ pub fn is_reset(skill: Skill, before: Rules, after: Rules) -> Bool {
   Rule.all.any(rule => depends_on(skill, rule) and before.differs(after, rule))
 }
 
+// The same, by the rules' own numbers, so that a slip in the table or in `differs` can't lose a
+// record that's still good or keep one that's stale.
+pub proof fn what_resets_each_skill(before: Rules, after: Rules) {
+  spec is_new_break = before.full_break != after.full_break
+  spec is_new_split = before.split != after.split
+  claim is_reset(:short_pauses, before, after) == (is_new_break or is_new_split)
+  claim is_reset(:split_breaks, before, after) == is_new_split
+  claim is_reset(:loading, before, after) == is_new_break
+  claim is_reset(:wheel, before, after) == (before.wheel != after.wheel)
+  claim is_reset(:work, before, after) == (before.work != after.work)
+  claim is_reset(:daily, before, after) == (before.daily != after.daily)
+  claim is_reset(:shift, before, after) == (before.shift != after.shift)
+}
+
 pub const results_kept = 8
 pub const passes_for_solid = 3
 
@@ -61,9 +75,21 @@ pub fn Record.streak(self) -> Int {
 }
 
 pub fn Record.standing(self) -> Standing {
+  // A skill is solid after three right answers in a row, and shaky from a slip until then.
+  spec size = @results.size
+  claim (result == :solid) == (size >= 3 and every i in size - 3..size { @results[i] })
+  claim (result == :shaky) == any i in max(0, size - 3)..size { not @results[i] }
+  claim (result == :untested) == (size == 0)
+
   if @results.is_empty() { return :untested }
   if @streak() >= passes_for_solid { return :solid }
   if @results.has(false) { :shaky } else { :learning }
+}
+
+// Whether `after` is `before` with one more result. Only the oldest may have gone to make room.
+pub spec fn gains(before: Record, after: Record, is_right: Bool) -> Bool {
+  dropped = if before.results.size < results_kept { 0 } else { 1 }
+  after.results == before.results[dropped..] + [is_right]
 }
 
 pub data Progress is Json { records: Map<Skill, Record> = Map() }
@@ -72,6 +98,7 @@ pub fn Progress.record(self, skill: Skill) -> Record { @records.get(skill) else 
 
 pub fn Progress.note(edit self, skill: Skill, is_right: Bool) {
   claim @record(skill).results.last() == is_right
+  claim gains(old @record(skill), @record(skill), is_right)
   claim every other: Skill { other == skill or @record(other) == old @record(other) }
 
   var results = @record(skill).results
