@@ -3,7 +3,7 @@ import random { Rng }
 import ./counters { Span }
 import ./day { Day, Leg }
 import ./question { Question, ask }
-import ./rules { Rules }
+import ./rules { Rules, invented }
 import ./sketch
 import ./skills { Skill }
 import ./slips
@@ -45,8 +45,14 @@ pub fn can_build(rules: Rules, skill: Skill) -> Bool {
   build(rules, skill, fewest_spans, 0) is not none
 }
 
+// The compiler runs this search, so a builder that found nothing wouldn't get past the proof.
+const buildable_at_start = Skill.all.filter(skill => can_build(invented, skill))
+
+pub proof fn every_skill_can_be_built_at_start(skill: Skill) { claim buildable_at_start.has(skill) }
+
 pub fn deal(rules: Rules, skill: Skill, size: Int, seed: Int) -> Question? {
   claim if result is some(question) { question.rules == rules and exposes(question, skill) }
+  claim if can_build(rules, skill) { result is not none }
 
   build(rules, skill, size, seed) else build(rules, skill, fewest_spans, 0)
 }

@@ -1,13 +1,14 @@
 // The whole drill as one value: the day on show, the skills, and the days already answered.
 import json { Json }
 import random { Rng }
-import ./builder
+import ./builder { can_build }
 import ./counters { Span }
 import ./day { Day, Leg }
 import ./question { Question }
 import ./rules { Rules, invented }
 import ./skills { Progress, Record, Skill, gains }
-import ./verdict { Verdict, judge, skills_tested }
+import ./slips { Slip }
+import ./verdict { Verdict, exposes, judge, skills_tested }
 
 pub const attempts_kept = 50
 
@@ -137,12 +138,27 @@ fn learn(edit progress: Progress, attempt: Attempt) {
 // Deals the next day. After a slip, that's a day on which the same slip matters.
 pub fn Drill.next_day(edit self, seed: Int) {
   claim @question.rules == old @question.rules and @progress == old @progress
+  claim has_fresh_day(old self, self)
+
+  // If a day can be built for a slip that she may have made, it's one of those.
+  claim if old @attempt is some(attempt)
+      and attempt.verdict().suspects().any(slip => can_build(@question.rules, slip.skill())) {
+    attempt.verdict().suspects().any(slip => @reason == :after_slip(slip.skill()))
+  }
 
   var rng = random.new(seed)
-  suspects = @attempt.map(attempt => attempt.verdict().suspects()) else []
-  if rng.choice(suspects) is some(slip)
-      and deal(@question.rules, @progress, slip.skill(), edit rng) is some(question) {
-    return @show(question, :after_slip(slip.skill()))
+  var untried: List<Slip> = @attempt.map(attempt => attempt.verdict().suspects()) else []
+  spec suspects = untried
+  while not untried.is_empty() {
+    invariant every slip in untried { suspects.has(slip) }
+    invariant every slip in suspects {
+      untried.has(slip) or not can_build(@question.rules, slip.skill())
+    }
+
+    skill = untried.remove(rng.below(untried.size)).skill()
+    if deal(@question.rules, @progress, skill, edit rng) is some(question) {
+      return @show(question, :after_slip(skill))
+    }
   }
 
   (question, reason) = deal_in_turn(@question.rules, @progress, edit rng)
@@ -152,6 +168,8 @@ pub fn Drill.next_day(edit self, seed: Int) {
 // Deals a day for a skill that the trainee has picked, if the rules allow one.
 pub fn Drill.practice(edit self, skill: Skill, seed: Int) {
   claim @question.rules == old @question.rules and @progress == old @progress
+  claim (has_fresh_day(old self, self) and @reason == :chosen(skill))
+    or (not can_build(@question.rules, skill) and identical(self, old self))
 
   var rng = random.new(seed)
   if deal(@question.rules, @progress, skill, edit rng) is some(question) {
@@ -173,7 +191,11 @@ pub fn Drill.change_rules(edit self, rules: Rules, seed: Int) {
       })
   }
 
-  claim if rules == old @question.rules { identical(self, old self) }
+  claim if rules == old @question.rules {
+    identical(self, old self)
+  } else {
+    has_fresh_day(old self, self)
+  }
 
   if rules == @question.rules { return }
   @progress.follow_change(@question.rules, rules)
@@ -184,9 +206,30 @@ pub fn Drill.change_rules(edit self, rules: Rules, seed: Int) {
 
 // Forgets the skills and the log, and keeps the rules.
 pub fn Drill.start_over(edit self, seed: Int) {
+  claim @question.rules == old @question.rules and @attempt is none
+  claim @log.is_empty() and @answered == 0 and @right == 0
+  claim every skill: Skill { @progress.record(skill) == Record {} }
+
   rules = @question.rules
   self = Drill()
   @change_rules(rules, seed)
+}
+
+// Whether a day that suits its reason is waiting for a mark, with the score and the logbook kept.
+spec fn has_fresh_day(before: Drill, after: Drill) -> Bool {
+  after.attempt is none
+    and suits(after.question, after.reason)
+    and after.log == before.log
+    and after.answered == before.answered
+    and after.right == before.right
+}
+
+// A day exposes the skill that it was dealt for, and is only dealt for none if none can be built.
+spec fn suits(question: Question, reason: Reason) -> Bool {
+  match reason {
+    :after_slip(skill) | :chosen(skill) | :in_turn(skill) => exposes(question, skill)
+    :opening => every skill: Skill { not can_build(question.rules, skill) }
+  }
 }
 
 fn Drill.show(edit self, take question: Question, reason: Reason) {
@@ -195,7 +238,8 @@ fn Drill.show(edit self, take question: Question, reason: Reason) {
 
 // Days get longer as a skill's streak does.
 fn deal(rules: Rules, progress: Progress, skill: Skill, edit rng: Rng) -> Question? {
-  claim if result is some(question) { question.rules == rules }
+  claim if result is some(question) { question.rules == rules and exposes(question, skill) }
+  claim if can_build(rules, skill) { result is not none }
 
   size = 5 + 2 * min(progress.record(skill).streak(), 3)
   builder.deal(rules, skill, size, 1 + rng.below(1_000_000_000))
@@ -203,12 +247,14 @@ fn deal(rules: Rules, progress: Progress, skill: Skill, edit rng: Rng) -> Questi
 
 // Picks a skill by chance, with the shaky ones likeliest, and passes over any that can't be built.
 fn deal_in_turn(rules: Rules, progress: Progress, edit rng: Rng) -> (Question, Reason) {
-  claim result.0.rules == rules
+  claim result.0.rules == rules and suits(result.0, result.1)
 
   var untried: List<Skill> = Skill.all
-  while rng.weighted(untried.map(skill => F64(progress.record(skill).standing().weight)))
-      is some(index) {
-    skill = untried.remove(index)
+  while not untried.is_empty() {
+    invariant every skill: Skill { untried.has(skill) or not can_build(rules, skill) }
+
+    weights = untried.map(skill => F64(progress.record(skill).standing().weight))
+    skill = untried.remove(rng.weighted(weights) else panic("every standing has some weight"))
     if deal(rules, progress, skill, edit rng) is some(question) {
       return (question, :in_turn(skill))
     }

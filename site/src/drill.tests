@@ -1,3 +1,4 @@
+import ./helpers { drive, load, pause, question_of }
 import ./slips
 import ./verdict { exposes }
 
@@ -38,6 +39,20 @@ test "the day after a slip is built for that slip" (seed: u32) {
   drill.next_day(seed)
   expect drill.reason == :after_slip(:short_pauses) and exposes(drill.question, :short_pauses)
   expect drill.attempt is none and drill.day_number() == 2
+}
+
+test "after an unclear mark, a suspect that no day is found for gives way to another" {
+  // Crediting the pause or the loading, and watching only wheel time, all lead to minute 550.
+  rules = Rules { ..invented, work: 480 }
+  var drill = Drill { question: question_of([load(300), pause(10), drive(60)], rules: rules) }
+  drill.answer(550)
+  expect judge(drill.question, 550).suspects().map(slip => slip.skill())
+    == [:loading, :short_pauses, :work]
+
+  // Under these rules, the search finds a day for work time only from some seeds.
+  expect not can_build(rules, :work)
+  drill.next_day(each(0..30))
+  expect drill.reason is :after_slip(:loading | :short_pauses | :work)
 }
 
 test "a trainee with one bad habit is found out, and cleared of the others" {
