@@ -46,7 +46,7 @@ view Diagnosis(attempt: Attempt) {
     match verdict {
       :unclear(_) => <p>
         <b>"{explain.finding(attempt)}. "</b>
-        "None is held against you, and the next day will check one of them."
+        "None is held against you, and the next day checks one of them if the rules allow."
       </p>
       :unexplained => <p>
         <b>"{explain.finding(attempt)}. "</b>

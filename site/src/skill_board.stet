@@ -51,14 +51,14 @@ pub view SkillBoard() {
 }
 
 fn findings(progress: Progress, drillable: [Skill]) -> Text {
-  if drillable.is_empty() {
-    return "These rules leave no skill to drill. Try longer limits."
+  shaky = Skill.all.filter(skill => progress.record(skill).standing() == :shaky)
+  if not shaky.is_empty() {
+    caveat = if shaky.all(skill => drillable.has(skill)) { "" } else { ", where your rules allow" }
+    return "Watch out for {in_a_list(shaky.map(skill => skill.habit))}. More days are built on which that matters{caveat}."
   }
 
-  habits =
-    drillable.filter(skill => progress.record(skill).standing() == :shaky).map(skill => skill.habit)
-  if not habits.is_empty() {
-    return "Watch out for {in_a_list(habits)}. More days are built on which that matters."
+  if drillable.is_empty() {
+    return "These rules leave no skill to drill. Try longer limits."
   }
 
   if drillable.all(skill => progress.record(skill).standing() == :solid) {
@@ -84,18 +84,21 @@ table tone(standing: Standing) -> Literal {
 view SkillCard(skill: Skill, record: Record, last_slip: Slip?, is_drillable: Bool, on.practice) {
   <li
     class="skill-{skill.name}"
-    class.shaky={is_drillable and record.standing() == :shaky}
+    class.shaky={record.standing() == :shaky}
     class.idle={not is_drillable}
   >
     <h3>{skill.title}</h3>
-    if not is_drillable {
-      <p>"No day was found that tests this under your rules."</p>
-    } else {
+    // A record is shown even while it can't be practiced, or it would seem to have been reset.
+    if is_drillable or record.standing() != :untested {
       <span class="badge {tone(record.standing())}">{record.standing().title}</span>
       <Results results={record.results}/>
       if record.standing() == :shaky and last_slip is some(slip) {
         <p class="last-slip">"Last slip: {explain.slip_title(slip).lower_ascii()}"</p>
       }
+    }
+    if not is_drillable {
+      <p>"No day was found to practice this under your rules."</p>
+    } else {
       <button
         class="small"
         aria-label="Practice {skill.title.lower_ascii()}"

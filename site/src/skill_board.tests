@@ -67,6 +67,20 @@ test "a skill that the rules give nothing to do can't be practiced" {
   expect tab.count(css(".skills li button")) == 6
 }
 
+test "a record stays on show when a change to another rule leaves its skill no days" {
+  tab = open_tab("/")
+  answer(tab, "14:45")
+  tab.click("Edit rules")
+  tab.type("Work time", "3h")
+  tab.click("Save rules")
+  expect tab.texts(css(".idle h3")) == ["Wheel time"]
+  expect tab.texts(css(".skill-wheel .badge")) == ["Shaky"]
+  expect tab.count(css(".skill-wheel button")) == 0
+  expect tab.texts(css("#findings")) == [
+    "Watch out for losing track of wheel time. More days are built on which that matters, where your rules allow.",
+  ]
+}
+
 test "starting over asks first" {
   tab = open_tab("/")
   answer(tab, "13:50")
