@@ -8,7 +8,7 @@ pub view Asking(question: Question, number: Int, on.answer: Int) {
   // The strip writes its marks into the field, so the two always agree.
   var typed = ""
   var has_tried = false
-  live mark = read_mark(question, @typed)
+  live mark = question.read_mark(@typed)
 
   fn set_mark(minute: Int?) {
     @typed = minute.map(it => question.day.time(it)) else ""
@@ -76,11 +76,6 @@ pub view Asking(question: Question, number: Int, on.answer: Int) {
     <button class="primary">"Check and show counters"</button>
   </form>
   <Log question={question}/>
-}
-
-fn read_mark(question: Question, typed: Str) -> Int? {
-  minute = try question.day.read_time(typed)
-  if question.can_mark(minute) { minute } else { none }
 }
 
 // What a mark means for the leg, whether or not it's right.

@@ -1,4 +1,9 @@
 import test_tabs { css, open_tab }
+import ./day { Day }
+import ./helpers { drive, load, pause, question_of }
+import ./question { Question }
+import ./rules { Rules, invented }
+import ./visits { answer, open_on, saved }
 
 with test_tabs
 
@@ -33,6 +38,30 @@ test "the keys move the mark, and keep it on the strip" {
     tab.press_in(marker, keys)
     expect tab.value("Must stop at") == time
   }
+}
+
+test "the keys carry the mark across midnight, and Enter checks it" {
+  late = question_of([drive(100), load(20)])
+  tab = open_on(Question { ..late, day: Day { ..late.day, clock_in: 21 * 60 + 39 } })
+  for (keys, time) in [
+    ("pageup", "00:09"), ("pagedown", "23:39"), ("end", "04:09"), ("shift+left", "04:08"),
+    ("down", "04:03"), ("up", "04:08"),
+  ] {
+    tab.press_in(marker, keys)
+    expect tab.value("Must stop at") == time
+  }
+
+  tab.press_in(marker, "enter")
+  expect tab.texts(css("#headline")) == ["Ana must stop at 01:59, 2h09 before your mark."]
+}
+
+test "on the longest strip that there can be, a time names one minute" {
+  rules = Rules { ..invented, wheel: 480, work: none, daily: none, shift: none }
+  tab = open_on(question_of([load(860), pause(40)], rules: rules))
+  answer(tab, each("05:31", "06:00", "20:59"))
+  expect tab.texts(css("#call.danger")) == ["Mark the strip, or type a time from 21:00 to 05:30."]
+  answer(tab, "05:00")
+  expect (saved(tab).attempt?.mark, saved(tab).right) == (23 * 60, 1)
 }
 
 test "a drag moves the mark in fives until it's let go" {

@@ -20,6 +20,8 @@ pub fn short_length(minutes: Int) -> Text { length(minutes).replace(" min", "m")
 
 // Reads a time of day as someone might type it: "13:50", "13.50", "1350" or "950".
 pub fn read_time(text: Str) -> Int? {
+  claim if result is some(minute) { 0 <= minute < 24 * 60 }
+
   typed = text.trim().replace(".", ":")
   (hours, minutes) = match typed.cut(':') {
     (before, some(after)) => (before, after)
@@ -31,6 +33,10 @@ pub fn read_time(text: Str) -> Int? {
   if hours.size > 2 or minutes.size != 2 { return none }
   (hour, minute) = (try hours.parse_digits(10), try minutes.parse_digits(10))
   if hour < 24 and minute < 60 { hour * 60 + minute } else { none }
+}
+
+pub proof fn a_time_reads_back(minute: Int) {
+  claim read_time(time(minute)) == minute.floor_mod(24 * 60)
 }
 
 // Reads a length such as "4h30", "4:30", "4h" or "45 min". A bare number counts in `unit` minutes.

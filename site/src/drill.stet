@@ -4,7 +4,7 @@ import random { Rng }
 import ./builder { can_build }
 import ./counters { Span }
 import ./day { Day, Leg }
-import ./question { Question }
+import ./question { Question, every_mark_can_be_typed }
 import ./rules { Rules, invented }
 import ./skills { Progress, Record, Skill, gains }
 import ./slips { Slip }
@@ -104,6 +104,19 @@ pub fn Drill.answer(edit self, mark: Int) {
   if @log.size >= attempts_kept { _ = @log.remove(0) }
   @log.push(attempt)
   @attempt = attempt
+}
+
+// Whatever the day, typing the time that the page gives as its answer is taken, and scored as
+// right.
+pub fn the_answer_can_be_typed(drill: Drill) -> Bool {
+  require drill.attempt is none
+  claim result
+
+  var after = copy drill
+  typed = drill.question.day.time(drill.question.answer())
+  proof every_mark_can_be_typed(drill.question, drill.question.answer())
+  after.answer(drill.question.read_mark(typed) else return false)
+  after.attempt?.is_right() == true and after.right == drill.right + 1
 }
 
 // A right answer counts for each skill that the day tested. A wrong one counts against a skill only

@@ -1,6 +1,7 @@
 // A day under some rules, and its answer. The brief's first two rules are proved here.
 import json { Json }
 import ./book
+import ./clock
 import ./counters { Counters, Credit, Span }
 import ./day { Day, length }
 import ./rules { Limit, Rules }
@@ -106,6 +107,25 @@ pub proof fn credits_match_the_counters(question: Question, index: Int, limit: L
 pub fn Question.horizon(self) -> Int { @day.now() + @rules.wheel + 30 }
 
 pub fn Question.can_mark(self, minute: Int) -> Bool { @day.now() <= minute <= @horizon() }
+
+// The minute on the strip that a typed time names, if any.
+pub fn Question.read_mark(self, typed: Str) -> Int? {
+  claim if result is some(minute) {
+    @can_mark(minute) and clock.read_time(typed) == (@day.clock_in + minute) % (24 * 60)
+  }
+
+  minute = try @day.read_time(typed)
+  if @can_mark(minute) { minute } else { none }
+}
+
+// Typing what the clock shows at a minute of the strip marks that very minute, past midnight too.
+// So no two of its minutes have the same time.
+pub proof fn every_mark_can_be_typed(question: Question, minute: Int) {
+  require question.can_mark(minute)
+  claim question.read_mark(question.day.time(minute)) == minute
+
+  clock.a_time_reads_back(question.day.clock_in + minute)
+}
 
 // The minute at which one limit would be reached, or none if it's switched off.
 pub fn Question.deadline(self, limit: Limit) -> Int? {
