@@ -1,6 +1,7 @@
 import icons { Icon }
 import widgets/dialog
 import ./asking { Asking }
+import ./drill { Drill }
 import ./explain
 import ./logbook { Logbook }
 import ./review { Review }
@@ -9,6 +10,10 @@ import ./rule_editor { RuleEditor }
 import ./rules { Rules }
 import ./session
 import ./skill_board { SkillBoard }
+
+// No control forgets the trainee's results unless she has just agreed to it.
+claim before session.start_over() { dialog.confirm returned true }
+claim never uses Drill.start_over except [session.start_over]
 
 view Page() {
   <header class="masthead">

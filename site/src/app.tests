@@ -1,7 +1,7 @@
 import json
 import test_tabs { css, open_tab }
 import ./builder
-import ./drill { Drill }
+import ./drill { showing }
 import ./helpers { drive, load, pause, question_of }
 import ./rules { invented }
 import ./visits { answer, open_on, saved }
@@ -67,7 +67,7 @@ test "random use breaks nothing, before or after an answer" {
 test "a mark from a tab that has fallen behind isn't taken for another day" {
   tab = open_tab("/")
   tab.type("Must stop at", "13:50")
-  newer = Drill { question: question_of([drive(100), pause(40), drive(200), load(20)]) }
+  newer = showing(Drill(), question_of([drive(100), pause(40), drive(200), load(20)]))
   tab.store(:local, "drill", json.encode(newer), is_heard: false)
   tab.click("Check and show counters")
   expect saved(tab) == newer and tab.is_visible("When must Ana stop?")

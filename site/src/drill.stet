@@ -22,21 +22,38 @@ pub data Attempt is Json { number: Size, question: Question, mark: Int }
 pub fn Attempt.verdict(self) -> Verdict { judge(@question, @mark) }
 pub fn Attempt.is_right(self) -> Bool { @mark == @question.answer() }
 
-pub data Drill is Json {
+// Other files can only change it through its methods, so their claims cover the whole page.
+pub type Drill {
   // The rules in force are the question's own, so the two can't disagree.
-  question: Question,
-  reason: Reason = :opening,
+  pub readonly question: Question,
+  pub readonly reason: Reason = :opening,
   // This is none until the question is answered.
-  attempt: Attempt? = none,
-  progress: Progress = Progress {},
+  pub readonly attempt: Attempt? = none,
+  pub readonly progress: Progress = Progress {},
   // The latest attempts, oldest first.
-  log: List<Attempt> = [],
-  answered: Size = 0,
-  right: Size = 0,
+  pub readonly log: List<Attempt> = [],
+  pub readonly answered: Size = 0,
+  pub readonly right: Size = 0,
 } where attempt is none or attempt?.question == question
+  // Apart from an answer and starting over, nothing touches a skill unless it changes a rule that
+  // the skill depends on. That goes for methods that are added later too. `show` is one private
+  // step of the others, which answer for it.
+  claim every method except [answer, start_over, show] { follows_rules(old self, self) }
+
+pub Drill is Json
+
+spec fn follows_rules(before: Drill, after: Drill) -> Bool {
+  every skill: Skill {
+    is_stale = skills.is_reset(skill, before.question.rules, after.question.rules)
+    after.progress.record(skill)
+      == (if is_stale { Record {} } else { before.progress.record(skill) })
+  }
+}
 
 // Everyone's first day has one real break, and one pause that's five minutes short of another.
 pub fn Drill.new() -> Drill {
+  claim result.question.rules == invented
+
   spans = [
     Span { activity: :loading, minutes: 30 },
     Span { activity: :driving, minutes: 100 },

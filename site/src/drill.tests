@@ -6,6 +6,11 @@ import ./verdict { exposes }
 const first_answer = 470
 const first_short_pause_mark = 550
 
+// For the page tests, which can't build a Drill themselves.
+pub fn showing(drill: Drill, question: Question) -> Drill {
+  Drill { ..drill, question, attempt: none }
+}
+
 fn results(drill: Drill) -> List<(Skill, List<Bool>)> {
   Skill.all
     .map(skill => (skill, drill.progress.record(skill).results))

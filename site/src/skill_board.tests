@@ -1,6 +1,6 @@
 import json
 import test_tabs { css, open_tab }
-import ./drill { Drill }
+import ./drill { showing }
 import ./helpers { drive, load, question_of }
 import ./rules { Rules, invented }
 import ./verdict { exposes }
@@ -44,7 +44,7 @@ test "watching only one limit is charged to the limit that was missed" {
   // Wheel time has 30 minutes left at 10:00, and the shift runs to 12:00.
   rules = Rules { ..invented, shift: 360 }
   question = question_of([drive(210), load(30)], rules: rules)
-  tab.store(:local, "drill", json.encode(Drill { ..saved(tab), question, attempt: none }))
+  tab.store(:local, "drill", json.encode(showing(saved(tab), question)))
   answer(tab, "12:00")
   expect tab.texts(css(".last-slip")) == ["Last slip: watched only shift length"]
 }

@@ -1,12 +1,12 @@
 // Steps that several files' page tests share.
 import json
 import test_tabs { BrowserTab, open_blank_tab }
-import ./drill { Drill }
+import ./drill { Drill, showing }
 import ./question { Question }
 
 pub fn open_on(question: Question) -> BrowserTab {
   tab = open_blank_tab()
-  tab.store(:local, "drill", json.encode(Drill { question }))
+  tab.store(:local, "drill", json.encode(showing(Drill(), question)))
   tab.visit("/")
   tab
 }
