@@ -110,6 +110,7 @@ pub fn Question.can_mark(self, minute: Int) -> Bool { @day.now() <= minute <= @h
 
 // The minute on the strip that a typed time names, if any.
 pub fn Question.read_mark(self, typed: Str) -> Int? {
+  claim never panics except ["deep recursion"]
   claim if result is some(minute) {
     @can_mark(minute) and clock.read_time(typed) == (@day.clock_in + minute) % (24 * 60)
   }
@@ -151,6 +152,8 @@ pub fn Question.deadline(self, limit: Limit) -> Int? {
 
 // The latest minute at which driving must stop.
 pub fn Question.answer(self) -> Int {
+  claim never panics except ["deep recursion"]
+
   // It's the earliest minute of the whole day at which any displayed limit is reached.
   claim is_at_a_limit(@rules, @counters_at(result))
   claim every minute in 0..result { is_under_every_limit(@rules, @counters_at(minute)) }

@@ -101,6 +101,7 @@ pub fn Slip.mark(self, question: Question) -> Int {
 // The slips that matter on this day: each leads to a wrong minute, which can be marked on the
 // strip.
 pub fn that_matter(question: Question) -> List<Slip> {
+  claim never panics except ["deep recursion"]
   claim every slip in result {
     slip.mark(question) != question.answer() and slip.mark(question) <= question.horizon()
   }

@@ -14,6 +14,7 @@ pub type Verdict =
   | unexplained
 
 pub fn judge(question: Question, mark: Int) -> Verdict {
+  claim never panics except ["deep recursion"]
   claim (result is :right) == (mark == question.answer())
 
   // Nobody is blamed for a slip unless it leads to her very minute, and no other skill's slip does.
@@ -72,6 +73,7 @@ pub fn Verdict.suspects(self) -> List<Slip> {
 
 // The skills without which this day would be got wrong. Only these gain from a right answer.
 pub fn skills_tested(question: Question) -> List<Skill> {
+  claim never panics except ["deep recursion"]
   claim every skill: Skill {
     result.has(skill) == any slip in slips.that_matter(question) { slip.skill() == skill }
   }
@@ -84,6 +86,7 @@ pub fn skills_tested(question: Question) -> List<Skill> {
 
 // Whether someone who lacks this skill would mark a wrong minute, which no other skill explains.
 pub fn exposes(question: Question, skill: Skill) -> Bool {
+  claim never panics except ["deep recursion"]
   claim if result {
     any slip in slips.that_matter(question) {
       slip.skill() == skill and slip.mark(question) != question.answer()
