@@ -133,3 +133,23 @@ test "a skill's days get longer with its streak" {
 
   expect totals[0] < totals[1] < totals[2] < totals[3]
 }
+
+// Written out, so that a change to both the writer and the reader can't lose people's saves.
+const early_save = """
+  \{"question":\{"rules":\{"wheel":240,"work":315,"daily":510,"full_break":40,
+  "split":\{"first":15,"second":25}},"day":\{"driver":"Tomas","clock_in":420,"spans":[
+  \{"activity":"driving","minutes":140},\{"activity":"pause","minutes":25}],
+  "leg":\{"to":"Long Ford","minutes":150}}},"reason":\{"after_slip":"short_pauses"},
+  "progress":\{"records":[["short_pauses",\{"results":[false]}]]},"log":[\{"number":1,"question":
+  \{"rules":\{"wheel":240,"full_break":40},"day":\{"driver":"Marta","clock_in":360,"spans":[
+  \{"activity":"loading","minutes":30}],"leg":\{"to":"Harlow","minutes":130}}},"mark":250}],
+  "answered":1,"right":0}
+  """
+
+test "a save in the first layout is still read" {
+  drill = json.decode<Drill>(early_save)
+  expect drill.question.rules == Rules { ..invented, shift: none }
+  expect (drill.question.answer(), drill.reason) == (265, :after_slip(:short_pauses))
+  expect results(drill) == [(:short_pauses, [false])]
+  expect (drill.log.map(attempt => attempt.mark), drill.day_number()) == ([250], 2)
+}
