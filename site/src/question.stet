@@ -110,7 +110,7 @@ pub fn Question.can_mark(self, minute: Int) -> Bool { @day.now() <= minute <= @h
 
 // The minute on the strip that a typed time names, if any.
 pub fn Question.read_mark(self, typed: Str) -> Int? {
-  claim never panics except ["deep recursion"]
+  claim never panics
   claim if result is some(minute) {
     @can_mark(minute) and clock.read_time(typed) == (@day.clock_in + minute) % (24 * 60)
   }
