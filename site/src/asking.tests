@@ -78,6 +78,13 @@ test "a drag moves the mark in fives until it's let go" {
   expect tab.value("Must stop at") == "13:50"
 }
 
+test "a right click doesn't mark the strip" {
+  tab = open_tab("/")
+  expect tab.bounding_box(marker).width > 0.0
+  tab.right_click(marker)
+  expect tab.value("Must stop at") == ""
+}
+
 test "a finger that scrolls the page leaves the mark where it was" {
   tab = open_tab("/")
   tab.resize(390, 700)

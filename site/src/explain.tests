@@ -36,3 +36,16 @@ test "limits that tie are all named" {
   expect first_limit(question_of([drive(100), load(75)]))
     == "Several limits are reached together: wheel time and work time, each with 2h20 left."
 }
+
+test "after two splits, the one that's named is the last" {
+  question =
+    question_of([pause(15), drive(30), pause(25), drive(30), pause(20), drive(30), pause(30)])
+  expect slip_detail(question, :missed_split(6))
+    == "Your minute follows if split breaks don't count. But the 20 min pause at 07:40 and the 30 min pause at 08:30 together make a break."
+}
+
+test reason {
+  :opening          => none
+  :chosen(:loading) => "Built for long loading, as you asked"
+  :in_turn(:daily)  => "Built to test daily driving"
+}

@@ -95,3 +95,11 @@ test "everything is drawn at its minute, and the pointer reads the counters ther
   tab.hover(css("h1"))
   expect tab.count(css(".probe")) == 0
 }
+
+test "limits that tie are both reached first, here and in the logbook" {
+  tab = open_on(question_of([drive(100), load(75)]))
+  answer(tab, "11:15")
+  expect tab.texts(css(".lane:has(.tag.stop) b")) == ["Wheel time", "Work time"]
+  expect tab.texts(css(".logbook tbody td"))
+    == ["Day 1", "Ana", "11:15", "11:15", "Wheel time, Work time", "Right"]
+}

@@ -1,4 +1,6 @@
+import json
 import test_tabs { css, open_tab }
+import ./drill { Drill }
 import ./visits { answer, saved }
 
 with test_tabs
@@ -31,4 +33,23 @@ test "a past day is opened under the rules that it had, and leaves today's mark 
   expect tab.count(css(".past-day .lane")) == 4
   tab.click("Close")
   expect tab.count(css(".lane")) == 0 and tab.value("Must stop at") == "12:34"
+}
+
+test "a full logbook's oldest day can be reached" {
+  var drill = Drill()
+  for seed in 0..52 {
+    drill.answer(drill.question.answer())
+    drill.next_day(seed)
+  }
+
+  tab = open_tab("/")
+  tab.store(:local, "drill", json.encode(drill))
+  tab.reload()
+  var days = tab.texts(css(".logbook .link"))
+  while not tab.is_disabled("Next page") {
+    tab.click("Next page")
+    days.append(tab.texts(css(".logbook .link")))
+  }
+
+  expect days == List.filled_by(50, i => Text("Day {52 - i}"))
 }

@@ -9,7 +9,7 @@ test "a right answer is confirmed, and no slip is named" {
   tab = open_tab("/")
   expect tab.count(css(".credit, .pin.stop")) == 0
   answer(tab, "13:50")
-  expect tab.texts(css("#headline")) == ["Right. Marta must stop at 13:50."]
+  expect tab.texts(css("#headline.right")) == ["Right. Marta must stop at 13:50."]
   expect tab.texts(css(".brief")) == [
     "The first limit reached is wheel time, with 1h50 left at 12:00. The leg to Harlow is 20 min too long.",
   ]
@@ -20,7 +20,7 @@ test "a right answer is confirmed, and no slip is named" {
 test "crediting the short pause is named, and the next day is built for it" {
   tab = open_tab("/")
   answer(tab, "15:10")
-  expect tab.texts(css("#headline")) == ["Marta must stop at 13:50, 1h20 before your mark."]
+  expect tab.texts(css("#headline.wrong")) == ["Marta must stop at 13:50, 1h20 before your mark."]
   expect tab.texts(css(".flag")) == ["Now 12:00", "You 15:10", "Stop 13:50"]
   expect tab.texts(css(".diagnosis p")) == [
     "Credited a short pause. Your minute follows if the 35 min pause at 10:15 cleared the counters. It's 5 min short of a break, and only starts a split.",
@@ -84,5 +84,21 @@ test "the list says what each pause counted as, once the day is answered" {
   expect tab.texts(css(".log .pause")) == [
     "08:10–08:55 Pause 45 min, a full break",
     "10:15–10:50 Pause 35 min, only starts a split break",
+  ]
+}
+
+test "each kind of pause has its caption, and only breaks are drawn as clearing the counters" {
+  tab = open_on(question_of([
+    pause(10), load(50), pause(25), drive(9), pause(25), drive(9), pause(40),
+  ]))
+  answer(tab, "12:48")
+  expect tab.texts(css(".credit")) == ["Short", "Part 1", "Part 2", "Break"]
+  expect tab.texts(css(".credit.cleared")) == ["Part 2", "Break"]
+  tab.click("Read the day as a list")
+  expect tab.texts(css(".log .pause")) == [
+    "06:00–06:10 Pause 10 min, too short to count",
+    "07:00–07:25 Pause 25 min, only starts a split break",
+    "07:34–07:59 Pause 25 min, completes a split break",
+    "08:08–08:48 Pause 40 min, a full break",
   ]
 }

@@ -71,3 +71,19 @@ test "rules that make no sense can't be saved, and a rule that's off isn't check
   tab.click("Save rules")
   expect saved(tab).question.rules == Rules { ..invented, full_break: 25, split: none }
 }
+
+test "whichever rules are switched off, the card and the counters show just those in force" {
+  tab = open_tab("/")
+  tab.click("Edit rules")
+  var titles: List<Text> = ["Wheel time"]
+  for title in ["Work time", "Daily driving", "Shift length"] {
+    if each(true, false) { titles.push(title) } else { tab.click("Use {title.lower_ascii()}") }
+  }
+
+  tab.click("Save rules")
+  question = saved(tab).question
+  expect question.rules.limits().map(limit => Text(limit.title)) == titles
+  expect tab.texts(css(".rule-card dt")) == titles + ["Break", "Split break"]
+  answer(tab, question.day.time(question.answer()))
+  expect tab.texts(css(".lane b")) == titles
+}

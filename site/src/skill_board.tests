@@ -92,3 +92,11 @@ test "starting over asks first" {
   expect tab.texts(css(".skills .badge")) == List.filled(7, Text("Not seen yet"))
   expect tab.is_visible("When must Marta stop?") and saved(tab).answered == 0
 }
+
+test "she's only called solid once every skill that can be drilled is" {
+  var progress = Progress {}
+  for skill in [Skill.wheel, :wheel, :wheel, :work] { progress.note(skill, true) }
+  expect findings(progress, [:wheel]).starts_with("Solid on every skill.")
+  expect findings(progress, [:wheel, :work]).starts_with("No bad habit on record.")
+  expect findings(progress, []) == "These rules leave no skill to drill. Try longer limits."
+}
