@@ -75,6 +75,7 @@ pub fn Question.credits(self) -> List<Credit> {
 
   var counters = Counters(), credits = List<Credit>()
   for i, span in @day.spans {
+    // The running counters are the book's for the spans that are done.
     invariant agrees(@rules, counters, @day.spans[..i])
 
     proof agrees_after(@rules, @day.spans[..i], counters, span)

@@ -47,7 +47,6 @@ proof fn obeys_by_the_book(rules: Rules, day: Day) {
       not book.is_any_reached(rules, day.spans, minute)
     } by {
       has_room_throughout(rules, Counters(), day.spans, minute)
-      has_room_by_the_book(rules, day, minute)
     }
   } else {
     has_room_by_the_book(rules, day, breach(rules, Counters(), day.spans))
