@@ -43,6 +43,7 @@ test "leaving pauses out of the shift is a slip about the shift" {
   question = question_of([load(300), pause(45), load(200), pause(50)])
   expect judge(question, 720 + 95) == :slipped(:stopped_shift_clock)
   expect judge(question, 595 + 240) == :slipped(:overlooked(:shift, :wheel))
+  expect skills_tested(question) == [:shift]
 }
 
 test "nothing is blamed when two skills lead to the same minute" {
