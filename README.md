@@ -44,36 +44,85 @@ The brief left these open, so they were decided here:
   are usually just "no known slip", and a lucky guess can be taken for a slip or for skill.
 - A skill is solid after three right answers in a row, and its days get longer on the way there. The
   day after a slip is built for that slip, and shaky skills come up most often after that.
+- Some rules leave a skill no days of its own. It then can't be practiced, but its record
+  stays on show, and other days still count for or against it.
 - Changing a rule deals a new day. The score and the logbook are kept, each day with its own rules.
 
 ## What's proved
 
-These hold for all rules and days, in calls that don't panic.
+These hold for all rules and days. They're measured against site/src/book.stet, a short statement of
+the rules above that keeps no counters and calls none of the page's code: it cuts the day off at a
+minute, finds the last break, and adds up the spans. Read that to see what "reached" means.
 
-- **The answer is the earliest minute at which any limit that's switched on is reached.** At that
-  minute a counter equals its limit, and at every earlier minute of the day all are under theirs.
-- **Every history obeys the rules up to the question.** The answer always comes after the history,
-  and is on the strip. This rests on a check that's made of every day as it's built or loaded.
-- Each stretch of driving, loading or pausing moves the counters as the rules above say. Stringing
-  the stretches together into a day is only tested, against a separate minute-by-minute model.
-- **Changing the rules resets just the skills that depend on a changed rule,** and leaves each other
-  skill's record as it was. Which skill depends on which rule is the table above, and is only tested.
-- A mark is judged right just when it's the answer, and a day is scored once. A single slip is named
-  only if it gives the very minute marked, and none that the page lists for another skill does.
-  Listing the slips, and working out the minute that each gives, are only tested.
-- A day that's built for a skill has a slip of that skill which gives a wrong minute. That's checked
-  on every call, and the builder gives up if it finds no such day.
+**The answer and the history**
+
+- **The answer is the earliest minute of the whole day at which any limit that's switched on is
+  reached.** It comes after the history, and is on the strip.
+- **Every history obeys the rules up to the question:** no limit is reached at any minute of it.
+  That's checked at run time as each day is built or loaded, and the check is proved to refuse a day
+  just if it reaches a limit.
+- Every minute that can be marked can be typed as its clock time, and no two have the same time,
+  past midnight too. Typing the answer's time is always taken, and scored as right.
+
+**What's revealed**
+
+- Each counter is right at every minute, and each pause is given the credit that the rules give it.
+  Wheel time and work time are zero after a break, and no other span lowers a counter.
+- Each limit's own stopping time is the earliest minute at which it's reached, and none is before
+  the answer. The limits that are "reached first" are just those reached at the answer.
+- The leg is said to fit just if no limit is reached before it ends.
+
+**Finding slips**
+
+- A mark is judged right just when it's the answer. A wrong one is compared with every slip that can
+  be made on that day, and no others: crediting a pause or a long loading since the last break,
+  missing a split that was the last break, leaving pauses out of the shift, and watching one limit.
+  Each slip's minute is the one that the rules give when they're misread in that way.
+- If slips of one skill lead to the mark, that skill is blamed. If those of several do, all are named
+  and none is blamed. "No known slip" means that none does.
+- The brief's three habits are noticed. Marking a later limit's stopping time always is. For
+  crediting a short pause and forgetting a split, that's stated for days when wheel time alone comes
+  first, and the mistake changes it.
+
+**Skills and days**
+
+- A day is scored and logged once. A right answer counts for just the skills that the day tested. A
+  wrong one counts against the blamed skill, if there is one, and leaves the others as they were.
+- A skill is solid after three right answers in a row, and shaky from a slip until then.
+- **Changing the rules resets just the skills that the table above gives,** and keeps the score and
+  the logbook. Nothing else that the drill does touches a skill, apart from an answer and **Start
+  over**, and no control starts over without a yes in a dialog.
+- **Next day** always deals a day. It's for a slip that she may just have made, if one of those
+  skills can be practiced, and otherwise for some skill unless none can. **Practice** deals a day for
+  any skill that can be practiced.
+- On a day that's dealt for a skill, a slip of that skill gives a wrong minute, and is blamed on it.
+  The builder checks that at run time, on every call, and gives up if it finds no such day.
+- Every skill can be practiced under the starting rules. The compiler runs that search.
+
+**Where the proofs stop**
+
+- They're about calls that return. Working out the answer, reading a typed time and judging a mark
+  are also proved not to panic, short of running out of stack. For building a day, that's only tested.
+- "Can be practiced" means that one fixed search finds a day. Under edited rules it can miss a skill
+  that has days, and the skill's card then says that none was found.
+- They end at the values. That the views show those values, and pass on what was typed or pressed, is
+  only tested. The claim about **Start over** rests on Stet's experimental model of a page.
+- The slips model one mistake at a time. No proof can say that she really made the one that fits.
 
 ## What's only tested
 
-- That a day is found for every skill under the starting rules, and two other sets. Some rules leave
-  a skill nothing to do, or so little that the search misses it, and its card then says so.
-- That the drill adapts: a simulated trainee with one bad habit ends up shaky at that skill alone.
-- All that's drawn and said: the "invented" labels, the strip, the counters' lines and sums, the
-  explanations, the skills and the logbook are read back and compared with answers worked by hand.
-- Marking by pointer, touch, keys and typing, the editor, reloads, two tabs, damaged saves and a
-  phone's screen. Under very short limits, a phone's strip can get crowded, so the day can also be
-  read as a list.
+- The answers, against a second, minute-by-minute model, which checks the book's reading of the rules.
+- That a day is found for every skill that has something to do under two other sets of rules.
+- That the drill adapts: shaky skills come up most, days get longer, and a simulated trainee with one
+  bad habit ends up shaky at that skill alone.
+- That taking loading for a break, and leaving pauses out of the shift, are charged to their skills.
+- All that's drawn and said: the "invented" labels, that the card shows just the limits in force, the
+  strip, the counters' lines and sums, the dashed line of a slip, the explanations, the
+  skills and the logbook. They're read back and compared with answers worked by hand, and the lines
+  with the counters on dealt days.
+- Marking by pointer, touch and keys, the other ways to spell a time, the editor, reloads, two tabs,
+  earlier and damaged saves, and a phone's screen. Under very short limits, a phone's strip can get
+  crowded, so the day can also be read as a list.
 
 ## The code
 
@@ -82,6 +131,7 @@ It's all in site/src, with the styles in site/styles.
 | | Files |
 |-|-|
 | The rules and the answer | rules, counters, day, question |
+| What the claims are measured against, and lemmas | book, proofs/question |
 | Finding slips | slips, verdict, skills |
 | Building days, and running the drill | sketch, builder, drill |
 | Words and geometry | clock, explain, chart, rule_form |
