@@ -159,7 +159,21 @@ fn learn(edit progress: Progress, attempt: Attempt) {
   claim is_learned(old progress, progress, attempt.question, attempt.mark)
 
   match attempt.verdict() {
-    :right => for skill in skills_tested(attempt.question) { progress.note(skill, true) }
+    :right => {
+      passed = skills_tested(attempt.question)
+      for i, skill in passed {
+        // Just the skills that are done have gained a result.
+        invariant every other: Skill {
+          if passed[..i].has(other) {
+            gains(old progress.record(other), progress.record(other), true)
+          } else {
+            progress.record(other) == old progress.record(other)
+          }
+        }
+
+        progress.note(skill, true)
+      }
+    }
     :slipped(slip) => progress.note(slip.skill(), false)
     :unclear(_) | :unexplained => {}
   }

@@ -41,6 +41,7 @@ pub fn Slip.is_about(self, question: Question) -> Bool {
 
 // What she believes that a counter stands at.
 pub fn Slip.count_at(self, question: Question, limit: Limit, minute: Int) -> Int {
+  claim result >= -24 * 60
   claim if can_be_made(question, self) and minute == question.day.now() {
     result == believed_count(question, self, limit)
   }
@@ -95,6 +96,8 @@ pub fn Slip.mark(self, question: Question) -> Int {
     limit => (try question.rules.allowance(limit)) - @count_at(question, limit, now)
   )
 
+  // No counter is further from its limit than this, so the sum can't overflow.
+  prove every room in rooms { room <= 2 * 24 * 60 }
   now + max(0, rooms.min() else panic("she watches at least one limit"))
 }
 
@@ -218,11 +221,13 @@ fn limit_slips(question: Question) -> List<Slip> {
 }
 
 fn minutes_paused(question: Question, until: Int) -> Int {
+  claim result <= question.day.now()
   claim if until == question.day.now() { result == until - book.worked(question.day.spans) }
 
   var paused = 0, start = 0
   for i, span in question.day.spans {
     invariant start == book.elapsed(question.day.spans[..i])
+    invariant paused <= start
     invariant if until == question.day.now() {
       paused == start - book.worked(question.day.spans[..i])
     }
