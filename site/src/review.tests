@@ -102,3 +102,12 @@ test "each kind of pause has its caption, and only breaks are drawn as clearing 
     "08:08–08:48 Pause 40 min, a full break",
   ]
 }
+
+test "watching only a limit that runs out after the strip ends is named too" {
+  (time, finding) =
+    each(("16:40", "Watched only daily driving."), ("18:00", "Watched only shift length."))
+  tab = open_tab("/")
+  answer(tab, time)
+  expect tab.texts(css(".diagnosis b")) == [finding]
+  expect tab.texts(css(".shaky h3")) == ["Wheel time"]
+}
