@@ -85,6 +85,9 @@ pub fn Slip.mark(self, question: Question) -> Int {
       }
   }
 
+  // The page takes her minute, whatever the slip. To refuse it would warn her, and hide the habit.
+  claim if can_be_made(question, self) { question.can_mark(result) }
+
   now = question.day.now()
   limits: List<Limit> = if self is :overlooked(_, watched) {
     [watched]

@@ -186,8 +186,9 @@ pub proof fn watching_one_limit_is_noticed(
   missed: Limit,
   mark: Int,
 ) {
-  require question.deadline(watched) == mark and question.can_mark(mark)
+  require question.deadline(watched) == mark
   require question.first_limits().has(missed) and not question.first_limits().has(watched)
+  claim question.can_mark(mark)
   claim if judge(question, mark) returns verdict { names(verdict, skill_for(missed)) }
 
   slip = Slip.overlooked(missed, watched)
