@@ -39,6 +39,8 @@ The brief left these open, so they were decided here:
 - Any rule but wheel time and the break can be switched off. Wheel time can be 1h to 8h, the other
   limits 1h to 16h and a break 10 min to 2h, and a history is at most 15h. That keeps a strip under
   24 hours, so that a clock time names one minute on it.
+- The strip ends half an hour after a whole wheel time from now. A typed time can be later, up to the
+  longest limit from now, since that's where watching only a long limit can lead.
 - A right answer counts for every skill that the day tested. A wrong one counts against a skill only
   if no other skill's slip gives the same minute. So two slips at once, or a slip and a wrong sum,
   are usually just "no known slip", and a lucky guess can be taken for a slip or for skill.
@@ -77,7 +79,8 @@ minute, finds the last break, and adds up the spans. Read that to see what "reac
 - A mark is judged right just when it's the answer. A wrong one is compared with every slip that can
   be made on that day, and no others: crediting a pause or a long loading since the last break,
   missing a split that was the last break, leaving pauses out of the shift, and watching one limit.
-  Each slip's minute is the one that the rules give when they're misread in that way.
+  Each slip's minute is the one that the rules give when they're misread in that way, and it can
+  always be marked.
 - If slips of one skill lead to the mark, that skill is blamed. If those of several do, all are named
   and none is blamed. "No known slip" means that none does.
 - The brief's three habits are noticed. Marking a later limit's stopping time always is. For

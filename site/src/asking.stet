@@ -15,9 +15,12 @@ pub view Asking(question: Question, number: Int, on.answer: Int) {
     @has_tried = false
   }
 
+  // A mark stops at the end of the strip, unless it was typed past there.
   fn nudge(minutes: Int) {
     now = question.day.now()
-    set_mark(((@mark else now) + minutes).clamp(now, question.horizon()))
+    from = @mark else now
+    last = if from > question.horizon() { question.last_mark() } else { question.horizon() }
+    set_mark((from + minutes).clamp(now, last))
   }
 
   fn check() {
@@ -70,7 +73,7 @@ pub view Asking(question: Question, number: Int, on.answer: Int) {
       if @mark is some(minute) {
         {call(question, minute)}
       } else {
-        "Mark the strip, or type a time from {day.time(day.now())} to {day.time(question.horizon())}."
+        "Mark the strip, or type a time from {day.time(day.now())} to {day.time(question.last_mark())}."
       }
     </p>
     <button class="primary">"Check and show counters"</button>
@@ -141,7 +144,7 @@ view Marker(question: Question, mark: Int?, on.mark: Int?, on.nudge: Int, on.con
     tabindex="0"
     aria-label="Mark on the strip"
     aria-valuemin={now}
-    aria-valuemax={question.horizon()}
+    aria-valuemax={max(question.horizon(), mark else now)}
     aria-valuenow={mark else now}
     aria-valuetext={mark.map(minute => question.day.time(minute)) else "No mark yet"}
     style.left="{percent(question, now)}%"

@@ -23,9 +23,9 @@ test "a typed time is marked on the strip, and says what becomes of the leg" {
 
 test "a blank, half-typed or impossible time isn't taken as an answer" {
   tab = open_tab("/")
-  tab.type("Must stop at", each("", "13:5", "11:59", "16:31", "soon"))
+  tab.type("Must stop at", each("", "13:5", "11:59", "00:01", "soon"))
   tab.click("Check and show counters")
-  expect tab.texts(css("#call.danger")) == ["Mark the strip, or type a time from 12:00 to 16:30."]
+  expect tab.texts(css("#call.danger")) == ["Mark the strip, or type a time from 12:00 to 00:00."]
   expect tab.count(css(".pin.yours")) == 0 and tab.is_visible("When must Marta stop?")
 }
 
@@ -38,6 +38,28 @@ test "the keys move the mark, and keep it on the strip" {
     tab.press_in(marker, keys)
     expect tab.value("Must stop at") == time
   }
+}
+
+test "a time past the end of the strip is flagged at its edge, and can be nudged" {
+  tab = open_tab("/")
+  tab.resize(360, 740)
+  tab.type("Must stop at", "23:58")
+  tab.click("1 minute earlier")
+  expect tab.texts(css(".pin.yours")) == ["You 23:57 →"]
+  tab.click("5 minutes later")
+  expect tab.texts(css(".pin.yours")) == ["You 00:00 →"]
+  expect not tab.overflows_horizontally(css("html"))
+  tab.click("Check and show counters")
+  expect tab.texts(css("#headline")) == ["Marta must stop at 13:50, 10h10 before your mark."]
+  expect not tab.overflows_horizontally(css("html"))
+}
+
+test "a typed time can be more than 24 hours after clock-in" {
+  rules = Rules { ..invented, work: none, daily: 16 * 60, shift: none }
+  tab = open_on(question_of([load(800), drive(100)], rules: rules))
+  answer(tab, "11:20")
+  expect saved(tab).attempt?.mark == 29 * 60 + 20
+  expect tab.texts(css(".diagnosis b")) == ["Watched only daily driving."]
 }
 
 test "the keys carry the mark across midnight, and Enter checks it" {

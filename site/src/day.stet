@@ -37,7 +37,7 @@ pub fn Day.end_of(self, index: Int) -> Int { length(@spans[..index + 1]) }
 // What the depot's clock says at a minute of this day.
 pub fn Day.time(self, minute: Int) -> Text { clock.time(@clock_in + minute) }
 
-// The minute of this day at which the clock shows what was typed.
+// The first minute from now on at which the clock shows what was typed.
 pub fn Day.read_time(self, text: Str) -> Int? {
-  ((try clock.read_time(text)) - @clock_in).floor_mod(24 * 60)
+  @now() + ((try clock.read_time(text)) - @clock_in - @now()).floor_mod(24 * 60)
 }

@@ -69,7 +69,7 @@ pub fn Drill.new() -> Drill {
 
 pub fn Drill.day_number(self) -> Int { @attempt?.number else (@answered + 1) }
 
-// Takes a mark, unless the day has one already or the minute isn't on the strip.
+// Takes a mark, unless the day has one already or the minute can't be marked.
 pub fn Drill.answer(edit self, mark: Int) {
   claim @question == old @question
   claim if old @attempt is not none { identical(self, old self) }

@@ -31,9 +31,9 @@ test "a mark that no slip explains is wrong, but blames no skill" {
   expect (drill.answered, drill.right, results(drill)) == (1, 0, [])
 }
 
-test "a minute that's off the strip isn't taken" {
+test "a minute in the history, or further off than the longest limit, isn't taken" {
   var drill = Drill()
-  drill.answer(each(359, 631))
+  drill.answer(each(359, 1081))
   expect drill == Drill()
 }
 

@@ -60,7 +60,9 @@ view Lane(attempt: Attempt, limit: Limit, suspects: List<Slip>, edit probe: Int?
         suspects={suspects}
       />
       <div class="pin" style.left="{percent(question, question.day.now())}%"></div>
-      <div class="pin yours" style.left="{percent(question, attempt.mark)}%"></div>
+      if attempt.mark <= question.horizon() {
+        <div class="pin yours" style.left="{percent(question, attempt.mark)}%"></div>
+      }
       <div class="pin stop" style.left="{percent(question, question.answer())}%"></div>
       if deadline <= question.horizon() {
         <div class="reached" style.left="{percent(question, deadline)}%"></div>

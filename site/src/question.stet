@@ -107,9 +107,16 @@ pub proof fn credits_match_the_counters(question: Question, index: Int, limit: L
 // The last minute on the strip. It doesn't follow the answer, so it gives nothing away.
 pub fn Question.horizon(self) -> Int { @day.now() + @rules.wheel + 30 }
 
-pub fn Question.can_mark(self, minute: Int) -> Bool { @day.now() <= minute <= @horizon() }
+// Someone who watches only a long limit gets a minute past the end of the strip, so a typed mark
+// can go as far as the longest limit could. That doesn't follow the counters either.
+pub fn Question.last_mark(self) -> Int {
+  longest = max(@rules.work else 0, max(@rules.daily else 0, @rules.shift else 0))
+  max(@horizon(), @day.now() + longest)
+}
 
-// The minute on the strip that a typed time names, if any.
+pub fn Question.can_mark(self, minute: Int) -> Bool { @day.now() <= minute <= @last_mark() }
+
+// The minute that a typed time names, if it can be marked.
 pub fn Question.read_mark(self, typed: Str) -> Int? {
   claim never panics
   claim if result is some(minute) {
@@ -120,8 +127,8 @@ pub fn Question.read_mark(self, typed: Str) -> Int? {
   if @can_mark(minute) { minute } else { none }
 }
 
-// Typing what the clock shows at a minute of the strip marks that very minute, past midnight too.
-// So no two of its minutes have the same time.
+// Typing what the clock shows at a minute that can be marked gives that very minute, past midnight
+// too. So no two of them have the same time.
 pub proof fn every_mark_can_be_typed(question: Question, minute: Int) {
   require question.can_mark(minute)
   claim question.read_mark(question.day.time(minute)) == minute

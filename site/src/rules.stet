@@ -12,7 +12,8 @@ pub table Limit | title: Str      | counts: Str                       | is_clear
 // What can be edited: the four limits, and the two ways to take a break.
 pub type Rule = wheel | work | daily | shift | full_break | split
 
-// These ranges keep a day's strip under 24 hours, so that a clock time names just one minute on it.
+// These ranges keep both a day's strip and the minutes that can be marked under 24 hours, so that a
+// clock time names just one minute of either.
 pub type WheelLimit = Int where 60 <= it <= 8 * 60
 pub type LongLimit = Int where 60 <= it <= 16 * 60
 pub type BreakLength = Int where 10 <= it <= 120

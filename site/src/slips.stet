@@ -104,29 +104,19 @@ pub fn Slip.mark(self, question: Question) -> Int {
   now + max(0, rooms.min() else panic("she watches at least one limit"))
 }
 
-// The slips that matter on this day: each leads to a wrong minute, which can be marked on the
-// strip.
+// The slips that matter on this day, because each leads to a wrong minute.
 pub fn that_matter(question: Question) -> List<Slip> {
   claim never panics except ["deep recursion"]
-  claim every slip in result {
-    slip.mark(question) != question.answer() and slip.mark(question) <= question.horizon()
-  }
+  claim every slip in result { slip.mark(question) != question.answer() }
 
   // Each of them could be made on this day, and no other such slip is left out.
   claim every slip in result { can_be_made(question, slip) }
   claim every slip: Slip {
-    if can_be_made(question, slip)
-        and slip.mark(question) != question.answer()
-        and slip.mark(question) <= question.horizon() {
-      result.has(slip)
-    }
+    if can_be_made(question, slip) and slip.mark(question) != question.answer() { result.has(slip) }
   }
 
-  (answer, horizon) = (question.answer(), question.horizon())
-  (break_slips(question) + limit_slips(question)).filter(slip => {
-    mark = slip.mark(question)
-    mark != answer and mark <= horizon
-  })
+  answer = question.answer()
+  (break_slips(question) + limit_slips(question)).filter(slip => slip.mark(question) != answer)
 }
 
 // Whether the day has what it takes to make this slip. Only the last break, and what follows it,

@@ -68,15 +68,20 @@ view Bar(question: Question, index: Int) {
   </div>
 }
 
-// A line at a minute that's still to come, with a flag.
+// A line at a minute that's still to come, with a flag. One that's past the end points on from
+// there.
 pub view Pin(question: Question, minute: Int, label: Str, ...div) {
+  place = min(minute, question.horizon())
+
   <div
     class="pin"
-    style.left="{percent(question, minute)}%"
-    style.--slide="{chart.percent_ahead(question, minute)}%"
+    style.left="{percent(question, place)}%"
+    style.--slide="{chart.percent_ahead(question, place)}%"
     ...
   >
-    <span class="flag">"{label} {question.day.time(minute)}"</span>
+    <span class="flag">
+      "{label} {question.day.time(minute)}" if minute > place { " →" }
+    </span>
   </div>
 }
 

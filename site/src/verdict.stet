@@ -151,7 +151,7 @@ pub proof fn crediting_a_short_pause_is_noticed(question: Question, index: Int) 
     prove slips.believed_count(question, slip, limit) <= book.count(question.rules, spans, limit)
   }
 
-  prove question.answer() < slip.mark(question) <= question.horizon()
+  prove question.answer() < slip.mark(question)
   prove slips.that_matter(question).has(slip)
 }
 
