@@ -153,3 +153,14 @@ test "a save in the first layout is still read" {
   expect results(drill) == [(:short_pauses, [false])]
   expect (drill.log.map(attempt => attempt.mark), drill.day_number()) == ([250], 2)
 }
+
+test "where a skill's days are hard to find, practice doesn't deal the same one over again" {
+  var drill = Drill(), histories = Set<List<Span>>()
+  drill.change_rules(Rules { ..invented, daily: 180 }, 0)
+  for seed in 0..3 {
+    drill.practice(:short_pauses, seed)
+    _ = histories.add(drill.question.day.spans)
+  }
+
+  expect drill.reason == :chosen(:short_pauses) and histories.size == 3
+}
