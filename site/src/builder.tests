@@ -60,3 +60,29 @@ test "days differ, grow with the size that's asked for, and have legs on both si
   expect small.sum(it => it.day.spans.size) + 30 < large.sum(it => it.day.spans.size)
   expect 8 <= small.count(question => question.leg_fits(question.answer())) <= 22
 }
+
+// The starting rules with one limit set to each whole hour that it can be, or one rule off.
+fn with_one_edit() -> List<Rules> {
+  var edits: List<Rules> = [
+    Rules { ..invented, work: none }, Rules { ..invented, daily: none },
+    Rules { ..invented, shift: none }, Rules { ..invented, split: none },
+    Rules { ..invented, full_break: 30 }, Rules { ..invented, full_break: 120 },
+  ]
+  for minutes in 60..=16 * 60 by 60 {
+    if minutes <= 8 * 60 { edits.push(Rules { ..invented, wheel: minutes }) }
+    edits.push(Rules { ..invented, work: minutes })
+    edits.push(Rules { ..invented, daily: minutes })
+    edits.push(Rules { ..invented, shift: minutes })
+  }
+
+  edits
+}
+
+test "whichever rule is edited, a skill can't be made solid by remembering one day" {
+  set_time_limit(120s)
+  rules = each(with_one_edit())
+  for skill in drillable(rules) {
+    histories = List.filled_by(3, seed => deal(rules, skill, 5, seed + 1)?.day.spans)
+    expect Set.of(histories).size == 3
+  }
+}
