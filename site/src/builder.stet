@@ -10,6 +10,7 @@ import ./slips
 import ./verdict { exposes }
 
 const sketches_tried = 200
+const variations_tried = 100
 const days_compared = 12
 const fewest_spans = 3
 const least_room = 10
@@ -34,9 +35,7 @@ pub fn build(rules: Rules, skill: Skill, size: Int, seed: Int) -> Question? {
     found.append(cuts(rules, sketch.spans(rules, edit rng), skill))
   }
 
-  nearest = try found.min_by(cut => (cut.day.spans.size - size).abs())
-  question = try ask(rules, staffed(nearest, edit rng))
-  if exposes(question, skill) { question } else { none }
+  finished(try found.min_by(cut => (cut.day.spans.size - size).abs()), rules, skill, edit rng)
 }
 
 // Some rules leave a skill nothing to do, as when work time always runs out before wheel time.
@@ -54,7 +53,28 @@ pub fn deal(rules: Rules, skill: Skill, size: Int, seed: Int) -> Question? {
   claim if result is some(question) { question.rules == rules and exposes(question, skill) }
   claim if can_build(rules, skill) { result is not none }
 
-  build(rules, skill, size, seed) else build(rules, skill, fewest_spans, 0)
+  if build(rules, skill, size, seed) is some(question) { return question }
+  known = try build(rules, skill, fewest_spans, 0)
+  var rng = random.new(seed)
+  finished(varied(known, skill, edit rng), rules, skill, edit rng) else known
+}
+
+// Another day for the same skill, so that one that's hard to find isn't answered from memory.
+fn varied(known: Question, skill: Skill, edit rng: Rng) -> Question {
+  var kept = copy known
+  for _ in 0..variations_tried {
+    spans = sketch.stretched(kept.day.spans, edit rng) else continue
+    cut = ask(kept.rules, unstaffed(spans)) else continue
+    if is_fair(cut, skill) { kept = cut }
+  }
+
+  kept
+}
+
+// The day as it's shown, checked once more.
+fn finished(cut: Question, rules: Rules, skill: Skill, edit rng: Rng) -> Question? {
+  question = try ask(rules, staffed(cut, edit rng))
+  if exposes(question, skill) { question } else { none }
 }
 
 // A day that's too short to break any rules, for those under which no skill can be drilled.

@@ -86,3 +86,12 @@ test "whichever rule is edited, a skill can't be made solid by remembering one d
     expect Set.of(histories).size == 3
   }
 }
+
+test "a known day can be varied into others for the same skill" {
+  skill = each(Skill.all)
+  known = build(invented, skill, fewest_spans, 0) else panic("no day for {skill.name}")
+  var rng = random.new(1)
+  days = List.filled_by(10, _ => varied(known, skill, edit rng))
+  expect days.all(question => is_fair(question, skill))
+  expect Set.of(days.map(question => question.day.spans)).size == 10
+}

@@ -1,6 +1,6 @@
 // Makes up a plausible day at random. Nothing here is trusted: `question.ask` checks what's used.
 import random { Rng }
-import ./counters { Activity, Counters, Span }
+import ./counters { Activity, Counters, Span, SpanLength }
 import ./day { longest_history }
 import ./rules { Rules }
 
@@ -25,6 +25,14 @@ pub fn spans(rules: Rules, edit rng: Rng) -> List<Span> {
   }
 
   spans
+}
+
+// The same day with one span up to half an hour longer or shorter, if that can be.
+pub fn stretched(original: [Span], edit rng: Rng) -> List<Span>? {
+  var changed: List<Span> = original
+  edit span = changed[rng.below(changed.size)]
+  span.minutes = try SpanLength.of(span.minutes + 5 * rng.between(-6, 6))
+  if day.length(changed) <= longest_history { changed } else { none }
 }
 
 // A length from low to high, in steps of five minutes so that the sums can be done in the head.
