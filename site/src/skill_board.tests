@@ -100,3 +100,13 @@ test "she's only called solid once every skill that can be drilled is" {
   expect findings(progress, [:wheel, :work]).starts_with("No bad habit on record.")
   expect findings(progress, []) == "These rules leave no skill to drill. Try longer limits."
 }
+
+test "work time can still be practiced when it's raised to eight hours" {
+  tab = open_tab("/")
+  tab.click("Edit rules")
+  tab.type("Work time", "8h")
+  tab.click("Save rules")
+  expect tab.texts(css(".idle h3")) == []
+  tab.click("Practice work time")
+  expect saved(tab).question.first_limits() == [:work]
+}
