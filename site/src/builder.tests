@@ -1,3 +1,4 @@
+import ./counters { Activity }
 import ./model
 import ./rules { Split, invented }
 import ./verdict { judge }
@@ -94,4 +95,37 @@ test "a known day can be varied into others for the same skill" {
   days = List.filled_by(10, _ => varied(known, skill, edit rng))
   expect days.all(question => is_fair(question, skill))
   expect Set.of(days.map(question => question.day.spans)).size == 10
+}
+
+// Every day of three or four spans, with a few lengths from the very short to the very long.
+fn short_days(rules: Rules) -> List<Question> {
+  var all = List<Question>(), latest: List<List<Span>> = [[]]
+  for size in 1..=4 {
+    var longer = List<List<Span>>()
+    for start in latest {
+      for activity in Activity.all {
+        if start.last()?.activity == activity { continue }
+        for minutes in [5, 25, 90, 220, 450] {
+          spans = start + [Span { activity, minutes }]
+          if day.length(spans) > day.longest_history { continue }
+          question = ask(rules, unstaffed(spans)) else continue
+          if size >= fewest_spans and activity != :driving { all.push(question) }
+          longer.push(spans)
+        }
+      }
+    }
+
+    latest = longer
+  }
+
+  all
+}
+
+test "whichever rule is edited, a skill that some short day would drill can be practiced" {
+  set_time_limit(120s)
+  rules = each(with_one_edit())
+  days = short_days(rules)
+  missed =
+    Skill.all.filter(skill => not can_build(rules, skill) and days.any(it => is_fair(it, skill)))
+  expect not days.is_empty() and missed == []
 }
