@@ -107,7 +107,7 @@ minute, finds the last break, and adds up the spans. Read that to see what "reac
 - They're about calls that return. Working out the answer, reading a typed time and judging a mark
   are also proved not to panic, short of running out of stack. For building a day, that's only tested.
 - "Can be practiced" means that one fixed search finds a day. Under edited rules it can miss a skill
-  that has days, and the skill's card then says that none was found.
+  that has very few days, and the skill's card then says that none was found.
 - They end at the values. That the views show those values, and pass on what was typed or pressed, is
   only tested. The claim about **Start over** rests on Stet's experimental model of a page.
 - The slips model one mistake at a time. No proof can say that she really made the one that fits.
@@ -115,7 +115,9 @@ minute, finds the last break, and adds up the spans. Read that to see what "reac
 ## What's only tested
 
 - The answers, against a second, minute-by-minute model, which checks the book's reading of the rules.
-- That a day is found for every skill that has something to do under two other sets of rules.
+- That a day is found for every skill that has something to do under two other sets of rules. With
+  any one limit set to any whole hour, a skill is found if one of a long list of short days would
+  drill it, and its days differ from one deal to the next.
 - That the drill adapts: shaky skills come up most, days get longer, and a simulated trainee with one
   bad habit ends up shaky at that skill alone.
 - That taking loading for a break, and leaving pauses out of the shift, are charged to their skills.

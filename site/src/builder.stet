@@ -10,6 +10,7 @@ import ./slips
 import ./verdict { exposes }
 
 const sketches_tried = 200
+const odd_sketches_tried = 1500
 const variations_tried = 100
 const days_compared = 12
 const fewest_spans = 3
@@ -29,13 +30,31 @@ const depots: List<Text> = [
 pub fn build(rules: Rules, skill: Skill, size: Int, seed: Int) -> Question? {
   claim if result is some(question) { question.rules == rules and exposes(question, skill) }
 
+  if is_switched_off(rules, skill) { return none }
   var rng = random.new(seed), found = List<Question>()
   for _ in 0..sketches_tried {
     if found.size >= days_compared { break }
     found.append(cuts(rules, sketch.spans(rules, edit rng), skill))
   }
 
+  for _ in 0..odd_sketches_tried {
+    if not found.is_empty() { break }
+    found = cuts(rules, sketch.odd_spans(rules, edit rng), skill)
+  }
+
   finished(try found.min_by(cut => (cut.day.spans.size - size).abs()), rules, skill, edit rng)
+}
+
+// A search that finds nothing is slow, so it isn't begun where it's plain that there's nothing.
+fn is_switched_off(rules: Rules, skill: Skill) -> Bool {
+  match skill {
+    :short_pauses | :loading => false
+    :split_breaks => rules.split is none
+    :wheel => rules.limits().size == 1
+    :work => rules.work is none
+    :daily => rules.daily is none
+    :shift => rules.shift is none
+  }
 }
 
 // Some rules leave a skill nothing to do, as when work time always runs out before wheel time.
@@ -51,10 +70,10 @@ pub proof fn every_skill_can_be_built_at_start(skill: Skill) { claim buildable_a
 
 pub fn deal(rules: Rules, skill: Skill, size: Int, seed: Int) -> Question? {
   claim if result is some(question) { question.rules == rules and exposes(question, skill) }
-  claim if can_build(rules, skill) { result is not none }
+  claim (result is not none) == can_build(rules, skill)
 
-  if build(rules, skill, size, seed) is some(question) { return question }
   known = try build(rules, skill, fewest_spans, 0)
+  if build(rules, skill, size, seed) is some(question) { return question }
   var rng = random.new(seed)
   finished(varied(known, skill, edit rng), rules, skill, edit rng) else known
 }

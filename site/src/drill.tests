@@ -47,17 +47,18 @@ test "the day after a slip is built for that slip" (seed: u32) {
 }
 
 test "after an unclear mark, a suspect that no day is found for gives way to another" {
-  // Crediting the pause or the loading, and watching only wheel time, all lead to minute 550.
-  rules = Rules { ..invented, work: 480 }
-  var drill = Drill { question: question_of([load(300), pause(10), drive(60)], rules: rules) }
-  drill.answer(550)
-  expect judge(drill.question, 550).suspects().map(slip => slip.skill())
-    == [:loading, :short_pauses, :work]
+  // Crediting the last pause, and watching only daily driving, both lead to minute 560.
+  rules = Rules { ..invented, work: 240 }
+  spans = [drive(200), pause(40), drive(180), pause(10)]
+  var drill = Drill { question: question_of(spans, rules: rules) }
+  drill.answer(560)
+  expect judge(drill.question, 560).suspects().map(slip => slip.skill())
+    == [:short_pauses, :wheel, :work]
 
-  // Under these rules, the search finds a day for work time only from some seeds.
-  expect not can_build(rules, :work)
+  // Under these rules, wheel time can tie with work time, but never comes first alone.
+  expect not can_build(rules, :wheel)
   drill.next_day(each(0..30))
-  expect drill.reason is :after_slip(:loading | :short_pauses | :work)
+  expect drill.reason is :after_slip(:short_pauses | :work)
 }
 
 test "a trainee with one bad habit is found out, and cleared of the others" {

@@ -1,10 +1,11 @@
-// Makes up a plausible day at random. Nothing here is trusted: `question.ask` checks what's used.
+// Makes up days at random. Nothing here is trusted: `question.ask` checks what's used.
 import random { Rng }
 import ./counters { Activity, Counters, Span, SpanLength }
 import ./day { longest_history }
 import ./rules { Rules }
 
 const most_spans = 24
+const odd_scales: List<Int> = [15, 45, 120, 300, 720]
 
 // A mix of these lets any of the limits be the one that comes first.
 table Pace | longest_load: Int | loads_in_ten: Int | longest_wait: Int {
@@ -13,7 +14,7 @@ table Pace | longest_load: Int | loads_in_ten: Int | longest_wait: Int {
   waiting  | 70                | 4                 | 90
 }
 
-// A day's spans from clock-in, for as long as the driver could go on.
+// A plausible day's spans from clock-in, for as long as the driver could go on.
 pub fn spans(rules: Rules, edit rng: Rng) -> List<Span> {
   pace = Pace.all[rng.below(Pace.all.size)]
   var spans = List<Span>(), counters = Counters()
@@ -25,6 +26,24 @@ pub fn spans(rules: Rules, edit rng: Rng) -> List<Span> {
   }
 
   spans
+}
+
+// A day that needn't be plausible, for rules under which a skill takes something odd, such as six
+// hours of loading. Each activity has its own scale, and a span that doesn't fit is passed over.
+pub fn odd_spans(rules: Rules, edit rng: Rng) -> List<Span> {
+  longest = Activity.all.map(_ => odd_scales[rng.below(odd_scales.size)])
+  var kept = List<Span>(), counters = Counters()
+  for _ in 0..most_spans {
+    activity = Activity.all[rng.below(Activity.all.size)]
+    if kept.last()?.activity == activity { continue }
+    minutes = fives(5, longest[Int(activity)], edit rng)
+    after = counters.after(rules, activity, minutes)
+    if after.room(rules) <= 0 or after.shift > longest_history { continue }
+    kept.push(Span { activity, minutes })
+    counters = after
+  }
+
+  kept
 }
 
 // The same day with one span up to half an hour longer or shorter, if that can be.
