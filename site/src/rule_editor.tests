@@ -87,3 +87,15 @@ test "whichever rules are switched off, the card and the counters show just thos
   answer(tab, question.day.time(question.answer()))
   expect tab.texts(css(".lane b")) == titles
 }
+
+test "an editor that was left open doesn't undo a rule that another tab has changed since" {
+  tab = open_tab("/")
+  tab.click("Edit rules")
+  other = open_tab("/")
+  other.click("Edit rules")
+  other.type("Wheel time", "3h")
+  other.click("Save rules")
+  tab.type("Shift length", "13h")
+  tab.click("Save rules")
+  expect saved(tab).question.rules == Rules { ..invented, wheel: 180, shift: 780 }
+}
