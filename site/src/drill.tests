@@ -11,6 +11,13 @@ pub fn showing(drill: Drill, question: Question) -> Drill {
   Drill { ..drill, question, attempt: none }
 }
 
+// A drill under these rules, with one result for every skill.
+pub fn seen_under(rules: Rules) -> Drill {
+  var drill = Drill { question: builder.plain(rules) }
+  for skill in Skill.all { drill.progress.note(skill, true) }
+  drill
+}
+
 fn results(drill: Drill) -> List<(Skill, List<Bool>)> {
   Skill.all
     .map(skill => (skill, drill.progress.record(skill).results))

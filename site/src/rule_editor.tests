@@ -1,5 +1,7 @@
+import json
 import test_tabs { BrowserTab, css, open_tab }
-import ./rules { Rules, invented }
+import ./drill { seen_under }
+import ./rules { Rule, Rules, Split, invented }
 import ./visits { answer, saved }
 
 with test_tabs
@@ -98,4 +100,45 @@ test "an editor that was left open doesn't undo a rule that another tab has chan
   tab.type("Shift length", "13h")
   tab.click("Save rules")
   expect saved(tab).question.rules == Rules { ..invented, wheel: 180, shift: 780 }
+}
+
+// One edit to each rule, as the field, what's typed in it, and the skills that it resets.
+const edits: List<(Text, Text, List<Skill>)> = [
+  ("Wheel time", "3h", [:wheel]),
+  ("Work time", "6h", [:work]),
+  ("Daily driving", "9h", [:daily]),
+  ("Shift length", "13h", [:shift]),
+  ("Break", "45 min", [:short_pauses, :loading]),
+  ("Second part", "30 min", [:short_pauses, :split_breaks]),
+]
+
+test "whatever another tab changes meanwhile, saving changes just the rule that she edited" {
+  set_time_limit(120s)
+  (field, text, reset) = each(edits)
+  theirs = each(
+    Rules { ..invented, wheel: 270 },
+    Rules { ..invented, work: none },
+    Rules { ..invented, daily: 480 },
+    Rules { ..invented, shift: none },
+    Rules { ..invented, full_break: 50 },
+    Rules { ..invented, split: Split { first: 15, second: 20 } },
+  )
+  is_heard = each(true, false)
+  tab = open_tab("/")
+  tab.click("Edit rules")
+  tab.type(field, text)
+  tab.store(:local, "drill", json.encode(seen_under(theirs)), is_heard: is_heard)
+  tab.click("Save rules")
+
+  // A tab that hadn't heard first shows her the rules as they now are.
+  if not is_heard {
+    expect saved(tab) == seen_under(theirs)
+    tab.click("Save rules")
+  }
+
+  after = saved(tab)
+  expect Rule.all.count(rule => after.question.rules.differs(theirs, rule)) == 1
+  expect Skill.all.filter(skill => after.progress.record(skill).results.is_empty()) == reset
+  tab.click("Edit rules")
+  expect tab.value(field) == text
 }
