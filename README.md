@@ -49,6 +49,7 @@ The brief left these open, so they were decided here:
 - Some rules leave a skill no days of its own. It then can't be practiced, but its record
   stays on show, and other days still count for or against it.
 - Changing a rule deals a new day. The score and the logbook are kept, each day with its own rules.
+  If another tab changes the rules while the editor is open, the ones that you haven't edited follow.
 
 ## What's proved
 

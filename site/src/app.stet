@@ -41,8 +41,7 @@ view DepotRules() {
   var is_editing = false
 
   fn save(rules: Rules) {
-    session.change_rules(rules)
-    @is_editing = false
+    if session.change_rules(rules) { @is_editing = false }
   }
 
   <section class="rules" aria-labelledby="rules-title">

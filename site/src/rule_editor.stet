@@ -6,7 +6,15 @@ import ./skills { Skill }
 
 pub view RuleEditor(current: Rules, on.save: Rules, on.close) {
   var form = RuleForm(current)
+  var filled_from = current
   live edited = @form.read()
+
+  task follow_other_tabs {
+    restart on current
+
+    @form.follow(@filled_from, current)
+    @filled_from = current
+  }
 
   // A stray click outside an AlertDialog doesn't throw away what has been typed.
   <dialog.AlertDialog class="rule-editor" aria-labelledby="editor-title" on.close={on.close()}>

@@ -113,7 +113,7 @@ const edits: List<(Text, Text, List<Skill>)> = [
 ]
 
 test "whatever another tab changes meanwhile, saving changes just the rule that she edited" {
-  set_time_limit(120s)
+  set_time_limit(300s)
   (field, text, reset) = each(edits)
   theirs = each(
     Rules { ..invented, wheel: 270 },

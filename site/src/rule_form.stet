@@ -34,6 +34,32 @@ pub fn RuleForm.new(from: Rules) -> RuleForm {
   }
 }
 
+// Takes in a change that another tab made, in each rule that she hasn't edited here.
+pub fn RuleForm.follow(edit self, before: Rules, after: Rules) {
+  (was, now) = (RuleForm(before), RuleForm(after))
+  if @wheel == was.wheel { @wheel = now.wheel }
+  if @full_break == was.full_break { @full_break = now.full_break }
+  if @has_work == was.has_work and @work == was.work {
+    self = RuleForm { ..self, has_work: now.has_work, work: now.work }
+  }
+
+  if @has_daily == was.has_daily and @daily == was.daily {
+    self = RuleForm { ..self, has_daily: now.has_daily, daily: now.daily }
+  }
+
+  if @has_shift == was.has_shift and @shift == was.shift {
+    self = RuleForm { ..self, has_shift: now.has_shift, shift: now.shift }
+  }
+
+  if @has_split == was.has_split
+      and @first_part == was.first_part
+      and @second_part == was.second_part {
+    @has_split = now.has_split
+    @first_part = now.first_part
+    @second_part = now.second_part
+  }
+}
+
 // The rules, or none while any of them has a problem.
 pub fn RuleForm.read(self) -> Rules? {
   Rules {
@@ -74,6 +100,12 @@ fn part_length(text: Str) -> PartLength? { PartLength.of(try clock.read_length(t
 
 test "a form that's left alone gives back its rules" (from: Rules) {
   expect RuleForm(from).read() == from
+}
+
+test "a form that's left alone follows any change to the rules" (before: Rules, after: Rules) {
+  var form = RuleForm(before)
+  form.follow(before, after)
+  expect form.read() == after
 }
 
 test "a form can be read just when it shows no problem" {

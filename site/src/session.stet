@@ -27,9 +27,14 @@ pub fn practice(skill: Skill) {
   @saved.change(it => it.practice(skill, seed))
 }
 
-pub fn change_rules(edited: Rules) {
-  seed = new_seed()
-  @saved.change(it => it.change_rules(edited, seed))
+// Returns false, and changes nothing, if another tab has saved rules that she hasn't been shown.
+pub fn change_rules(edited: Rules) -> Bool {
+  (shown, seed) = (copy @rules_in_force, new_seed())
+  @saved.change(it => {
+    is_current = it.question.rules == shown
+    if is_current { it.change_rules(edited, seed) }
+    is_current
+  })
 }
 
 pub fn start_over() {
