@@ -142,3 +142,9 @@ test "whatever another tab changes meanwhile, saving changes just the rule that 
   tab.click("Edit rules")
   expect tab.value(field) == text
 }
+
+test "a break that's typed as two numbers isn't saved as one" {
+  tab = editor_after_one_day()
+  tab.type("Break", "1 10")
+  expect tab.texts(css(".problem")) == ["Write a length from 10 min to 2h."]
+}
