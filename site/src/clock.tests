@@ -11,6 +11,15 @@ test "a time is read in each of its spellings, and nothing else is" {
     is none
 }
 
+test "digits with a gap between them are never read as one number" (minutes: u8, gap: u8) {
+  written = each(length(minutes), "{minutes}", time(minutes), time(minutes).replace(":", ""))
+  for at in 1..written.size {
+    if not written[at - 1].is_digit() or not written[at].is_digit() { continue }
+    typed = "{written[..at]}{" ".repeat(1 + gap % 3)}{written[at..]}"
+    expect read_length(typed, each(1, 60)) is none and read_time(typed) is none
+  }
+}
+
 test "every time and length reads back" {
   for minute in 0..minutes_a_day {
     expect read_time(time(minute)) == minute and read_length(length(minute), 60) == minute
