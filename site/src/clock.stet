@@ -41,9 +41,10 @@ pub proof fn a_time_reads_back(minute: Int) {
 
 // Reads a length such as "4h30", "4:30", "4h" or "45 min". A bare number counts in `unit` minutes.
 pub fn read_length(text: Str, unit: Int) -> Int? {
-  typed = text.lower_ascii().replace(" ", "").replace(":", "h")
+  typed = text.lower_ascii().trim().replace(":", "h")
   unitless = typed.strip_suffix("min") else typed.strip_suffix("m") else typed
-  (first, rest) = unitless.cut('h')
+  (before, after) = unitless.cut('h')
+  (first, rest) = (before.trim(), after.map(it => it.trim()))
   if first.size > 4 { return none }
   number = try first.parse_digits(10)
   after_hours = rest else return if unitless == typed { number * unit } else { number }
