@@ -103,3 +103,13 @@ test "limits that tie are both reached first, here and in the logbook" {
   expect tab.texts(css(".logbook tbody td"))
     == ["Day 1", "Ana", "11:15", "11:15", "Wheel time, Work time", "Right"]
 }
+
+test "the counters can be read at a past minute with the keyboard alone" {
+  tab = open_tab("/")
+  answer(tab, "15:10")
+  tab.press("tab")
+  tab.press("tab")
+  tab.press("left")
+  expect tab.texts(css(".probe"))
+    == ["2h10 at 11:59", "2h29 at 11:59", "3h50 at 11:59", "5h59 at 11:59"]
+}
