@@ -113,3 +113,24 @@ test "the counters can be read at a past minute with the keyboard alone" {
   expect tab.texts(css(".probe"))
     == ["2h10 at 11:59", "2h29 at 11:59", "3h50 at 11:59", "5h59 at 11:59"]
 }
+
+test "whatever the pointer reads, the keys read too, on today's sheet and on a past day's" {
+  set_time_limit(120s)
+  tab = open_tab("/")
+  tab.resize(1280, 1000)
+  answer(tab, "15:10")
+  if each(false, true) {
+    tab.click("Next day")
+    tab.click("Open day 1")
+  }
+
+  width = tab.bounding_box(css(".wheel .graph")).width
+  for (minute, keys) in [(1, ["home", "right"]), (629, ["end", "left"])] {
+    tab.point_at(css(".wheel .graph"), width * F64(minute) / 630.0, 20.0)
+    pointed = tab.texts(css(".probe"))
+    tab.hover(css(".key-count"))
+    expect pointed.size == 4 and tab.count(css(".probe")) == 0
+    for pressed in keys { tab.press_in("Read them at", pressed) }
+    expect tab.texts(css(".probe")) == pointed
+  }
+}
