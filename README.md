@@ -7,8 +7,9 @@ whether you credit pauses that are too short, forget split breaks, take loading 
 only one limit, and it builds more days on which that matters.
 
 Click or drag on the shaded part of the strip, or type a time. With the strip focused, the arrow
-keys move the mark by five minutes, or by one with Shift, and Enter checks it. **Edit rules** changes
-the depot's rules, **Practice** deals a day for one skill, and the logbook reopens a past day.
+keys move the mark by five minutes, or by one with Shift, and Enter checks it. Point at the counters,
+or move the slider under them, to read them at any minute. **Edit rules** changes the depot's rules,
+**Practice** deals a day for one skill, and the logbook reopens a past day.
 Everything is saved in your browser, and there's no server.
 
     stet run --watch    # serves it at http://127.0.0.1:8080

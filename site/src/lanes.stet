@@ -9,7 +9,7 @@ import ./slips { Slip }
 pub view Lanes(attempt: Attempt) {
   live suspects = attempt.verdict().suspects()
 
-  // The minute under the pointer, at which every lane shows its count.
+  // The minute under the pointer or the slider, at which every lane shows its count.
   var probe: Int? = none
 
   <ul class="lanes" aria-label="Running counters">
@@ -17,14 +17,34 @@ pub view Lanes(attempt: Attempt) {
       <Lane attempt={attempt} limit={limit} suspects={@suspects} probe={edit @probe}/>
     }
   </ul>
+  <Scrubber question={attempt.question} probe={edit @probe}/>
   <p class="key" aria-hidden="true">
     <span class="key-count">"The true count"</span>
     <span class="key-limit">"Its limit"</span>
     if @suspects.any(slip => slip is not :overlooked(_, _)) {
       <span class="key-yours">"The count that gives your minute"</span>
     }
-    <span>"Point at a counter to read it at any minute."</span>
+    <span>"Point at a counter, or move the slider, to read it at any minute."</span>
   </p>
+}
+
+// Does for the keys and a screen reader what pointing at a lane does.
+view Scrubber(question: Question, edit probe: Int?) {
+  minute = @probe else question.day.now()
+  counters = question.counters_at(minute)
+  counts = question.rules.limits().map(limit => "{limit.title} {length(counters.count(limit))}")
+
+  <label class="scrubber">
+    "Read them at"
+    <input
+      type="range"
+      min="0"
+      max={question.horizon()}
+      aria-valuetext="{question.day.time(minute)}: {counts.join(", ")}"
+      value={minute}
+      on.input={@probe = value}
+    />
+  </label>
 }
 
 view Lane(attempt: Attempt, limit: Limit, suspects: List<Slip>, edit probe: Int?) {

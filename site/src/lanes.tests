@@ -112,6 +112,8 @@ test "the counters can be read at a past minute with the keyboard alone" {
   tab.press("left")
   expect tab.texts(css(".probe"))
     == ["2h10 at 11:59", "2h29 at 11:59", "3h50 at 11:59", "5h59 at 11:59"]
+  expect tab.attribute("Read them at", "aria-valuetext")
+    == "11:59: Wheel time 2h10, Work time 2h29, Daily driving 3h50, Shift length 5h59"
 }
 
 test "whatever the pointer reads, the keys read too, on today's sheet and on a past day's" {

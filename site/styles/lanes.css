@@ -29,6 +29,10 @@
 .probe { position: absolute; inset-block: -0.3rem 0; border-left: 1px solid var(--foreground); pointer-events: none; z-index: 5; }
 .probe span { position: absolute; bottom: 0; translate: calc(-1 * var(--slide)); padding: 0 0.35rem; border-radius: 3px; font-size: 0.75rem; white-space: nowrap; color: var(--paper); background: var(--foreground); }
 
+.scrubber { display: grid; grid-template-columns: var(--gutter) minmax(0, 1fr); align-items: center; gap: 0; margin-top: 0.4rem; font-size: 0.8125rem; font-weight: 400; color: var(--muted-foreground); }
+/* The thumb's middle stops short of each end, so the slider sticks out to line up with the lanes. */
+.scrubber input { grid-column: 2; width: calc(100% + 1rem); max-width: none; margin: 0 -0.5rem; }
+
 .key { display: flex; flex-wrap: wrap; gap: 0.1rem 1.25rem; margin: 0.5rem 0 0 var(--gutter); font-size: 0.75rem; color: var(--muted-foreground); }
 .key [class]::before { content: ""; display: inline-block; width: 1.4rem; margin-right: 0.4rem; vertical-align: middle; border-top: 2px solid; }
 .key .key-limit::before { border-top: 2px dotted var(--stop); }
@@ -43,7 +47,7 @@
 
 @media (max-width: 720px) {
   .lanes { gap: 0.6rem; }
-  .lane { display: block; }
+  .lane, .scrubber { display: block; }
   .sums { display: flex; flex-wrap: wrap; justify-content: space-between; align-items: baseline; gap: 0 0.4rem; font-size: 0.75rem; }
   .sums b { font-size: inherit; }
   .graph .pin, .graph .pin.stop, .probe { inset-block: 0; }
