@@ -14,6 +14,7 @@ import ./skill_board { SkillBoard }
 // No control forgets the trainee's results unless she has just agreed to it.
 claim before session.start_over() { dialog.confirm returned true }
 claim never uses Drill.start_over except [session.start_over]
+claim never uses Drill.new except [session.start_over, session.saved]
 
 view Page() {
   <header class="masthead">

@@ -39,6 +39,10 @@ pub type Drill {
   // the skill depends on. That goes for methods that are added later too. `show` is one private
   // step of the others, which answer for it.
   claim every method except [answer, start_over, show] { follows_rules(old self, self) }
+  // Nor does anything else touch the score or the logbook.
+  claim every method except [answer, start_over] {
+    @log == old @log and @answered == old @answered and @right == old @right
+  }
 
 pub Drill is Json
 
