@@ -7,9 +7,9 @@ whether you credit pauses that are too short, forget split breaks, take loading 
 only one limit, and it builds more days on which that matters.
 
 Click or drag on the shaded part of the strip, or type a time. With the strip focused, the arrow
-keys move the mark by five minutes, or by one with Shift, and Enter checks it. Point at the counters,
-or move the slider under them, to read them at any minute. **Edit rules** changes the depot's rules,
-**Practice** deals a day for one skill, and the logbook reopens a past day.
+keys move the mark by five minutes, or by one with Shift, and Enter checks it. Point at the
+counters, or move the slider under them, to read them at any minute. **Edit rules** changes the
+depot's rules, **Practice** deals a day for one skill, and the logbook reopens a past day.
 Everything is saved in your browser, and there's no server.
 
     stet run --watch    # serves it at http://127.0.0.1:8080
@@ -17,6 +17,18 @@ Everything is saved in your browser, and there's no server.
     stet release        # writes the site to site/dist
 
 It's written in Stet, whose pages are experimental. It has only been tried in Chromium.
+
+## Questions for the owner
+
+- **Should taking a split's first part for a whole break be named as a slip?** After pauses of 35 and
+  25 min, someone who credits the first takes the second for the start of a new split, and stops
+  early. She's mostly told "no known slip", and now and then that she missed a split. Her habit is
+  found on other days. If it were named, a right answer on such a day would count for Short pauses,
+  even from someone who credits every pause, since that gives the right minute there.
+- **Should two slips at once be named?** They're usually "no known slip", and each is found on a day
+  when it matters alone. Naming pairs would explain more marks, and blame more wrong sums on habits.
+- **Should the strip run as far as the longest limit?** It stops short to stay readable, so a later
+  time has to be typed, and the strip's end hints that such a time is wrong.
 
 ## The depot's rules
 
@@ -46,7 +58,7 @@ The brief left these open, so they were decided here:
   if no other skill's slip gives the same minute. So two slips at once, or a slip and a wrong sum,
   are usually just "no known slip", and a lucky guess can be taken for a slip or for skill.
 - A skill is solid after three right answers in a row, and its days get longer on the way there. The
-  day after a slip is built for that slip, and shaky skills come up most often after that.
+  day after a slip is built for that slip's skill, and shaky skills come up most often after that.
 - Some rules leave a skill no days of its own. It then can't be practiced, but its record
   stays on show, and other days still count for or against it.
 - Changing a rule deals a new day. The score and the logbook are kept, each day with its own rules.
@@ -78,16 +90,16 @@ minute, finds the last break, and adds up the spans. Read that to see what "reac
 
 **Finding slips**
 
-- A mark is judged right just when it's the answer. A wrong one is compared with every slip that can
-  be made on that day, and no others: crediting a pause or a long loading since the last break,
-  missing a split that was the last break, leaving pauses out of the shift, and watching one limit.
-  Each slip's minute is the one that the rules give when they're misread in that way, and it can
-  always be marked.
+- A mark is judged right just when it's the answer. A wrong one is compared with these slips,
+  wherever the day allows them, and no others: crediting a pause or a long loading since the last
+  break, missing a split that was the last break, leaving pauses out of the shift, and watching one
+  limit. Each slip's minute is the one that the rules give when they're misread in that way, and it
+  can always be marked.
 - If slips of one skill lead to the mark, that skill is blamed. If those of several do, all are named
   and none is blamed. "No known slip" means that none does.
 - The brief's three habits are noticed. Marking a later limit's stopping time always is. For
-  crediting a short pause and forgetting a split, that's stated for days when wheel time alone comes
-  first, and the mistake changes it.
+  crediting a short pause since the last break, and forgetting a split that was the last break,
+  that's stated for days when wheel time alone comes first, and the mistake changes it.
 
 **Skills and days**
 
@@ -95,8 +107,8 @@ minute, finds the last break, and adds up the spans. Read that to see what "reac
   wrong one counts against the blamed skill, if there is one, and leaves the others as they were.
 - A skill is solid after three right answers in a row, and shaky from a slip until then.
 - **Changing the rules resets just the skills that the table above gives,** and keeps the score and
-  the logbook. Nothing else that the drill does touches a skill, apart from an answer and **Start
-  over**, and no control starts over without a yes in a dialog.
+  the logbook. Nothing else that the drill does touches a skill, the score or the logbook, apart from
+  an answer and **Start over**, and no control starts over without a yes in a dialog.
 - **Next day** always deals a day. It's for a slip that she may just have made, if one of those
   skills can be practiced, and otherwise for some skill unless none can. **Practice** deals a day for
   any skill that can be practiced.
@@ -111,7 +123,9 @@ minute, finds the last break, and adds up the spans. Read that to see what "reac
 - "Can be practiced" means that one fixed search finds a day. Under edited rules it can miss a skill
   that has very few days, and the skill's card then says that none was found.
 - They end at the values. That the views show those values, and pass on what was typed or pressed, is
-  only tested. The claim about **Start over** rests on Stet's experimental model of a page.
+  only tested, and so is that the editor saves just the rules that were edited. The claim about
+  **Start over** rests on Stet's experimental model of a page, and doesn't cover code that writes to
+  the browser's storage by itself.
 - The slips model one mistake at a time. No proof can say that she really made the one that fits.
 
 ## What's only tested
@@ -127,9 +141,9 @@ minute, finds the last break, and adds up the spans. Read that to see what "reac
   strip, the counters' lines and sums, the dashed line of a slip, the explanations, the
   skills and the logbook. They're read back and compared with answers worked by hand, and the lines
   with the counters on dealt days.
-- Marking by pointer, touch and keys, the other ways to spell a time, the editor, reloads, two tabs,
-  earlier and damaged saves, and a phone's screen. Under very short limits, a phone's strip can get
-  crowded, so the day can also be read as a list.
+- Marking by pointer, touch and keys, reading the counters by pointer and keys, the other ways to
+  spell a time, the editor, reloads, two tabs, earlier and damaged saves, and a phone's screen. Under
+  very short limits, a phone's strip can get crowded, so the day can also be read as a list.
 
 ## The code
 
@@ -147,7 +161,7 @@ It's all in site/src, with the styles in site/styles.
 
 The page uses Stet's look, icons, dialogs and data table. It leaves out these parts:
 
-- widgets/range_slider has two thumbs, and the mark is one minute that starts out unset.
+- widgets/range_slider has two thumbs, and both the mark and the counters' slider are one minute.
 - widgets/tooltips describes a whole element, and the counters' readout follows the pointer.
 - widgets/shortcuts is for a page's commands, and the only keys here belong to the strip's slider.
 - extra/zoomable would take the drag that marks the strip.
