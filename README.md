@@ -18,18 +18,6 @@ Everything is saved in your browser, and there's no server.
 
 It's written in Stet, whose pages are experimental. It has only been tried in Chromium.
 
-## Questions for the owner
-
-- **Should taking a split's first part for a whole break be named as a slip?** After pauses of 35 and
-  25 min, someone who credits the first takes the second for the start of a new split, and stops
-  early. She's mostly told "no known slip", and now and then that she missed a split. Her habit is
-  found on other days. If it were named, a right answer on such a day would count for Short pauses,
-  even from someone who credits every pause, since that gives the right minute there.
-- **Should two slips at once be named?** They're usually "no known slip", and each is found on a day
-  when it matters alone. Naming pairs would explain more marks, and blame more wrong sums on habits.
-- **Should the strip run as far as the longest limit?** It stops short to stay readable, so a later
-  time has to be typed, and the strip's end hints that such a time is wrong.
-
 ## The depot's rules
 
 The starting rules are **invented**, and aren't the law anywhere. The page labels each one so until
@@ -54,15 +42,73 @@ The brief left these open, so they were decided here:
   24 hours, so that a clock time names one minute on it.
 - The strip ends half an hour after a whole wheel time from now. A typed time can be later, up to the
   longest limit from now, since that's where watching only a long limit can lead.
-- A right answer counts for every skill that the day tested. A wrong one counts against a skill only
-  if no other skill's slip gives the same minute. So two slips at once, or a slip and a wrong sum,
-  are usually just "no known slip", and a lucky guess can be taken for a slip or for skill.
+- A right answer on a dealt day counts for every skill that it tested. A wrong one counts against a
+  skill only if no other skill's slip gives the same minute. So a slip and a wrong sum are usually
+  just "no known slip", and a lucky guess can be taken for a slip or for skill.
 - A skill is solid after three right answers in a row, and its days get longer on the way there. The
   day after a slip is built for that slip's skill, and shaky skills come up most often after that.
 - Some rules leave a skill no days of its own. It then can't be practiced, but its record
   stays on show, and other days still count for or against it.
 - Changing a rule deals a new day. The score and the logbook are kept, each day with its own rules.
   If another tab changes the rules while the editor is open, the ones that you haven't edited follow.
+
+## Entering a real day
+
+**Enter a day** takes a driver's name, the next leg's destination and length, and a duty log. Names
+have 1 to 30 characters, not counting spaces at either end. The leg is 1 min to 8h30, and a bare
+number is minutes. The log has a span to a line:
+
+    05:47-06:19 loading
+    0619 - 8.02 DRIVING
+    08:02–08:19 Pause 17 min, and anything else
+
+- Times are spelled as for a mark, and joined by a hyphen or an en dash. The activity is driving,
+  loading or pause, in any case. Blank lines are ignored, and so is what follows the activity and a
+  space. A tab or a no-break space is a space.
+- The first time is clock-in, and the last is now. A line that ends at an earlier time than it starts
+  runs past midnight. Each line starts where the one before ended, and no gap is ever filled in.
+- There can be 100 lines that aren't blank. Neighbors of one activity then become one span, before
+  the rules are applied.
+
+A refusal keeps the form open with her text, and changes nothing. It's the first of these:
+
+1. A bad driver's name, destination or leg, in that order, or a log with no spans or too many.
+2. The first line that's unreadable, has no length, or doesn't start where the one before ended. Its
+   number counts blank lines.
+3. A history over 15h.
+4. A history that reaches a limit under the rules in force, even if the driver stopped on that
+   minute. The earliest such time is named, with every limit that's reached then.
+
+An accepted day replaces the one on show, and is labeled "Entered", in the logbook too.
+
+- It's asked, explained, scored and logged like any other, and a slip counts against its skill and
+  steers **Next day**. But **a right answer counts for no skill,** since she chose the day.
+- **Just show the answer** reveals it without a mark. Nothing is scored or logged, no skill changes,
+  and it can't be marked unless it's entered again. Dealt days don't offer that.
+- The form reopens with the last accepted day, as it was typed, until **Start over**. So that's
+  offered once a day has been entered, even if none has been answered.
+
+## The strip
+
+- A leg that passes the strip's end stops at the edge, with an arrow.
+- No labels overlap. A span's length goes over its bar, or else under it, and longer spans choose
+  first. Under a pause, a break's caption comes before the others. If any of those is left out,
+  **Read the day as a list** is already open.
+- Hours are labeled every 1, 2, 3, 4 or 6 hours, as room allows. Where the shaded part is narrow, its
+  hint is shortened and turned on its side.
+
+## Limits
+
+The owner has decided to keep these.
+
+- **Taking a split's first part for a whole break isn't named as a slip.** After pauses of 35 and
+  25 min, someone who credits the first takes the second for the start of a new split, and stops
+  early. She's mostly told "no known slip", and now and then that she missed a split. Her habit is
+  found on other days.
+- **Two slips at once aren't named.** They're usually "no known slip", and each is found on a day
+  when it matters alone.
+- **The strip doesn't run as far as the longest limit.** It stops short to stay readable, so a later
+  time has to be typed, and the strip's end hints that such a time is wrong.
 
 ## What's proved
 
