@@ -1,3 +1,4 @@
+import ./clock
 import ./counters { Span }
 import ./day { Day, Leg }
 import ./question { Question, ask }
@@ -14,4 +15,12 @@ pub fn day_of(spans: [Span]) -> Day {
 
 pub fn question_of(spans: [Span], rules: Rules = invented) -> Question {
   ask(rules, day_of(spans)) else panic("this history breaks the rules")
+}
+
+// A log of one-minute lines from 06:00, driving and loading by turns.
+pub fn by_turns(count: Int) -> Text {
+  List.filled_by(count, i => {
+    activity = if i % 2 == 0 { "driving" } else { "loading" }
+    Text("{clock.time(360 + i)}-{clock.time(361 + i)} {activity}")
+  }).join("\n")
 }
