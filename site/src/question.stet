@@ -39,6 +39,20 @@ pub proof fn history_obeys_the_rules(question: Question) {
   obeys_by_the_book(question.rules, question.day)
 }
 
+// Why `ask` refuses a day: the earliest minute at which it reaches a limit, and every limit reached
+// then.
+pub fn first_breach(rules: Rules, day: Day) -> (Int, List<Limit>) {
+  require ask(rules, day) is none
+
+  for minute in 0..=day.now() {
+    counters = Counters().at(rules, day.spans, minute)
+    reached = Limit.all.filter(limit => counters.left(rules, limit) is some(left) and left <= 0)
+    if not reached.is_empty() { return (minute, reached) }
+  }
+
+  panic("a day is only refused if it reaches a limit")
+}
+
 // Running the counters along a day gives what the book gets by adding up its spans.
 pub proof fn counts_by_the_book(rules: Rules, spans: [Span], minute: Int) {
   require book.is_in_reach(spans, minute) and minute <= Int.max_value()
