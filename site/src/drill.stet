@@ -4,6 +4,7 @@ import random { Rng }
 import ./builder { can_build }
 import ./counters { Span }
 import ./day { Day, Leg }
+import ./day_form { DayForm, Refusal }
 import ./question { Question, every_mark_can_be_typed }
 import ./rules { Rules, invented }
 import ./skills { Progress, Record, Skill, gains }
@@ -12,11 +13,11 @@ import ./verdict { Verdict, exposes, judge, skills_tested }
 
 pub const attempts_kept = 50
 
-// Why a day was dealt. The trainee is only told once she has answered it.
-pub type Reason = opening | after_slip(Skill) | chosen(Skill) | in_turn(Skill)
+// Why a day is on show. If it was dealt, the trainee is only told once she has answered it.
+pub type Reason = opening | after_slip(Skill) | chosen(Skill) | in_turn(Skill) | entered
 Reason is Json
 
-pub data Attempt is Json { number: Size, question: Question, mark: Int }
+pub data Attempt is Json { number: Size, question: Question, mark: Int, is_entered: Bool = false }
   where question.can_mark(mark)
 
 pub fn Attempt.verdict(self) -> Verdict { judge(@question, @mark) }
@@ -34,6 +35,8 @@ pub type Drill {
   pub readonly log: List<Attempt> = [],
   pub readonly answered: Size = 0,
   pub readonly right: Size = 0,
+  // The last day that was entered and accepted, as it was typed.
+  pub readonly last_entered: DayForm? = none,
 } where attempt is none or attempt?.question == question
   // Apart from an answer and starting over, nothing touches a skill unless it changes a rule that
   // the skill depends on. That goes for methods that are added later too. `show` is one private
@@ -43,6 +46,8 @@ pub type Drill {
   claim every method except [answer, start_over] {
     @log == old @log and @answered == old @answered and @right == old @right
   }
+  // The form's day is kept through other days and other rules.
+  claim every method except [enter, start_over] { @last_entered == old @last_entered }
 
 pub Drill is Json
 
@@ -71,11 +76,13 @@ pub fn Drill.new() -> Drill {
   Drill { question: Question { rules: invented, day } }
 }
 
+pub fn Drill.is_entered(self) -> Bool { @reason == :entered }
+
 pub fn Drill.day_number(self) -> Int { @attempt?.number else (@answered + 1) }
 
 // Takes a mark, unless the day has one already or the minute can't be marked.
 pub fn Drill.answer(edit self, mark: Int) {
-  claim @question == old @question
+  claim @question == old @question and @reason == old @reason
   claim if old @attempt is not none { identical(self, old self) }
   claim if old @attempt is none and @question.can_mark(mark) {
     @answered == old @answered + 1
@@ -89,11 +96,12 @@ pub fn Drill.answer(edit self, mark: Int) {
     @attempt is some(attempt)
       and attempt.mark == mark
       and attempt.number == @answered
+      and attempt.is_entered == (@reason == :entered)
       and @log == (old @log)[if (old @log).size < attempts_kept { 0 } else { 1 }..] + [attempt]
   }
 
   claim if old @attempt is none and @question.can_mark(mark) {
-    is_learned(old @progress, @progress, @question, mark)
+    is_learned(old @progress, @progress, @question, mark, @reason == :entered)
   }
 
   // Whatever the verdicts say, a wrong answer changes one skill at most, and never for the better.
@@ -117,8 +125,16 @@ pub fn Drill.answer(edit self, mark: Int) {
     }
   }
 
+  // No entered day ever improves a skill: a record that changes has just gained a slip.
+  claim if @reason == :entered {
+    every skill: Skill {
+      @progress.record(skill) == old @progress.record(skill)
+        or (@progress.record(skill).streak() == 0 and @progress.record(skill).standing() == :shaky)
+    }
+  }
+
   if @attempt is not none or not @question.can_mark(mark) { return }
-  attempt = Attempt { number: @answered + 1, question: @question, mark }
+  attempt = Attempt { number: @answered + 1, question: @question, mark, is_entered: @is_entered() }
   learn(edit @progress, attempt)
   @answered += 1
   if attempt.is_right() { @right += 1 }
@@ -140,13 +156,19 @@ pub fn the_answer_can_be_typed(drill: Drill) -> Bool {
   after.attempt?.is_right() == true and after.right == drill.right + 1
 }
 
-// A right answer counts for each skill that the day tested. A wrong one counts against a skill only
-// if that alone explains it.
-spec fn is_learned(before: Progress, after: Progress, question: Question, mark: Int) -> Bool {
+// A right answer counts for each skill that the day tested, unless she entered the day herself. A
+// wrong one counts against a skill only if that alone explains it.
+spec fn is_learned(
+  before: Progress,
+  after: Progress,
+  question: Question,
+  mark: Int,
+  is_entered: Bool,
+) -> Bool {
   is_right = mark == question.answer()
   every skill: Skill {
     counts = if is_right {
-      skills_tested(question).has(skill)
+      not is_entered and skills_tested(question).has(skill)
     } else {
       judge(question, mark).blamed()?.skill() == skill
     }
@@ -160,9 +182,10 @@ spec fn is_learned(before: Progress, after: Progress, question: Question, mark: 
 }
 
 fn learn(edit progress: Progress, attempt: Attempt) {
-  claim is_learned(old progress, progress, attempt.question, attempt.mark)
+  claim is_learned(old progress, progress, attempt.question, attempt.mark, attempt.is_entered)
 
   match attempt.verdict() {
+    :right if attempt.is_entered => {}
     :right => {
       passed = skills_tested(attempt.question)
       for i, skill in passed {
@@ -225,6 +248,12 @@ pub fn Drill.practice(edit self, skill: Skill, seed: Int) {
   }
 }
 
+// Puts a day that she has typed in place of the one on show, unless it's refused.
+pub fn Drill.enter(edit self, form: DayForm) fails Refusal {
+  @show(form.question(@question.rules), :entered)
+  @last_entered = form
+}
+
 // Puts new rules in force, with a day that obeys them.
 pub fn Drill.change_rules(edit self, rules: Rules, seed: Int) {
   claim @question.rules == rules
@@ -252,10 +281,11 @@ pub fn Drill.change_rules(edit self, rules: Rules, seed: Int) {
   @show(question, reason)
 }
 
-// Forgets the skills and the log, and keeps the rules.
+// Forgets the skills, the log and the last day that was entered, and keeps the rules.
 pub fn Drill.start_over(edit self, seed: Int) {
   claim @question.rules == old @question.rules and @attempt is none
   claim @log.is_empty() and @answered == 0 and @right == 0
+  claim @last_entered is none and @reason != :entered
   claim every skill: Skill { @progress.record(skill) == Record {} }
 
   rules = @question.rules
@@ -277,6 +307,7 @@ spec fn suits(question: Question, reason: Reason) -> Bool {
   match reason {
     :after_slip(skill) | :chosen(skill) | :in_turn(skill) => exposes(question, skill)
     :opening => every skill: Skill { not can_build(question.rules, skill) }
+    :entered => false
   }
 }
 

@@ -1,3 +1,4 @@
+import ./day_form { ines, split_log }
 import ./helpers { drive, load, pause, question_of }
 import ./slips
 import ./verdict { exposes }
@@ -160,6 +161,7 @@ test "a save in the first layout is still read" {
   expect (drill.question.answer(), drill.reason) == (265, :after_slip(:short_pauses))
   expect results(drill) == [(:short_pauses, [false])]
   expect (drill.log.map(attempt => attempt.mark), drill.day_number()) == ([250], 2)
+  expect not drill.log[0].is_entered and drill.last_entered is none
 }
 
 test "where a skill's days are hard to find, practice doesn't deal the same one over again" {
@@ -171,4 +173,58 @@ test "where a skill's days are hard to find, practice doesn't deal the same one 
   }
 
   expect drill.reason == :chosen(:short_pauses) and histories.size == 3
+}
+
+// On the day of `split_log`, now is minute 377, and wheel time has 162 minutes left.
+const split_now = 377
+const split_answer = 539
+
+test "right answers on an entered day are scored and logged, and count for no skill" {
+  var drill = Drill()
+  for _ in 0..3 {
+    drill.enter(ines(split_log))
+    drill.answer(split_answer)
+  }
+
+  expect (drill.answered, drill.right, results(drill)) == (3, 3, [])
+  expect drill.log.map(attempt => attempt.is_entered) == [true, true, true]
+
+  // The same history counts when it's dealt.
+  var dealt = showing(Drill(), drill.question)
+  dealt.answer(split_answer)
+  expect results(dealt) == [(:split_breaks, [true]), (:wheel, [true])]
+}
+
+test "a slip on an entered day counts and steers, and getting it right later doesn't undo that" {
+  var drill = Drill()
+  drill.enter(ines(split_log))
+  drill.answer(split_now)
+  drill.next_day(1)
+  expect drill.reason == :after_slip(:split_breaks)
+  drill.enter(ines(split_log))
+  drill.answer(split_answer)
+  expect results(drill) == [(:split_breaks, [false])]
+}
+
+test "a day is refused under the rules in force, and nothing changes" {
+  var drill = Drill()
+  drill.enter(ines(split_log))
+  drill.change_rules(Rules { ..invented, split: none }, 1)
+  before = copy drill
+  expect drill.enter(ines(split_log, leg: "1h")) fails :reaches([:wheel], 663)
+  expect drill == before
+}
+
+test "the entered day is kept through other days and rules, until starting over" {
+  var drill = Drill()
+  drill.enter(ines(split_log))
+  match each(0..3) {
+    0 => drill.next_day(1)
+    1 => drill.practice(:shift, 1)
+    else => drill.change_rules(Rules { ..invented, wheel: 270 }, 1)
+  }
+
+  expect not drill.is_entered() and drill.last_entered == ines(split_log)
+  drill.start_over(1)
+  expect drill.last_entered is none
 }

@@ -94,5 +94,6 @@ pub fn reason(why: Reason) -> Text? {
     :after_slip(skill) => "Built to check {skill.title.lower_ascii()}, after your last answer"
     :chosen(skill) => "Built for {skill.title.lower_ascii()}, as you asked"
     :in_turn(skill) => "Built to test {skill.title.lower_ascii()}"
+    :entered => "Entered"
   }
 }
