@@ -6,6 +6,7 @@
 @import "./styles/lanes.css";
 @import "./styles/skills.css";
 @import "./styles/editor.css";
+@import "./styles/entry.css";
 @import "./styles/logbook.css";
 
 @palette { color: #1f5fa8; gray: warm; buttons: ink }

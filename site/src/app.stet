@@ -1,6 +1,7 @@
 import icons { Icon }
 import widgets/dialog
 import ./asking { Asking }
+import ./day_entry { DayEntry }
 import ./drill { Drill }
 import ./explain
 import ./logbook { Logbook }
@@ -27,6 +28,7 @@ view Page() {
           "{session.drill.right} of {session.drill.answered} right"
         }
       </p>
+      <EnterADay/>
     </div>
   </header>
   <main>
@@ -36,6 +38,20 @@ view Page() {
     <Logbook log={session.drill.log}/>
   </main>
   <dialog.ConfirmDialog/>
+}
+
+view EnterADay() {
+  var is_open = false
+
+  fn show_day() {
+    @is_open = false
+    Window.focus("headline")
+  }
+
+  <button class="small" on.click={@is_open = true}>
+    <Icon name={icons.clipboard_pen}/>"Enter a day"
+  </button>
+  if @is_open { <DayEntry on.accept={show_day()} on.close={@is_open = false}/> }
 }
 
 view DepotRules() {
@@ -89,6 +105,7 @@ view Today() {
         key={question}
         question={question}
         number={session.drill.day_number()}
+        is_entered={session.drill.is_entered()}
         on.answer={answer(value)}
       />
     }

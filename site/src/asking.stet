@@ -4,7 +4,7 @@ import ./clock
 import ./question { Question }
 import ./strip { Log, Pin, Strip }
 
-pub view Asking(question: Question, number: Int, on.answer: Int) {
+pub view Asking(question: Question, number: Int, is_entered: Bool, on.answer: Int) {
   // The strip writes its marks into the field, so the two always agree.
   var typed = ""
   var has_tried = false
@@ -33,7 +33,7 @@ pub view Asking(question: Question, number: Int, on.answer: Int) {
 
   <header class="lead">
     <div>
-      <p class="eyebrow">"Day {number}"</p>
+      <p class="eyebrow">"Day {number}" if is_entered { " · Entered" }</p>
       <h2 id="headline" tabindex="-1">"When must {day.driver} stop?"</h2>
       <p class="brief">
         "{day.driver} clocked in at {day.time(0)}. It's {day.time(day.now())} now, and a leg of {clock.length(day.leg.minutes)} to {day.leg.to} is waiting. "

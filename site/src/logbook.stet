@@ -15,6 +15,7 @@ data Entry {
   limit: Text,
   finding: Text,
   is_right: Bool,
+  is_entered: Bool,
 }
 
 Entry is fields.Fields
@@ -29,13 +30,14 @@ fn entry(attempt: Attempt) -> Entry {
     limit: question.first_limits().map(limit => limit.title).join(", "),
     finding: explain.finding(attempt),
     is_right: attempt.is_right(),
+    is_entered: attempt.is_entered,
   }
 }
 
 pub view Logbook(log: List<Attempt>) {
   var opened: Attempt? = none
   live columns = [
-    data_table.column("number", "Day", width: 96),
+    data_table.column("number", "Day", width: 160),
     data_table.column("driver", "Driver", cell_class: "wide-only"),
     data_table.column("mark", "Your mark"),
     data_table.column("answer", "Must stop"),
@@ -60,13 +62,16 @@ pub view Logbook(log: List<Attempt>) {
       >
         view cell(row, field) {
           match field {
-            "number" => <button
-              class="link"
-              aria-label="Open day {row.number}"
-              on.click={@opened = log.first_where(attempt => attempt.number == row.number)}
-            >
-              "Day {row.number}"
-            </button>
+            "number" => {
+              <button
+                class="link"
+                aria-label="Open day {row.number}"
+                on.click={@opened = log.first_where(attempt => attempt.number == row.number)}
+              >
+                "Day {row.number}"
+              </button>
+              if row.is_entered { " " <span class="badge">"Entered"</span> }
+            }
             "finding" => <span class="status {if row.is_right { "success" } else { "danger" }}">
               {row.finding}
             </span>
@@ -83,7 +88,11 @@ pub view Logbook(log: List<Attempt>) {
 // The rules may have been edited since, so a past day is shown with its own.
 view PastDay(attempt: Attempt, on.close) {
   <dialog.Dialog class="past-day" aria-label="Day {attempt.number}" on.close={on.close()}>
-    <Review attempt={attempt} note={none} headline_id="past-headline">
+    <Review
+      attempt={attempt}
+      note={if attempt.is_entered { explain.reason(:entered) } else { none }}
+      headline_id="past-headline"
+    >
       <button on.click={on.close()}>"Close"</button>
     </Review>
     <h3>"The rules on that day"</h3>

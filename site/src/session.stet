@@ -1,6 +1,7 @@
 // The drill as this browser has saved it. Every change to it goes through here.
 import storage
 import ./builder
+import ./day_form { DayForm }
 import ./drill { Drill }
 import ./question { Question }
 import ./rules { Rules }
@@ -12,10 +13,14 @@ pub live drill = @saved.value
 pub live rules_in_force = @drill.question.rules
 pub live drillable = Skill.all.filter(skill => builder.can_build(@rules_in_force, skill))
 
-// Another tab may have moved on to another day, which this mark isn't meant for.
+// Another tab may have moved on to another day, which this mark isn't meant for. That day can have
+// the same history, if one of the two was entered.
 pub fn answer(question: Question, mark: Int) {
-  @saved.change(it => if it.question == question { it.answer(mark) })
+  is_entered = @drill.is_entered()
+  @saved.change(it => if it.question == question and it.is_entered() == is_entered { it.answer(mark) })
 }
+
+pub fn enter(form: DayForm) { @saved.change(it => it.enter(form)) }
 
 pub fn next_day() {
   seed = new_seed()

@@ -13,8 +13,7 @@ pub view SkillBoard() {
   }
 
   fn start_over() {
-    detail =
-      "Your skills and the days that you've answered are forgotten. The rules stay as they are."
+    detail = "Your skills and the days that you've answered or entered are forgotten. The rules stay as they are."
     if await dialog.confirm(
       "Start over?",
       detail: detail,
@@ -32,7 +31,7 @@ pub view SkillBoard() {
     <header class="heading">
       <h2 id="skills-title">"Your reckoning"</h2>
       <p id="findings">{findings(session.drill.progress, session.drillable)}</p>
-      if session.drill.answered > 0 {
+      if session.drill.answered > 0 or session.drill.last_entered is not none {
         <button class="ghost small" on.click={await start_over()}>"Start over"</button>
       }
     </header>

@@ -1,6 +1,7 @@
 // Steps that several files' page tests share.
 import json
 import test_tabs { BrowserTab, open_blank_tab }
+import ./day_form { DayForm }
 import ./drill { Drill, showing }
 import ./question { Question }
 
@@ -14,6 +15,15 @@ pub fn open_on(question: Question) -> BrowserTab {
 pub fn answer(tab: BrowserTab, time: Str) {
   tab.type("Must stop at", time)
   tab.click("Check and show counters")
+}
+
+pub fn enter(tab: BrowserTab, form: DayForm) {
+  tab.click("Enter a day")
+  tab.type("Driver's name", form.driver)
+  tab.type("Destination", form.to)
+  tab.type("Leg length", form.leg)
+  tab.type("Duty log", form.log)
+  tab.click("Use this day")
 }
 
 pub fn saved(tab: BrowserTab) -> Drill {

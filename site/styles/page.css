@@ -14,8 +14,9 @@ main { display: grid; grid-template-columns: minmax(0, 1fr); gap: 1rem; padding-
 }
 .masthead > div { display: flex; align-items: center; justify-content: space-between; gap: 0.25rem 1rem; flex-wrap: wrap; }
 .masthead h1 { display: flex; align-items: center; gap: 0.6rem; margin: 0; font-size: 1.25rem; color: inherit; }
-.masthead svg { width: 1.6rem; height: 1.6rem; color: var(--road-paint); }
-.score { margin: 0; font-weight: 600; color: var(--road-paint); }
+.masthead h1 svg { width: 1.6rem; height: 1.6rem; color: var(--road-paint); }
+.score { margin: 0 0 0 auto; font-weight: 600; color: var(--road-paint); }
+.masthead > div > button { border: 1px solid #ffffff59; color: inherit; background: #ffffff1a; }
 
 .heading { display: flex; align-items: center; flex-wrap: wrap; gap: 0.1rem 0.75rem; margin-bottom: 0.5rem; }
 .heading h2 { margin: 0; font-size: 1.05rem; }
@@ -25,6 +26,8 @@ main { display: grid; grid-template-columns: minmax(0, 1fr); gap: 1rem; padding-
 .rules .heading button { border: 1px solid var(--input); background: var(--paper); }
 
 .sheet, .rule-card { background: var(--paper); border: 1px solid var(--grid); border-radius: 12px; }
+/* An entered name can be one long word. */
+.lead > div, #call, .answered td { overflow-wrap: anywhere; }
 .sheet { padding: 1.25rem 1.5rem 0.75rem; box-shadow: 0 2px 10px #0000000d; }
 
 .lead { display: flex; align-items: start; justify-content: space-between; gap: 0.75rem 2rem; min-height: 7.25rem; }
@@ -52,7 +55,8 @@ main { display: grid; grid-template-columns: minmax(0, 1fr); gap: 1rem; padding-
 
 @media (max-width: 720px) {
   main, .masthead > div { padding-inline: 0.75rem; }
-  .masthead h1 { font-size: 1.1rem; }
+  .masthead h1 { flex-basis: 100%; font-size: 1.1rem; }
+  .score { margin: 0; }
   .heading p { flex-basis: 100%; order: 1; font-size: 0.8125rem; }
   .sheet { padding: 1rem 0.75rem; }
   .lead { flex-direction: column; min-height: 0; margin-bottom: 0.75rem; }

@@ -1,0 +1,133 @@
+import json
+import test_tabs { BrowserTab, css, open_tab }
+import ./day_form { ines, split_log }
+import ./drill { Drill, seen_under }
+import ./rules { Rules, invented }
+import ./visits { answer, enter, saved }
+
+with test_tabs
+
+fn in_fields(tab: BrowserTab) -> DayForm {
+  DayForm {
+    driver: tab.value("Driver's name"),
+    to: tab.value("Destination"),
+    leg: tab.value("Leg length"),
+    log: tab.value("Duty log"),
+  }
+}
+
+fn reopened(tab: BrowserTab) -> DayForm {
+  tab.click("Enter a day")
+  form = in_fields(tab)
+  tab.click("Cancel")
+  form
+}
+
+test "an entered day is asked, scored and logged, and a right answer counts for no skill" {
+  tab = open_tab("/")
+  enter(tab, ines(split_log))
+  expect tab.count(css("dialog")) == 0 and tab.is_focused(css("#headline"))
+  tab.reload()
+  expect tab.texts(css(".eyebrow")) == ["Day 1 · Entered"] and tab.count(css(".lane")) == 0
+  expect tab.has_text(
+    css(".brief"),
+    "Ines clocked in at 05:47. It's 12:04 now, and a leg of 2h42 to Corby is waiting.",
+  )
+
+  answer(tab, "14:46")
+  expect tab.texts(css(".eyebrow, #headline, .brief")) == [
+    "Day 1 · Entered",
+    "Right. Ines must stop at 14:46.",
+    "The first limit reached is wheel time, with 2h42 left at 12:04. The leg to Corby fits, to the minute.",
+  ]
+  expect tab.texts(css(".score")) == ["1 of 1 right"]
+  expect tab.texts(css(".logbook tbody td"))
+    == ["Day 1 Entered", "Ines", "14:46", "14:46", "Wheel time", "Right"]
+
+  for _ in 0..2 {
+    enter(tab, ines(split_log))
+    answer(tab, "14:46")
+  }
+
+  expect tab.texts(css(".score")) == ["3 of 3 right"]
+  expect tab.texts(css(".skills .badge")) == List.filled(7, Text("Not seen yet"))
+  tab.click("Open day 2")
+  expect tab.texts(css(".past-day .eyebrow")) == ["Day 2 · Entered"]
+}
+
+test "a slip on an entered day steers the next, and the form still holds the day" {
+  tab = open_tab("/")
+  enter(tab, ines(split_log))
+  answer(tab, "12:04")
+  expect tab.texts(css(".diagnosis b")) == ["Missed a split break."]
+  expect tab.texts(css(".shaky h3")) == ["Split breaks"]
+  tab.click("Next day")
+  expect saved(tab).reason == :after_slip(:split_breaks) and tab.texts(css(".eyebrow")) == ["Day 2"]
+  expect reopened(tab) == ines(split_log)
+  tab.reload()
+  expect reopened(tab) == ines(split_log)
+
+  tab.click("Enter a day")
+  tab.click("Use this day")
+  answer(tab, "14:46")
+  expect tab.attribute(css(".skill-split_breaks .results"), "aria-label") == "Oldest first: slip"
+  expect tab.count(css(".skills .passed")) == 0
+}
+
+test "a refusal keeps the form open with her text, and changes nothing" {
+  (log, words) = each(
+    ("06:00-10:00 driving / 10:00-10:45 pause", "wheel time is reached at 10:00."),
+    ("06:00-08:00 driving / 07:55-08:45 pause", "Line 2 should start at 08:00"),
+  )
+  tab = open_tab("/")
+  enter(tab, ines(log))
+  expect tab.has_text(css(".day-entry [role=alert]"), words) and in_fields(tab) == ines(log)
+  expect tab.stored(:local, "drill") is none
+  tab.click("Cancel")
+  expect tab.is_visible("When must Marta stop?") and reopened(tab) == DayForm {}
+}
+
+test "a day's list pastes in as the same history" {
+  tab = open_tab("/")
+  answer(tab, "13:50")
+  tab.click("Read the day as a list")
+  listed = tab.texts(css(".log li")).join("\n")
+  enter(tab, DayForm { driver: "Marta", to: "Harlow", leg: "2h10", log: listed })
+  expect saved(tab).question == Drill().question and saved(tab).is_entered()
+}
+
+test "starting over forgets the entered day, even if none has been answered" {
+  tab = open_tab("/")
+  enter(tab, ines(split_log))
+  tab.click("Start over")
+  tab.click("Forget my results")
+  expect tab.is_visible("When must Marta stop?") and reopened(tab) == DayForm {}
+}
+
+test "a day is judged by rules that another tab has just saved" {
+  tab = open_tab("/")
+  theirs = seen_under(Rules { ..invented, wheel: 180 })
+  tab.store(:local, "drill", json.encode(theirs), is_heard: false)
+  enter(tab, ines(split_log))
+  expect tab.has_text(css(".day-entry [role=alert]"), "wheel time is reached at 09:36.")
+  expect saved(tab) == theirs and tab.texts(css(".rule-card .figure"))[0] == "3h"
+}
+
+test "a mark for an entered day isn't taken for a dealt one with the same history" {
+  tab = open_tab("/")
+  enter(tab, ines(split_log))
+  dealt = json.encode(saved(tab)).replace(`"reason":"entered"`, `"reason":"opening"`)
+  tab.store(:local, "drill", dealt, is_heard: false)
+  answer(tab, "14:46")
+  expect saved(tab).answered == 0 and tab.texts(css(".eyebrow")) == ["Day 1"]
+}
+
+test "the longest names fit a phone" {
+  tab = open_tab("/")
+  tab.resize(360, 740)
+  enter(tab, DayForm { ..ines(split_log), driver: "W".repeat(30), to: "W".repeat(30) })
+  tab.type("Must stop at", "15:00")
+  expect not tab.overflows_horizontally(css("html"))
+  tab.click("Check and show counters")
+  expect not tab.overflows_horizontally(css("html"))
+}
