@@ -5,7 +5,7 @@ import ./day_entry { DayEntry }
 import ./drill { Drill }
 import ./explain
 import ./logbook { Logbook }
-import ./review { Review }
+import ./review { JustTheAnswer, Review }
 import ./rule_card { RuleCard }
 import ./rule_editor { RuleEditor }
 import ./rules { Rules }
@@ -87,18 +87,18 @@ view Today() {
     Window.focus("headline")
   }
 
-  fn next_day() {
-    session.next_day()
+  fn show_answer() {
+    session.show_answer(session.drill.question)
     Window.focus("headline")
   }
 
   <section class="sheet" aria-label="The day">
     if session.drill.attempt is some(attempt) {
       <Review attempt={attempt} note={explain.reason(session.drill.reason)} headline_id="headline">
-        <button class="primary" on.click={next_day()}>
-          "Next day"<Icon name={icons.arrow_right}/>
-        </button>
+        <NextDay/>
       </Review>
+    } else if session.drill.is_answer_shown {
+      <JustTheAnswer question={session.drill.question}><NextDay/></JustTheAnswer>
     } else {
       question = session.drill.question
       <Asking
@@ -107,7 +107,17 @@ view Today() {
         number={session.drill.day_number()}
         is_entered={session.drill.is_entered()}
         on.answer={answer(value)}
+        on.show_answer={show_answer()}
       />
     }
   </section>
+}
+
+view NextDay() {
+  fn next_day() {
+    session.next_day()
+    Window.focus("headline")
+  }
+
+  <button class="primary" on.click={next_day()}>"Next day"<Icon name={icons.arrow_right}/></button>
 }

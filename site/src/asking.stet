@@ -4,7 +4,7 @@ import ./clock
 import ./question { Question }
 import ./strip { Log, Pin, Strip }
 
-pub view Asking(question: Question, number: Int, is_entered: Bool, on.answer: Int) {
+pub view Asking(question: Question, number: Int, is_entered: Bool, on.answer: Int, on.show_answer) {
   // The strip writes its marks into the field, so the two always agree.
   var typed = ""
   var has_tried = false
@@ -77,6 +77,9 @@ pub view Asking(question: Question, number: Int, is_entered: Bool, on.answer: In
       }
     </p>
     <button class="primary">"Check and show counters"</button>
+    if is_entered {
+      <button type="button" class="just-show" on.click={on.show_answer()}>"Just show the answer"</button>
+    }
   </form>
   <Log question={question}/>
 }

@@ -1,7 +1,7 @@
 import json
 import test_tabs { BrowserTab, css, open_tab }
-import ./day_form { ines, split_log }
 import ./drill { Drill, seen_under }
+import ./helpers { ines, night_log, split_log }
 import ./rules { Rules, invented }
 import ./visits { answer, enter, saved }
 
@@ -72,6 +72,41 @@ test "a slip on an entered day steers the next, and the form still holds the day
   answer(tab, "14:46")
   expect tab.attribute(css(".skill-split_breaks .results"), "aria-label") == "Oldest first: slip"
   expect tab.count(css(".skills .passed")) == 0
+}
+
+test "just showing the answer scores nothing, and lasts until the next day" {
+  tab = open_tab("/")
+  expect not tab.is_visible("Just show the answer")
+  enter(tab, ines(night_log))
+  tab.type("Must stop at", "05:00")
+  tab.click("Just show the answer")
+  expect tab.is_focused(css("#headline"))
+  if each(false, true) { tab.reload() }
+  expect tab.texts(css(".eyebrow, #headline, .brief")) == [
+    "Entered · Not scored",
+    "Ines must stop at 04:50.",
+    "The first limit reached is wheel time, with 2h45 left at 02:05. The leg to Corby fits, with 3 min to spare.",
+  ]
+  expect tab.texts(css(".bar:not(.leg), .credit")) == ["2h40", "40m", "1h15", "Break"]
+  expect tab.texts(css(".lane .left"))
+    == ["2h45 left → 04:50", "4h left → 06:05", "4h35 left → 06:40", "7h25 left → 09:30"]
+  expect tab.count(css(".yours, .marker, #mark, .logbook .link")) == 0
+  expect tab.texts(css(".score")) == ["A drill for dispatchers"]
+  expect tab.texts(css(".skills .badge")) == List.filled(7, Text("Not seen yet"))
+  tab.click("Next day")
+  expect tab.is_visible("Must stop at") and not tab.is_visible("Just show the answer")
+  expect tab.is_focused(css("#headline"))
+}
+
+test "a tab that has fallen behind can't mark a shown answer, or give away another day's" {
+  tab = open_tab("/")
+  enter(tab, ines(split_log))
+  var newer = saved(tab)
+  is_marking = each(true, false)
+  if is_marking { newer.show_answer() } else { newer.enter(ines(night_log)) }
+  tab.store(:local, "drill", json.encode(newer), is_heard: false)
+  if is_marking { answer(tab, "14:46") } else { tab.click("Just show the answer") }
+  expect saved(tab) == newer
 }
 
 test "a refusal keeps the form open with her text, and changes nothing" {

@@ -30,6 +30,8 @@ pub type Drill {
   pub readonly reason: Reason = :opening,
   // This is none until the question is answered.
   pub readonly attempt: Attempt? = none,
+  // Whether she asked for an entered day's answer in place of marking it.
+  pub readonly is_answer_shown: Bool = false,
   pub readonly progress: Progress = Progress {},
   // The latest attempts, oldest first.
   pub readonly log: List<Attempt> = [],
@@ -37,7 +39,9 @@ pub type Drill {
   pub readonly right: Size = 0,
   // The last day that was entered and accepted, as it was typed.
   pub readonly last_entered: DayForm? = none,
-} where attempt is none or attempt?.question == question
+}
+  where (attempt is none or attempt?.question == question)
+    and (not is_answer_shown or (reason == :entered and attempt is none))
   // Apart from an answer and starting over, nothing touches a skill unless it changes a rule that
   // the skill depends on. That goes for methods that are added later too. `show` is one private
   // step of the others, which answer for it.
@@ -80,11 +84,18 @@ pub fn Drill.is_entered(self) -> Bool { @reason == :entered }
 
 pub fn Drill.day_number(self) -> Int { @attempt?.number else (@answered + 1) }
 
-// Takes a mark, unless the day has one already or the minute can't be marked.
+pub fn Drill.awaits_mark(self) -> Bool {
+  claim result == (@attempt is none and not @is_answer_shown)
+
+  @attempt is none and not @is_answer_shown
+}
+
+// Takes a mark, unless the day has one already, its answer is on show or the minute can't be
+// marked.
 pub fn Drill.answer(edit self, mark: Int) {
   claim @question == old @question and @reason == old @reason
-  claim if old @attempt is not none { identical(self, old self) }
-  claim if old @attempt is none and @question.can_mark(mark) {
+  claim if not old @awaits_mark() { identical(self, old self) }
+  claim if old @awaits_mark() and @question.can_mark(mark) {
     @answered == old @answered + 1
       and @right == old @right + (if mark == @question.answer() { 1 } else { 0 })
   }
@@ -92,7 +103,7 @@ pub fn Drill.answer(edit self, mark: Int) {
   claim if not @question.can_mark(mark) { identical(self, old self) }
 
   // The mark is put on show and in the logbook, from which only the oldest day can drop out.
-  claim if old @attempt is none and @question.can_mark(mark) {
+  claim if old @awaits_mark() and @question.can_mark(mark) {
     @attempt is some(attempt)
       and attempt.mark == mark
       and attempt.number == @answered
@@ -100,7 +111,7 @@ pub fn Drill.answer(edit self, mark: Int) {
       and @log == (old @log)[if (old @log).size < attempts_kept { 0 } else { 1 }..] + [attempt]
   }
 
-  claim if old @attempt is none and @question.can_mark(mark) {
+  claim if old @awaits_mark() and @question.can_mark(mark) {
     is_learned(old @progress, @progress, @question, mark, @reason == :entered)
   }
 
@@ -133,7 +144,7 @@ pub fn Drill.answer(edit self, mark: Int) {
     }
   }
 
-  if @attempt is not none or not @question.can_mark(mark) { return }
+  if not @awaits_mark() or not @question.can_mark(mark) { return }
   attempt = Attempt { number: @answered + 1, question: @question, mark, is_entered: @is_entered() }
   learn(edit @progress, attempt)
   @answered += 1
@@ -143,10 +154,18 @@ pub fn Drill.answer(edit self, mark: Int) {
   @attempt = attempt
 }
 
+// Gives away the answer to an entered day that hasn't been marked, and does nothing else.
+pub fn Drill.show_answer(edit self) {
+  claim identical(self, Drill { ..old self, is_answer_shown: @is_answer_shown })
+  claim @is_answer_shown == (@reason == :entered and @attempt is none)
+
+  if @is_entered() and @attempt is none { @is_answer_shown = true }
+}
+
 // Whatever the day, typing the time that the page gives as its answer is taken, and scored as
 // right.
 pub fn the_answer_can_be_typed(drill: Drill) -> Bool {
-  require drill.attempt is none
+  require drill.awaits_mark()
   claim result
 
   var after = copy drill
@@ -283,7 +302,7 @@ pub fn Drill.change_rules(edit self, rules: Rules, seed: Int) {
 
 // Forgets the skills, the log and the last day that was entered, and keeps the rules.
 pub fn Drill.start_over(edit self, seed: Int) {
-  claim @question.rules == old @question.rules and @attempt is none
+  claim @question.rules == old @question.rules and @awaits_mark()
   claim @log.is_empty() and @answered == 0 and @right == 0
   claim @last_entered is none and @reason != :entered
   claim every skill: Skill { @progress.record(skill) == Record {} }
@@ -295,7 +314,7 @@ pub fn Drill.start_over(edit self, seed: Int) {
 
 // Whether a day that suits its reason is waiting for a mark, with the score and the logbook kept.
 spec fn has_fresh_day(before: Drill, after: Drill) -> Bool {
-  after.attempt is none
+  after.awaits_mark()
     and suits(after.question, after.reason)
     and after.log == before.log
     and after.answered == before.answered
@@ -312,7 +331,7 @@ spec fn suits(question: Question, reason: Reason) -> Bool {
 }
 
 fn Drill.show(edit self, take question: Question, reason: Reason) {
-  self = Drill { ..self, question, reason, attempt: none }
+  self = Drill { ..self, question, reason, attempt: none, is_answer_shown: false }
 }
 
 // Days get longer as a skill's streak does.

@@ -1,5 +1,4 @@
-import ./day_form { ines, split_log }
-import ./helpers { drive, load, pause, question_of }
+import ./helpers { drive, ines, load, pause, question_of, split_log }
 import ./slips
 import ./verdict { exposes }
 
@@ -227,4 +226,27 @@ test "the entered day is kept through other days and rules, until starting over"
   expect not drill.is_entered() and drill.last_entered == ines(split_log)
   drill.start_over(1)
   expect drill.last_entered is none
+}
+
+test "an answer is only given away on an entered day that hasn't been marked" {
+  var drill = Drill()
+  if each(false, true) {
+    drill.enter(ines(split_log))
+    drill.answer(split_now)
+  }
+
+  before = copy drill
+  drill.show_answer()
+  expect drill == before
+}
+
+test "a day whose answer is on show takes no mark until it's entered again" {
+  var drill = Drill()
+  drill.enter(ines(split_log))
+  drill.show_answer()
+  drill.answer(each(split_now, split_answer))
+  expect (drill.answered, drill.log.size, results(drill)) == (0, 0, [])
+  drill.enter(ines(split_log))
+  drill.answer(split_answer)
+  expect drill.right == 1
 }

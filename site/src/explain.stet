@@ -5,11 +5,14 @@ import ./question { Question }
 import ./slips { Slip }
 
 pub fn headline(attempt: Attempt) -> Text {
-  (day, answer) = (attempt.question.day, attempt.question.answer())
-  stop = "{day.driver} must stop at {day.time(answer)}"
+  (stop, answer) = (must_stop(attempt.question), attempt.question.answer())
   if attempt.is_right() { return "Right. {stop}." }
   side = if answer < attempt.mark { "before" } else { "after" }
   "{stop}, {length((attempt.mark - answer).abs())} {side} your mark."
+}
+
+pub fn must_stop(question: Question) -> Text {
+  "{question.day.driver} must stop at {question.day.time(question.answer())}"
 }
 
 pub fn first_limit(question: Question) -> Text {
@@ -24,11 +27,10 @@ pub fn first_limit(question: Question) -> Text {
 }
 
 // What would have come of dispatching by this mark.
-pub fn leg(attempt: Attempt) -> Text {
-  question = attempt.question
+pub fn leg(question: Question, mark: Int) -> Text {
   (driver, to) = (question.day.driver, question.day.leg.to)
   spare = question.answer() - question.day.now() - question.day.leg.minutes
-  match (question.leg_fits(question.answer()), question.leg_fits(attempt.mark)) {
+  match (question.leg_fits(question.answer()), question.leg_fits(mark)) {
     (true, true) if spare == 0 => "The leg to {to} fits, to the minute."
     (true, true) => "The leg to {to} fits, with {length(spare)} to spare."
     (true, false) => "You'd have held back a leg to {to} that fits."

@@ -21,7 +21,7 @@ test "a missed split names both of its parts" {
 // The leg is two hours long, and both numbers are minutes from now.
 fn leg_words(room: Int, marked: Int) -> Text {
   question = question_of([drive(240 - room), load(10)])
-  leg(Attempt { number: 1, question, mark: question.day.now() + marked })
+  leg(question, question.day.now() + marked)
 }
 
 test "the leg is judged by the answer, and the decision by the mark" {

@@ -1,6 +1,7 @@
 import ./clock
 import ./counters { Span }
 import ./day { Day, Leg }
+import ./day_form { DayForm }
 import ./question { Question, ask }
 import ./rules { Rules, invented }
 
@@ -24,3 +25,14 @@ pub fn by_turns(count: Int) -> Text {
     Text("{clock.time(360 + i)}-{clock.time(361 + i)} {activity}")
   }).join("\n")
 }
+
+// As in the ticket, a slash stands for a new line.
+pub fn ines(log: Str, leg: Str = "2h42") -> DayForm {
+  DayForm { driver: "Ines", to: "Corby", leg, log: log.replace(" / ", "\n") }
+}
+
+// A split break, and then a leg that fits to the minute.
+pub const split_log = "05:47-06:19 loading / 06:19-08:02 driving / 08:02-08:19 pause / 08:19-09:51 driving / 09:51-10:18 pause / 10:18-11:36 driving / 11:36-12:04 loading"
+
+pub const night_log =
+  "2130 - 0010 DRIVING /  / 0.10-0.22 pause / 00:22–00:50 Pause 28 min / 00:50-02:05 driving"

@@ -1,27 +1,24 @@
 // The running counters, which appear beneath the strip once a day is answered.
 import ./chart { Corner, percent }
 import ./clock { length }
-import ./drill { Attempt }
 import ./question { Question }
 import ./rules { Limit }
 import ./slips { Slip }
 
-pub view Lanes(attempt: Attempt) {
-  live suspects = attempt.verdict().suspects()
-
+pub view Lanes(question: Question, mark: Int?, suspects: List<Slip>) {
   // The minute under the pointer or the slider, at which every lane shows its count.
   var probe: Int? = none
 
   <ul class="lanes" aria-label="Running counters">
-    for limit in attempt.question.rules.limits() {
-      <Lane attempt={attempt} limit={limit} suspects={@suspects} probe={edit @probe}/>
+    for limit in question.rules.limits() {
+      <Lane question={question} mark={mark} limit={limit} suspects={suspects} probe={edit @probe}/>
     }
   </ul>
-  <Scrubber question={attempt.question} probe={edit @probe}/>
+  <Scrubber question={question} probe={edit @probe}/>
   <p class="key" aria-hidden="true">
     <span class="key-count">"The true count"</span>
     <span class="key-limit">"Its limit"</span>
-    if @suspects.any(slip => slip is not :overlooked(_, _)) {
+    if suspects.any(slip => slip is not :overlooked(_, _)) {
       <span class="key-yours">"The count that gives your minute"</span>
     }
     <span>"Point at a counter, or move the slider, to read it at any minute."</span>
@@ -47,13 +44,12 @@ view Scrubber(question: Question, edit probe: Int?) {
   </label>
 }
 
-view Lane(attempt: Attempt, limit: Limit, suspects: List<Slip>, edit probe: Int?) {
+view Lane(question: Question, mark: Int?, limit: Limit, suspects: List<Slip>, edit probe: Int?) {
   fn probe_at(event: PointerEvent) {
-    horizon = attempt.question.horizon()
+    horizon = question.horizon()
     @probe = (event.x / event.width * F64(horizon)).round().to_int_clamped(0, horizon)
   }
 
-  question = attempt.question
   most = question.rules.allowance(limit) else return
   deadline = question.deadline(limit) else return
   used = question.counters_now().count(limit)
@@ -80,8 +76,8 @@ view Lane(attempt: Attempt, limit: Limit, suspects: List<Slip>, edit probe: Int?
         suspects={suspects}
       />
       <div class="pin" style.left="{percent(question, question.day.now())}%"></div>
-      if attempt.mark <= question.horizon() {
-        <div class="pin yours" style.left="{percent(question, attempt.mark)}%"></div>
+      if mark is some(minute) and minute <= question.horizon() {
+        <div class="pin yours" style.left="{percent(question, minute)}%"></div>
       }
       <div class="pin stop" style.left="{percent(question, question.answer())}%"></div>
       if deadline <= question.horizon() {

@@ -5,6 +5,7 @@ import ./drill { Attempt }
 import ./explain
 import ./lanes { Lanes }
 import ./question { Question }
+import ./slips { Slip }
 import ./strip { Log, Pin, Strip }
 
 // `children` are the buttons that go beside the headline.
@@ -20,20 +21,41 @@ pub view Review(attempt: Attempt, note: Text?, headline_id: HtmlName, children: 
         <Icon name={if attempt.is_right() { icons.circle_check } else { icons.octagon_x }}/>
         {explain.headline(attempt)}
       </h2>
-      <p class="brief">"{explain.first_limit(question)} {explain.leg(attempt)}"</p>
+      <p class="brief">"{explain.first_limit(question)} {explain.leg(question, attempt.mark)}"</p>
     </div>
     children()
   </header>
   <Diagnosis attempt={attempt}/>
+  <Workings question={question} mark={attempt.mark} suspects={attempt.verdict().suspects()}/>
+}
+
+// An entered day whose answer she asked for, without marking it.
+pub view JustTheAnswer(question: Question, children: view()) {
+  <header class="lead">
+    <div>
+      <p class="eyebrow">"Entered · Not scored"</p>
+      <h2 id="headline" tabindex="-1">"{explain.must_stop(question)}."</h2>
+      <p class="brief">
+        "{explain.first_limit(question)} {explain.leg(question, question.answer())}"
+      </p>
+    </div>
+    children()
+  </header>
+  <Workings question={question} mark={none} suspects={[]}/>
+}
+
+view Workings(question: Question, mark: Int?, suspects: List<Slip>) {
   <Strip question={question}>
-    for i, slip in attempt.verdict().suspects() key i {
+    for i, slip in suspects key i {
       if slip.span() is some(index) { <Misread question={question} index={index}/> }
     }
     <Credits question={question}/>
-    <Pin class="yours" question={question} minute={attempt.mark} label="You"/>
+    if mark is some(minute) {
+      <Pin class="yours" question={question} minute={minute} label="You"/>
+    }
     <Pin class="stop" question={question} minute={question.answer()} label="Stop"/>
   </Strip>
-  <Lanes attempt={attempt}/>
+  <Lanes question={question} mark={mark} suspects={suspects}/>
   <Log question={question} shows_credits/>
 }
 

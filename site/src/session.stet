@@ -13,11 +13,19 @@ pub live drill = @saved.value
 pub live rules_in_force = @drill.question.rules
 pub live drillable = Skill.all.filter(skill => builder.can_build(@rules_in_force, skill))
 
-// Another tab may have moved on to another day, which this mark isn't meant for. That day can have
-// the same history, if one of the two was entered.
 pub fn answer(question: Question, mark: Int) {
   is_entered = @drill.is_entered()
-  @saved.change(it => if it.question == question and it.is_entered() == is_entered { it.answer(mark) })
+  @saved.change(it => if is_still_on(it, question, is_entered) { it.answer(mark) })
+}
+
+pub fn show_answer(question: Question) {
+  @saved.change(it => if is_still_on(it, question, true) { it.show_answer() })
+}
+
+// Another tab may have moved on to another day, which her press isn't meant for. That day can have
+// the same history, if one of the two was entered.
+fn is_still_on(newest: Drill, question: Question, is_entered: Bool) -> Bool {
+  newest.question == question and newest.is_entered() == is_entered
 }
 
 pub fn enter(form: DayForm) { @saved.change(it => it.enter(form)) }

@@ -18,6 +18,7 @@
 .answer label { font-size: 1rem; font-weight: 700; color: var(--yours); }
 .answer p { margin: 0 1rem; }
 .answer button { height: 2.6rem; }
+.answer .just-show { grid-column: -2; }
 .dial { display: flex; gap: 0.25rem; }
 .dial button { width: 2.6rem; padding: 0; }
 .dial input { width: 6.25rem; height: 2.6rem; text-align: center; font-size: 1.2rem; font-weight: 700; color: var(--yours); }
@@ -26,7 +27,7 @@
 @media (max-width: 900px) {
   .answer { grid-template-columns: minmax(0, 1fr); }
   .answer p { min-height: 2.6rem; margin: 0; }
-  .answer .primary { width: 100%; }
+  .answer > button { width: 100%; }
   .dial input { flex: 1; min-width: 0; }
   .marker span { font-size: 0.75rem; }
 }
