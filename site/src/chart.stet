@@ -8,6 +8,11 @@ pub fn percent(question: Question, minute: Int) -> F64 {
   100.0 * F64(minute) / F64(question.horizon())
 }
 
+// How much of the leg is drawn. One that passes the end of the strip stops there.
+pub fn leg_on_strip(question: Question) -> Int {
+  min(question.day.leg.minutes, question.horizon() - question.day.now())
+}
+
 // The minutes at which the clock strikes an hour.
 pub fn hours(question: Question) -> List<Int> {
   var found = List<Int>()

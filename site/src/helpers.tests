@@ -36,3 +36,6 @@ pub const split_log = "05:47-06:19 loading / 06:19-08:02 driving / 08:02-08:19 p
 
 pub const night_log =
   "2130 - 0010 DRIVING /  / 0.10-0.22 pause / 00:22–00:50 Pause 28 min / 00:50-02:05 driving"
+
+pub const busy_log =
+  "04:52-05:21 loading / 05:21-06:08 driving / 06:08-06:14 loading / 06:14-06:33 driving / 06:33-06:37 pause / 06:37-07:26 driving / 07:26-07:44 pause / 07:44-07:53 loading / 07:53-08:41 driving / 08:41-08:49 pause / 08:49-09:02 driving / 09:02-09:28 pause / 09:28-09:40 loading / 09:40-10:51 driving / 10:51-10:54 pause / 10:54-11:07 loading / 11:07-11:49 driving / 11:49-12:03 pause / 12:03-12:22 driving / 12:22-12:46 pause"

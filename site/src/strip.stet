@@ -7,6 +7,7 @@ import ./question { Question }
 // `children` are drawn over the strip, and place themselves across it by percentages.
 pub view Strip(question: Question, children: view()) {
   day = question.day
+  leg_shown = chart.leg_on_strip(question)
 
   <div class="strip">
     <div class="row-names" aria-hidden="true">
@@ -27,10 +28,13 @@ pub view Strip(question: Question, children: view()) {
         }
         <div
           class="bar leg"
+          class.onward={leg_shown < day.leg.minutes}
           style.left="{percent(question, day.now())}%"
-          style.width="{percent(question, day.leg.minutes)}%"
+          style.width="{percent(question, leg_shown)}%"
         >
-          <span>"{clock.short_length(day.leg.minutes)} leg"</span>
+          <span>
+            "{clock.short_length(day.leg.minutes)} leg" if leg_shown < day.leg.minutes { " →" }
+          </span>
         </div>
       </div>
       <div class="pin now" style.left="{percent(question, day.now())}%">

@@ -40,6 +40,8 @@
   background: var(--paper);
 }
 .bar.leg { --row: 0; border: 1.5px dashed var(--driving); background: color-mix(in srgb, var(--driving) 14%, transparent); }
+.bar.leg.onward { border-right: 0; }
+.bar.leg.onward::after { content: ""; position: absolute; inset: -0.25rem 0 -0.25rem auto; width: 0.6rem; background: var(--driving); clip-path: polygon(0 0, 100% 50%, 0 100%); }
 .bar.leg > span { left: 4px; translate: none; font-weight: 400; background: none; }
 .step {
   top: calc(var(--row) * var(--row-height) + var(--bar-top) + var(--bar) / 2);
