@@ -51,7 +51,9 @@ view EnterADay() {
   <button class="small" on.click={@is_open = true}>
     <Icon name={icons.clipboard_pen}/>"Enter a day"
   </button>
-  if @is_open { <DayEntry on.accept={show_day()} on.close={@is_open = false}/> }
+  if @is_open {
+    <DayEntry on.accept={show_day()} on.close={@is_open = false}/>
+  }
 }
 
 view DepotRules() {

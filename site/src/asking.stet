@@ -1,6 +1,7 @@
 // A day before it's answered, when the counters are hidden.
 import ./chart { percent }
 import ./clock
+import ./labels { Labels, lay_out, usual_room }
 import ./question { Question }
 import ./strip { Log, Pin, Strip }
 
@@ -9,6 +10,8 @@ pub view Asking(question: Question, number: Int, is_entered: Bool, on.answer: In
   var typed = ""
   var has_tried = false
   live mark = question.read_mark(@typed)
+  var room = usual_room
+  live labels = lay_out(question, @room, @mark, false)
 
   fn set_mark(minute: Int?) {
     @typed = minute.map(it => question.day.time(it)) else ""
@@ -33,7 +36,9 @@ pub view Asking(question: Question, number: Int, is_entered: Bool, on.answer: In
 
   <header class="lead">
     <div>
-      <p class="eyebrow">"Day {number}" if is_entered { " · Entered" }</p>
+      <p class="eyebrow">
+        "Day {number}" if is_entered { " · Entered" }
+      </p>
       <h2 id="headline" tabindex="-1">"When must {day.driver} stop?"</h2>
       <p class="brief">
         "{day.driver} clocked in at {day.time(0)}. It's {day.time(day.now())} now, and a leg of {clock.length(day.leg.minutes)} to {day.leg.to} is waiting. "
@@ -41,16 +46,17 @@ pub view Asking(question: Question, number: Int, is_entered: Bool, on.answer: In
       </p>
     </div>
   </header>
-  <Strip question={question}>
+  <Strip question={question} labels={@labels} room={edit @room}>
     <Marker
       question={question}
+      labels={@labels}
       mark={@mark}
       on.mark={set_mark(value)}
       on.nudge={nudge(value)}
       on.confirm={check()}
     />
     if @mark is some(minute) {
-      <Pin class="yours" question={question} minute={minute} label="You"/>
+      <Pin class="yours" question={question} labels={@labels} subject={:mark} minute={minute}/>
     }
   </Strip>
   <form class="answer" on.submit={check()}>
@@ -78,10 +84,12 @@ pub view Asking(question: Question, number: Int, is_entered: Bool, on.answer: In
     </p>
     <button class="primary">"Check and show counters"</button>
     if is_entered {
-      <button type="button" class="just-show" on.click={on.show_answer()}>"Just show the answer"</button>
+      <button type="button" class="just-show" on.click={on.show_answer()}>
+        "Just show the answer"
+      </button>
     }
   </form>
-  <Log question={question}/>
+  <Log question={question} is_open={@labels.is_crowded}/>
 }
 
 // What a mark means for the leg, whether or not it's right.
@@ -103,7 +111,14 @@ view Nudge(minutes: Int, on.nudge: Int) {
 }
 
 // The part of the strip that's still to come, which takes a mark from the pointer or the keys.
-view Marker(question: Question, mark: Int?, on.mark: Int?, on.nudge: Int, on.confirm) {
+view Marker(
+  question: Question,
+  labels: Labels,
+  mark: Int?,
+  on.mark: Int?,
+  on.nudge: Int,
+  on.confirm,
+) {
   var is_dragging = false
 
   // If a finger turns out to be scrolling the page, this mark is put back.
@@ -157,6 +172,12 @@ view Marker(question: Question, mark: Int?, on.mark: Int?, on.nudge: Int, on.con
     on.pointercancel={cancel_drag()}
     on.keydown={press(event)}
   >
-    if mark is none { <span>"Click or drag here to mark the minute"</span> }
+    if mark is none {
+      is_short = not labels.has_room_for_hint(question)
+      indent = labels.percent(labels.history_end(question)) - percent(question, now)
+      <span class.upright={is_short} style.--indent={indent}>
+        "Click or drag" if not is_short { " here to mark the minute" }
+      </span>
+    }
   </div>
 }

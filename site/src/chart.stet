@@ -23,12 +23,6 @@ pub fn hours(question: Question) -> List<Int> {
   found
 }
 
-// How far a minute is from now to the end of the strip, from 0 to 100.
-pub fn percent_ahead(question: Question, minute: Int) -> F64 {
-  now = question.day.now()
-  100.0 * F64(minute - now) / F64(question.horizon() - now)
-}
-
 // The minute that's this far from now to the end of the strip, to the nearest five on the clock.
 pub fn minute_ahead(question: Question, fraction: F64) -> Int {
   claim question.can_mark(result)

@@ -20,10 +20,12 @@ pub fn question_of(spans: [Span], rules: Rules = invented) -> Question {
 
 // A log of one-minute lines from 06:00, driving and loading by turns.
 pub fn by_turns(count: Int) -> Text {
-  List.filled_by(count, i => {
-    activity = if i % 2 == 0 { "driving" } else { "loading" }
-    Text("{clock.time(360 + i)}-{clock.time(361 + i)} {activity}")
-  }).join("\n")
+  List
+    .filled_by(count, i => {
+      activity = if i % 2 == 0 { "driving" } else { "loading" }
+      Text("{clock.time(360 + i)}-{clock.time(361 + i)} {activity}")
+    })
+    .join("\n")
 }
 
 // As in the ticket, a slash stands for a new line.
@@ -37,5 +39,4 @@ pub const split_log = "05:47-06:19 loading / 06:19-08:02 driving / 08:02-08:19 p
 pub const night_log =
   "2130 - 0010 DRIVING /  / 0.10-0.22 pause / 00:22–00:50 Pause 28 min / 00:50-02:05 driving"
 
-pub const busy_log =
-  "04:52-05:21 loading / 05:21-06:08 driving / 06:08-06:14 loading / 06:14-06:33 driving / 06:33-06:37 pause / 06:37-07:26 driving / 07:26-07:44 pause / 07:44-07:53 loading / 07:53-08:41 driving / 08:41-08:49 pause / 08:49-09:02 driving / 09:02-09:28 pause / 09:28-09:40 loading / 09:40-10:51 driving / 10:51-10:54 pause / 10:54-11:07 loading / 11:07-11:49 driving / 11:49-12:03 pause / 12:03-12:22 driving / 12:22-12:46 pause"
+pub const busy_log = "04:52-05:21 loading / 05:21-06:08 driving / 06:08-06:14 loading / 06:14-06:33 driving / 06:33-06:37 pause / 06:37-07:26 driving / 07:26-07:44 pause / 07:44-07:53 loading / 07:53-08:41 driving / 08:41-08:49 pause / 08:49-09:02 driving / 09:02-09:28 pause / 09:28-09:40 loading / 09:40-10:51 driving / 10:51-10:54 pause / 10:54-11:07 loading / 11:07-11:49 driving / 11:49-12:03 pause / 12:03-12:22 driving / 12:22-12:46 pause"

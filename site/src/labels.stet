@@ -11,6 +11,9 @@ const flag_padding = 16
 const upright_caption = 2 * digit
 const hour_steps: List<Int> = [1, 2, 3, 4, 6]
 
+// The strip's width in a desktop's window, which stands in until it has been measured.
+pub const usual_room = 137 * digit
+
 // What a label is for. A span and its caption go by the span's index, and an hour by its minute.
 pub type Subject = now | mark | stop | leg | span(Int) | caption(Int) | hour(Int)
 
@@ -30,6 +33,8 @@ pub type Labels {
 pub fn Labels.find(self, subject: Subject) -> Label? {
   @placed.first_where(label => label.subject == subject)
 }
+
+pub fn Labels.percent(self, width: Int) -> F64 { 100.0 * F64(width) / F64(@room) }
 
 // On a narrow strip, the pauses' captions are turned on their sides.
 pub fn Labels.has_upright_captions(self) -> Bool { @room < 80 * digit }
@@ -53,6 +58,10 @@ pub fn lay_out(question: Question, room: Int, mark: Int?, shows_answer: Bool) ->
 // history is too short to hold a label.
 pub fn Labels.history_end(self, question: Question) -> Int {
   max(@across(question, question.day.now()), 5 * digit)
+}
+
+pub fn Labels.has_room_for_hint(self, question: Question) -> Bool {
+  @room - @history_end(question) >= 13 * digit
 }
 
 fn Labels.across(self, question: Question, minute: Int) -> Int {
@@ -96,7 +105,7 @@ fn Labels.add_leg(edit self, question: Question) {
   arrow = if chart.leg_on_strip(question) < minutes { " →" } else { "" }
   text = "{clock.short_length(minutes)} leg{arrow}"
   width = text_width(text)
-  left = within(@across(question, question.day.now()) + gap, width, @room)
+  left = within(@across(question, question.day.now()) + 2 * gap, width, @room)
   @add(Label { subject: :leg, text, shelf: :over(:driving), left, width })
 }
 
@@ -106,7 +115,8 @@ fn Labels.add_spans(edit self, question: Question) {
     span = spans[index]
     text = clock.short_length(span.minutes)
     width = text_width(text)
-    left = within(@middle(question, index) - width / 2, width, @history_end(question))
+    middle = @across(question, question.day.start_of(index) + question.day.end_of(index)) / 2
+    left = within(middle - width / 2, width, @history_end(question))
     over = Label { subject: :span(index), text, shelf: :over(span.activity), left, width }
     @add(if @has_room_for(over) { over } else { Label { ..over, shelf: :under(span.activity) } })
   }
@@ -116,10 +126,12 @@ fn Labels.add_spans(edit self, question: Question) {
 fn Labels.add_captions(edit self, question: Question) {
   credits = question.credits()
   for index in indexes(credits.size).sorted_by(index => Int(credits[index])) {
-    if question.day.spans[index].activity != :pause { continue }
+    span = question.day.spans[index]
+    if span.activity != :pause { continue }
     text = credits[index].caption
     width = if @has_upright_captions() { upright_caption } else { text_width(text) }
-    left = within(@middle(question, index) - width / 2, width, @room)
+    middle = @across(question, question.day.start_of(index) + span.minutes / 2)
+    left = within(middle - width / 2, width, @room)
     @add(Label { subject: :caption(index), text, shelf: :bottom, left, width })
   }
 }
@@ -147,10 +159,6 @@ fn Labels.has_room_for(self, label: Label) -> Bool {
         or other.left + other.width + gap <= label.left
         or label.left + label.width + gap <= other.left
     )
-}
-
-fn Labels.middle(self, question: Question, index: Int) -> Int {
-  @across(question, question.day.start_of(index) + question.day.end_of(index)) / 2
 }
 
 // The nearest place to `left` at which something this wide lies between zero and `end`.

@@ -3,10 +3,11 @@ import icons { Icon }
 import ./chart { percent }
 import ./drill { Attempt }
 import ./explain
+import ./labels { Labels, lay_out, usual_room }
 import ./lanes { Lanes }
 import ./question { Question }
 import ./slips { Slip }
-import ./strip { Log, Pin, Strip }
+import ./strip { Lettering, Log, Pin, Strip }
 
 // `children` are the buttons that go beside the headline.
 pub view Review(attempt: Attempt, note: Text?, headline_id: HtmlName, children: view()) {
@@ -45,18 +46,27 @@ pub view JustTheAnswer(question: Question, children: view()) {
 }
 
 view Workings(question: Question, mark: Int?, suspects: List<Slip>) {
-  <Strip question={question}>
+  var room = usual_room
+  live labels = lay_out(question, @room, mark, true)
+
+  <Strip question={question} labels={@labels} room={edit @room}>
     for i, slip in suspects key i {
       if slip.span() is some(index) { <Misread question={question} index={index}/> }
     }
-    <Credits question={question}/>
+    <Credits question={question} labels={@labels}/>
     if mark is some(minute) {
-      <Pin class="yours" question={question} minute={minute} label="You"/>
+      <Pin class="yours" question={question} labels={@labels} subject={:mark} minute={minute}/>
     }
-    <Pin class="stop" question={question} minute={question.answer()} label="Stop"/>
+    <Pin
+      class="stop"
+      question={question}
+      labels={@labels}
+      subject={:stop}
+      minute={question.answer()}
+    />
   </Strip>
   <Lanes question={question} mark={mark} suspects={suspects}/>
-  <Log question={question} shows_credits/>
+  <Log question={question} is_open={@labels.is_crowded} shows_credits/>
 }
 
 view Diagnosis(attempt: Attempt) {
@@ -83,19 +93,15 @@ view Diagnosis(attempt: Attempt) {
 }
 
 // Says under each pause what it counted as.
-view Credits(question: Question) {
+view Credits(question: Question, labels: Labels) {
   for index, credit in question.credits() key index {
-    span = question.day.spans[index]
-    if span.activity != :pause { continue }
-    middle = question.day.start_of(index) + span.minutes / 2
-    <span
+    <Lettering
       class="credit"
       class.cleared={credit.is_break}
-      style.left="{percent(question, middle)}%"
       aria-hidden="true"
-    >
-      {credit.caption}
-    </span>
+      labels={labels}
+      subject={:caption(index)}
+    />
   }
 }
 

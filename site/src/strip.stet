@@ -1,11 +1,26 @@
 // The duty strip, drawn like the grid in a driver's logbook, with a row for each activity.
+import browser
 import ./chart { percent }
 import ./clock
 import ./counters { Activity }
+import ./labels { Labels, Subject }
 import ./question { Question }
 
-// `children` are drawn over the strip, and place themselves across it by percentages.
-pub view Strip(question: Question, children: view()) {
+// `children` are drawn over the strip, and place themselves across it by percentages. `room` is
+// kept at the strip's width, for laying out its labels.
+pub view Strip(question: Question, labels: Labels, edit room: Int, children: view()) {
+  // The ruler is ten digits in the labels' type, so it's 100 of their units wide.
+  fn watch_width(ruler: HTMLElement) {
+    plot = ruler.parent_element else panic("the ruler is in the plot")
+    observer = ResizeObserver(_ => {
+      ratio = plot.get_bounding_client_rect().width / ruler.get_bounding_client_rect().width
+      if (100.0 * ratio).floor().to_int() is some(width) and width > 0 { @room = width }
+    })
+
+    observer.observe(plot)
+    observer.observe(ruler)
+  }
+
   day = question.day
   leg_shown = chart.leg_on_strip(question)
 
@@ -15,43 +30,37 @@ pub view Strip(question: Question, children: view()) {
         <span class={activity.name}>{activity.title}</span>
       }
     </div>
-    <div class="plot">
+    <div class="plot" class.tight={labels.has_upright_captions()}>
+      <span class="ruler" aria-hidden="true" on.mount={watch_width(element)}></span>
       <div class="drawing" aria-hidden="true">
         <div class="ahead" style.left="{percent(question, day.now())}%"></div>
         for minute in chart.hours(question) {
-          <div class="hour" style.left="{percent(question, minute)}%">
-            <span>{day.time(minute)[..2]}</span>
+          <div class="hour" style.--at={percent(question, minute)}>
+            <Lettering labels={labels} subject={:hour(minute)}/>
           </div>
         }
         for index in 0..day.spans.size {
-          <Bar question={question} index={index}/>
+          <Bar question={question} labels={labels} index={index}/>
         }
         <div
           class="bar leg"
           class.onward={leg_shown < day.leg.minutes}
-          style.left="{percent(question, day.now())}%"
+          style.--at={percent(question, day.now())}
           style.width="{percent(question, leg_shown)}%"
         >
-          <span>
-            "{clock.short_length(day.leg.minutes)} leg" if leg_shown < day.leg.minutes { " →" }
-          </span>
+          <Lettering labels={labels} subject={:leg}/>
         </div>
       </div>
-      <div class="pin now" style.left="{percent(question, day.now())}%">
-        <span class="flag">"Now {day.time(day.now())}"</span>
-      </div>
+      <Pin class="now" question={question} labels={labels} subject={:now} minute={day.now()}/>
       children()
     </div>
   </div>
 }
 
-view Bar(question: Question, index: Int) {
+view Bar(question: Question, labels: Labels, index: Int) {
   spans = question.day.spans
   span = spans.get(index) else return
   left = percent(question, question.day.start_of(index))
-
-  // On a phone, every second label in a row goes under its bar, so that neighbors don't collide.
-  is_second = spans[..index].count(earlier => earlier.activity == span.activity) % 2 == 1
 
   if index > 0 {
     (from, to) = (Int(spans[index - 1].activity), Int(span.activity))
@@ -64,37 +73,41 @@ view Bar(question: Question, index: Int) {
   }
   <div
     class="bar {span.activity.name}"
-    class.second={is_second}
-    style.left="{left}%"
+    style.--at={left}
     style.width="{percent(question, span.minutes)}%"
   >
-    <span>{clock.short_length(span.minutes)}</span>
+    <Lettering labels={labels} subject={:span(index)}/>
   </div>
 }
 
-// A line at a minute that's still to come, with a flag. One that's past the end points on from
-// there.
-pub view Pin(question: Question, minute: Int, label: Str, ...div) {
-  place = min(minute, question.horizon())
+// A line at a minute, with a flag. One that's past the end is drawn there.
+pub view Pin(question: Question, labels: Labels, subject: Subject, minute: Int, ...div) {
+  <div class="pin" style.--at={percent(question, min(minute, question.horizon()))} ...>
+    <Lettering class="flag" labels={labels} subject={subject}/>
+  </div>
+}
 
-  <div
-    class="pin"
-    style.left="{percent(question, place)}%"
-    style.--slide="{chart.percent_ahead(question, place)}%"
+// A label in the place that was found for it, if one was.
+pub view Lettering(labels: Labels, subject: Subject, ...span) {
+  label = labels.find(subject) else return
+
+  <span
+    class="lettering"
+    class.under={label.shelf is :under(_)}
+    style.--left={labels.percent(label.left)}
+    style.--width={labels.percent(label.width)}
     ...
   >
-    <span class="flag">
-      "{label} {question.day.time(minute)}" if minute > place { " →" }
-    </span>
-  </div>
+    {label.text}
+  </span>
 }
 
 // The same day in words, for a screen reader, a small screen, or whoever prefers it.
-pub view Log(question: Question, shows_credits: Bool = false) {
+pub view Log(question: Question, is_open: Bool, shows_credits: Bool = false) {
   day = question.day
   credits = question.credits()
 
-  <details class="log">
+  <details class="log" open={is_open}>
     <summary>"Read the day as a list"</summary>
     <ol>
       for index, span in day.spans key index {

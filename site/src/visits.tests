@@ -22,7 +22,8 @@ pub fn enter(tab: BrowserTab, form: DayForm) {
   tab.type("Driver's name", form.driver)
   tab.type("Destination", form.to)
   tab.type("Leg length", form.leg)
-  tab.type("Duty log", form.log)
+  tab.type("Duty log", "")
+  tab.paste("Duty log", form.log)
   tab.click("Use this day")
 }
 

@@ -5,7 +5,7 @@
 .marker { position: absolute; inset-block: 0 var(--band); right: 0; border-radius: 4px; cursor: crosshair; touch-action: pan-y; }
 .marker span {
   position: absolute;
-  inset: calc(var(--head) + var(--row-height)) 0.5rem 0;
+  inset: calc(var(--head) + var(--row-height)) 0.5rem 0 calc(var(--indent) * 1cqw + 0.5rem);
   display: grid;
   place-items: center;
   text-align: center;
@@ -13,12 +13,13 @@
   line-height: 1.2;
   color: var(--yours);
 }
+.marker .upright { left: calc(var(--indent) * 1cqw + 2px); right: 2px; font-size: 0.6875rem; white-space: nowrap; writing-mode: vertical-rl; }
 
 .answer { display: grid; grid-template-columns: var(--gutter) auto 1fr auto; align-items: center; gap: 0.5rem 0; max-width: none; }
 .answer label { font-size: 1rem; font-weight: 700; color: var(--yours); }
 .answer p { margin: 0 1rem; }
 .answer button { height: 2.6rem; }
-.answer .just-show { grid-column: -2; }
+.answer .just-show { grid-column: -2; width: 100%; }
 .dial { display: flex; gap: 0.25rem; }
 .dial button { width: 2.6rem; padding: 0; }
 .dial input { width: 6.25rem; height: 2.6rem; text-align: center; font-size: 1.2rem; font-weight: 700; color: var(--yours); }

@@ -21,7 +21,8 @@
 .pin.stop { --pin: var(--stop); inset-block: var(--head) 0.2rem; }
 .pin.stop .flag { top: auto; bottom: 0; }
 
-.credit { position: absolute; bottom: 0.45rem; translate: -50%; font-size: 0.75rem; line-height: 1.3; white-space: nowrap; color: var(--muted-foreground); }
+.credit { bottom: 0.45rem; font-size: min(0.75rem, var(--lettering)); font-weight: 400; line-height: 1.3; color: var(--muted-foreground); }
+.tight .credit { bottom: 0; font-size: 0.5625rem; line-height: calc(var(--width) * 1cqw); writing-mode: vertical-rl; }
 .credit.cleared { font-weight: 700; color: var(--success); }
 .misread {
   position: absolute;
@@ -35,5 +36,4 @@
 
 @media (max-width: 720px) {
   .lead > button { margin-top: 0; }
-  .credit { bottom: 0; font-size: 0.5625rem; writing-mode: vertical-rl; }
 }

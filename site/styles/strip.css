@@ -1,17 +1,26 @@
-/* The duty strip. From the top, it has a band for flags, the hours, three rows, and another band. */
+/* The duty strip. From the top, it has a band for flags, the hours, three rows, and another band.
+   A row has room for a label over its bar, and for one under it. */
 
 .driving { --ink: var(--driving); --row: 0; }
 .loading { --ink: var(--loading); --row: 1; }
 .pause { --ink: var(--pause); --row: 2; }
 
-:root { --gutter: 10rem; --band: 1.75rem; --axis: 1.25rem; --row-height: 2.75rem; --bar: 0.8rem; --bar-top: 1.4rem; }
+:root { --gutter: 10rem; --band: 1.75rem; --axis: 1.25rem; --row-height: 3rem; --bar: 0.8rem; --bar-top: 1.1rem; --lettering: 0.8125rem; }
 
 .strip { --head: calc(var(--band) + var(--axis)); display: grid; grid-template-columns: var(--gutter) minmax(0, 1fr); }
 .row-names { padding-top: var(--head); }
-.row-names span { display: flex; align-items: center; gap: 0.5rem; height: var(--row-height); padding-top: 0.85rem; font-size: 0.875rem; font-weight: 600; }
+.row-names span { display: flex; align-items: center; gap: 0.5rem; height: var(--row-height); font-size: 0.875rem; font-weight: 600; }
 .row-names span::before { content: ""; width: 0.7rem; height: 0.7rem; border-radius: 2px; background: var(--ink); }
 
-.plot { position: relative; height: calc(var(--head) + 3 * var(--row-height) + var(--band)); user-select: none; }
+.plot { --at: 0; container-type: inline-size; position: relative; height: calc(var(--head) + 3 * var(--row-height) + var(--band)); user-select: none; }
+
+/* --at is where an hour, a bar or a pin begins. It, and its label's --left and --width, are percentages of the plot. */
+.hour, .bar, .plot .pin { left: calc(var(--at) * 1cqw); }
+.lettering, .ruler { position: absolute; font-size: var(--lettering); font-weight: 700; white-space: nowrap; }
+.lettering { left: calc((var(--left) - var(--at)) * 1cqw); width: calc(var(--width) * 1cqw); text-align: center; }
+.ruler { visibility: hidden; }
+.ruler::before { content: "0000000000"; }
+
 .drawing {
   position: absolute;
   inset: var(--head) 0 var(--band);
@@ -22,50 +31,25 @@
 .drawing > * { position: absolute; }
 .ahead { inset-block: 0; right: 0; background: color-mix(in srgb, var(--road-paint) 13%, transparent); }
 .hour { inset-block: 0; border-left: 1px solid var(--grid); }
-.hour span { position: absolute; bottom: calc(100% + 2px); translate: -50%; z-index: 3; line-height: 1.1; background: var(--paper); font-size: 0.75rem; color: var(--muted-foreground); }
+.hour span { bottom: calc(100% + 2px); z-index: 3; line-height: 1.1; background: var(--paper); font-size: min(0.75rem, var(--lettering)); font-weight: 400; color: var(--muted-foreground); }
 
 .bar { top: calc(var(--row) * var(--row-height) + var(--bar-top)); height: var(--bar); border-radius: 2px; background: var(--ink); }
-.bar > span {
-  position: absolute;
-  left: 50%;
-  bottom: calc(100% + 2px);
-  translate: -50%;
-  z-index: 3;
-  padding-inline: 2px;
-  border-radius: 3px;
-  font-size: 0.8125rem;
-  font-weight: 700;
-  line-height: 1.15;
-  white-space: nowrap;
-  background: var(--paper);
-}
+.bar > span { bottom: calc(100% + 2px); z-index: 3; border-radius: 3px; line-height: 1.15; background: var(--paper); }
+.bar > .under { bottom: auto; top: calc(100% + 2px); }
 .bar.leg { --row: 0; border: 1.5px dashed var(--driving); background: color-mix(in srgb, var(--driving) 14%, transparent); }
 .bar.leg.onward { border-right: 0; }
 .bar.leg.onward::after { content: ""; position: absolute; inset: -0.25rem 0 -0.25rem auto; width: 0.6rem; background: var(--driving); clip-path: polygon(0 0, 100% 50%, 0 100%); }
-.bar.leg > span { left: 4px; translate: none; font-weight: 400; background: none; }
+.bar.leg > span { text-align: left; font-weight: 400; background: color-mix(in srgb, var(--road-paint) 13%, var(--paper)); }
 .step {
   top: calc(var(--row) * var(--row-height) + var(--bar-top) + var(--bar) / 2);
   height: calc(var(--rows) * var(--row-height));
   border-left: 1px solid var(--input);
 }
 
-/* A pin is a line at one minute. Its flag slides by --slide, which keeps it between now and the end. */
+/* A pin is a line at one minute. */
 .pin { --pin: var(--foreground); position: absolute; inset-block: 0.2rem var(--band); margin-left: -1px; border-left: 2px solid var(--pin); pointer-events: none; z-index: 2; }
-.flag {
-  position: absolute;
-  top: 0;
-  left: -1px;
-  translate: calc(-1 * var(--slide));
-  padding: 0.15rem 0.45rem;
-  border-radius: 4px;
-  font-size: 0.8125rem;
-  font-weight: 700;
-  line-height: 1.3;
-  white-space: nowrap;
-  color: var(--paper);
-  background: var(--pin);
-}
-.now .flag { --slide: 100%; left: 0; border-bottom-right-radius: 0; }
+.flag { top: 0; margin-left: -1px; padding-block: 0.15rem; border-radius: 4px; line-height: 1.3; color: var(--paper); background: var(--pin); }
+.now .flag { margin-left: 0; border-bottom-right-radius: 0; }
 
 .log { margin-top: 0.75rem; padding: 0; border: 0; font-size: 0.875rem; }
 .log summary { width: fit-content; font-weight: 400; color: var(--muted-foreground); }
@@ -74,11 +58,8 @@
 .log time { margin-right: 0.25rem; color: var(--muted-foreground); }
 
 @media (max-width: 720px) {
-  :root { --gutter: 0px; --bar-top: 1.05rem; --bar: 0.65rem; }
+  :root { --gutter: 0px; --row-height: 2.75rem; --bar-top: 1.05rem; --bar: 0.65rem; --lettering: 0.6875rem; }
   .strip { display: block; }
   .row-names { display: flex; gap: 1rem; padding: 0; }
   .row-names span { height: 1.5rem; padding: 0; font-size: 0.75rem; }
-  .hour span, .bar > span, .flag { font-size: 0.6875rem; }
-  .bar > span { padding: 0; }
-  .bar.second > span { bottom: auto; top: calc(100% + 2px); }
 }
