@@ -1,7 +1,7 @@
 // The depot's rules as a dispatcher would look them up, with no running counters: cut the day off
 // at a minute, find the last break, and add up the spans. The claims are measured against this, so
 // it calls none of the page's own code, and has to stay that way.
-import ./counters { Credit, Span }
+import ./counters { Activity, Credit, Span }
 import ./rules { Limit, Rules }
 
 // What a limit's counter stands at, at a minute of the day.
@@ -98,6 +98,14 @@ pub spec fn has_first_part(rules: Rules, spans: [Span]) -> Bool {
 
 spec fn is_first_part(rules: Rules, span: Span) -> Bool {
   span.activity == :pause and rules.split is some(split) and span.minutes >= split.first
+}
+
+// What the driver is doing in the minute that starts at `minute`, if the history has it.
+pub spec fn activity_at(spans: [Span], minute: Int) -> Activity? {
+  last = spans.last() else return none
+  earlier = spans[..spans.size - 1]
+  if minute < elapsed(earlier) { return activity_at(earlier, minute) }
+  if minute < elapsed(spans) { last.activity } else { none }
 }
 
 pub spec fn elapsed(spans: [Span]) -> Int { spans.sum(span => Int(span.minutes)) }

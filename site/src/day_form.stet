@@ -1,6 +1,7 @@
 // A real driver's day as it's typed, which may not make sense yet.
 import json { Json }
 import unicode
+import ./book
 import ./clock
 import ./day { Day, Leg, LegLength, TimeOfDay, longest_history }
 import ./duty_log { LineFault, LogFault }
@@ -21,6 +22,29 @@ pub type Refusal =
   | reaches(limits: List<Limit>, time: TimeOfDay)
 
 pub fn DayForm.question(self, rules: Rules) -> Question fails Refusal {
+  // The question is the one that a dealt day with this history would make, and has its answer.
+  claim if succeeds { @day() returns typed and ask(rules, typed) == result }
+  claim if @day() fails refusal { fails refusal }
+
+  // A well-formed day is refused just if it reaches a limit. The time that's named is the earliest,
+  // and comes with every limit that's reached then.
+  claim if @day() returns typed {
+    fails == any minute in 0..=book.elapsed(typed.spans) {
+      book.is_any_reached(rules, typed.spans, minute)
+    }
+  }
+
+  claim if @day() returns typed and fails refusal {
+    refusal is :reaches(limits, time) and any first in 0..=book.elapsed(typed.spans) {
+      time == (typed.clock_in + first) % (24 * 60)
+        and not limits.is_empty()
+        and (every limit: Limit {
+          limits.has(limit) == book.is_reached(rules, typed.spans, limit, first)
+        })
+        and every minute in 0..first { not book.is_any_reached(rules, typed.spans, minute) }
+    }
+  }
+
   day = @day()
   if ask(rules, day) is some(question) { return question }
   (minute, limits) = first_breach(rules, day)
@@ -29,6 +53,22 @@ pub fn DayForm.question(self, rules: Rules) -> Question fails Refusal {
 
 // The day that the form describes, whatever the rules.
 fn DayForm.day(self) -> Day fails Refusal {
+  spec lines_typed = duty_log.written(@log.lines())
+  claim succeeds
+    == (read_name(@driver) is not none
+      and read_name(@to) is not none
+      and read_leg(@leg) is not none
+      and duty_log.is_well_formed(@log)
+      and lines_typed.sum(line => line.minutes()) <= 15 * 60)
+  claim if fails refusal { refusal is not :reaches(_, _) }
+
+  // It runs from the log's first time to its last, with the log's activity in every minute.
+  claim if succeeds {
+    result.clock_in == lines_typed[0].from
+      and (result.clock_in + result.now()) % (24 * 60) == lines_typed[lines_typed.size - 1].to
+      and duty_log.tells(lines_typed, result.clock_in, result.spans)
+  }
+
   driver = read_name(@driver) else fail Refusal.bad_driver
   to = read_name(@to) else fail Refusal.bad_destination
   minutes = read_leg(@leg) else fail Refusal.bad_leg

@@ -84,18 +84,16 @@ pub fn Drill.is_entered(self) -> Bool { @reason == :entered }
 
 pub fn Drill.day_number(self) -> Int { @attempt?.number else (@answered + 1) }
 
-pub fn Drill.awaits_mark(self) -> Bool {
-  claim result == (@attempt is none and not @is_answer_shown)
-
-  @attempt is none and not @is_answer_shown
-}
+pub fn Drill.awaits_mark(self) -> Bool { @attempt is none and not @is_answer_shown }
 
 // Takes a mark, unless the day has one already, its answer is on show or the minute can't be
 // marked.
 pub fn Drill.answer(edit self, mark: Int) {
+  spec is_taken =
+    old @attempt is none and not old @is_answer_shown and (old @question).can_mark(mark)
   claim @question == old @question and @reason == old @reason
-  claim if not old @awaits_mark() { identical(self, old self) }
-  claim if old @awaits_mark() and @question.can_mark(mark) {
+  claim if old @attempt is not none or old @is_answer_shown { identical(self, old self) }
+  claim if is_taken {
     @answered == old @answered + 1
       and @right == old @right + (if mark == @question.answer() { 1 } else { 0 })
   }
@@ -103,7 +101,7 @@ pub fn Drill.answer(edit self, mark: Int) {
   claim if not @question.can_mark(mark) { identical(self, old self) }
 
   // The mark is put on show and in the logbook, from which only the oldest day can drop out.
-  claim if old @awaits_mark() and @question.can_mark(mark) {
+  claim if is_taken {
     @attempt is some(attempt)
       and attempt.mark == mark
       and attempt.number == @answered
@@ -111,7 +109,7 @@ pub fn Drill.answer(edit self, mark: Int) {
       and @log == (old @log)[if (old @log).size < attempts_kept { 0 } else { 1 }..] + [attempt]
   }
 
-  claim if old @awaits_mark() and @question.can_mark(mark) {
+  claim if is_taken {
     is_learned(old @progress, @progress, @question, mark, @reason == :entered)
   }
 
@@ -269,6 +267,17 @@ pub fn Drill.practice(edit self, skill: Skill, seed: Int) {
 
 // Puts a day that she has typed in place of the one on show, unless it's refused.
 pub fn Drill.enter(edit self, form: DayForm) fails Refusal {
+  claim succeeds == (form.question(old @question.rules) succeeds)
+  claim if fails { identical(self, old self) }
+  claim if succeeds {
+    @question == form.question(old @question.rules)
+      and @reason == :entered
+      and @awaits_mark()
+      and @last_entered == form
+  }
+
+  claim @question.rules == old @question.rules and @progress == old @progress
+
   @show(form.question(@question.rules), :entered)
   @last_entered = form
 }

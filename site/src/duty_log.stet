@@ -1,5 +1,6 @@
 // Reads a duty log that was typed or pasted, with a span to a line: "06:00-06:30 loading".
 import unicode
+import ./book
 import ./clock
 import ./counters { Activity, Span }
 import ./day { TimeOfDay }
@@ -23,6 +24,11 @@ pub type LogFault = no_spans | too_many(count: Int) | in_line(number: Int, fault
 
 // The log's lines, each of which starts where the one before ended.
 pub fn read_lines(log: Str) -> List<Line> fails LogFault {
+  claim succeeds == is_well_formed(log)
+  claim if succeeds {
+    result == written(log.lines()) and not result.is_empty() and is_unbroken(result)
+  }
+
   texts = log.lines()
   count = texts.count(text => not is_blank(text))
   if count == 0 { fail LogFault.no_spans }
@@ -30,9 +36,14 @@ pub fn read_lines(log: Str) -> List<Line> fails LogFault {
 
   var lines = List<Line>()
   for index, text in texts {
+    invariant lines == written(texts[..index]) and is_unbroken(lines)
+    invariant every earlier in texts[..index] { is_blank(earlier) or line_in(earlier) is not none }
+
     if is_blank(text) { continue }
     line = read_line(text) catch fault { fail LogFault.in_line(index + 1, fault) }
     if lines.last() is some(before) and line.from != before.to {
+      prove written(texts) == lines + [line] + written(texts[index + 1..])
+      prove written(texts)[lines.size] == line and written(texts)[lines.size - 1] == before
       fail LogFault.in_line(index + 1, :wrong_start(line.from, before.to))
     }
 
@@ -40,6 +51,23 @@ pub fn read_lines(log: Str) -> List<Line> fails LogFault {
   }
 
   lines
+}
+
+pub spec fn is_well_formed(log: Str) -> Bool {
+  texts = log.lines()
+  1 <= texts.count(text => not is_blank(text)) <= 100
+    and (every text in texts { is_blank(text) or line_in(text) is not none })
+    and is_unbroken(written(texts))
+}
+
+pub spec fn written(texts: [Str]) -> [Line] { texts.filter_map(text => line_in(text)) }
+
+spec fn line_in(text: Str) -> Line? {
+  if not is_blank(text) and read_line(text) returns line { line } else { none }
+}
+
+pub spec fn is_unbroken(lines: [Line]) -> Bool {
+  every i in 1..lines.size { lines[i].from == lines[i - 1].to }
 }
 
 fn is_blank(text: Str) -> Bool { unicode.trim(text).is_empty() }
@@ -61,9 +89,20 @@ pub fn length(lines: [Line]) -> Int { lines.sum(line => line.minutes()) }
 // Neighboring lines of one activity become one span.
 pub fn spans(lines: [Line]) -> List<Span> {
   require length(lines) <= day.longest_history
+  proved require not lines.is_empty() and is_unbroken(lines)
+  claim day.has_whole_spans(result) and book.elapsed(result) == length(lines)
+  claim (lines[0].from + book.elapsed(result)) % (24 * 60) == lines[lines.size - 1].to
+  claim tells(lines, lines[0].from, result)
 
   var joined = List<Span>()
-  for line in lines {
+  for i, line in lines {
+    invariant day.has_whole_spans(joined) and book.elapsed(joined) == length(lines[..i])
+    invariant if i > 0 {
+      (lines[0].from + book.elapsed(joined)) % (24 * 60) == lines[i - 1].to
+    }
+
+    invariant tells(lines[..i], lines[0].from, joined)
+
     if joined.last()?.activity == line.activity {
       joined[joined.size - 1].minutes += line.minutes()
     } else {
@@ -72,4 +111,24 @@ pub fn spans(lines: [Line]) -> List<Span> {
   }
 
   joined
+}
+
+// Whether a history has just the minutes that these lines cover on the clock, each with its line's
+// activity.
+pub spec fn tells(lines: [Line], clock_in: Int, history: [Span]) -> Bool {
+  every minute in 0..24 * 60 {
+    time = (clock_in + minute) % (24 * 60)
+    (minute < book.elapsed(history)) == (any line in lines { covers(line, time) })
+      and every line in lines {
+        not covers(line, time) or book.activity_at(history, minute) == line.activity
+      }
+  }
+}
+
+spec fn covers(line: Line, time: Int) -> Bool {
+  if line.from < line.to {
+    line.from <= time < line.to
+  } else {
+    time >= line.from or time < line.to
+  }
 }

@@ -29,6 +29,17 @@ pub type Labels {
   // Whether a label had to be left out. Thinning the hours doesn't count.
   pub readonly is_crowded: Bool = false,
 }
+  // No two labels on one line overlap, and only an hour's can stick out of the strip.
+  claim every later in 0..@placed.size {
+    every earlier in 0..later { not overlap(@placed[earlier], @placed[later]) }
+  }
+  claim every label in @placed {
+    label.shelf == :axis or (0 <= label.left and label.left + label.width <= @room)
+  }
+
+spec fn overlap(a: Label, b: Label) -> Bool {
+  a.shelf == b.shelf and a.left < b.left + b.width and b.left < a.left + a.width
+}
 
 pub fn Labels.find(self, subject: Subject) -> Label? {
   @placed.first_where(label => label.subject == subject)

@@ -42,12 +42,28 @@ pub proof fn history_obeys_the_rules(question: Question) {
 // Why `ask` refuses a day: the earliest minute at which it reaches a limit, and every limit reached
 // then.
 pub fn first_breach(rules: Rules, day: Day) -> (Int, List<Limit>) {
-  require ask(rules, day) is none
+  proved require any minute in 0..=book.elapsed(day.spans) {
+    book.is_any_reached(rules, day.spans, minute)
+  }
+
+  claim never panics except ["deep recursion"]
+  claim 0 <= result.0 <= book.elapsed(day.spans) and not result.1.is_empty()
+  claim every minute in 0..result.0 { not book.is_any_reached(rules, day.spans, minute) }
+  claim every limit: Limit {
+    result.1.has(limit) == book.is_reached(rules, day.spans, limit, result.0)
+  }
 
   for minute in 0..=day.now() {
+    invariant every earlier in 0..minute { not book.is_any_reached(rules, day.spans, earlier) }
+
+    proof counts_by_the_book(rules, day.spans, minute)
     counters = Counters().at(rules, day.spans, minute)
     reached = Limit.all.filter(limit => counters.left(rules, limit) is some(left) and left <= 0)
     if not reached.is_empty() { return (minute, reached) }
+  }
+
+  prove every minute in 0..=book.elapsed(day.spans) {
+    not book.is_any_reached(rules, day.spans, minute)
   }
 
   panic("a day is only refused if it reaches a limit")
