@@ -50,6 +50,18 @@ test "a busy day with a long leg is tidy, before and after the answer" {
   expect (right_edge(tab, ".bar.leg") - right_edge(tab, ".plot")).abs() < 1.0
 }
 
+test "a past day's strip is laid out for its own width" {
+  tab = open_tab("/")
+  tab.resize(360, 800)
+  enter(tab, ines(busy_log, leg: "6h40"))
+  answer(tab, "13:00")
+  tab.click("Open day 1")
+  boxes = tab.bounding_boxes(css(".past-day .lettering"))
+  expect boxes.size > 30 and not tab.overflows_horizontally(css(".past-day"))
+  for i, box in boxes { expect not boxes[..i].any(other => other.overlaps(box)) }
+  expect not tab.overflows_horizontally(css(".past-day .now .flag"))
+}
+
 test "a hundred spans can't all be labeled, so the list is already open" {
   set_time_limit(120s)
   tab = open_tab("/")

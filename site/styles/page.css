@@ -27,7 +27,7 @@ main { display: grid; grid-template-columns: minmax(0, 1fr); gap: 1rem; padding-
 
 .sheet, .rule-card { background: var(--paper); border: 1px solid var(--grid); border-radius: 12px; }
 /* An entered name can be one long word. */
-.lead > div, #call, .answered td { overflow-wrap: anywhere; }
+.lead > div, #call { overflow-wrap: anywhere; }
 .sheet { padding: 1.25rem 1.5rem 0.75rem; box-shadow: 0 2px 10px #0000000d; }
 
 .lead { display: flex; align-items: start; justify-content: space-between; gap: 0.75rem 2rem; min-height: 7.25rem; }

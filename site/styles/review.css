@@ -22,7 +22,7 @@
 .pin.stop .flag { top: auto; bottom: 0; }
 
 .credit { bottom: 0.45rem; font-size: min(0.75rem, var(--lettering)); font-weight: 400; line-height: 1.3; color: var(--muted-foreground); }
-.tight .credit { bottom: 0; font-size: 0.5625rem; line-height: calc(var(--width) * 1cqw); writing-mode: vertical-rl; }
+.tight .credit { top: calc(100% - var(--band) + 1px); bottom: auto; font-size: 0.5625rem; line-height: calc(var(--width) * 1cqw); writing-mode: vertical-rl; }
 .credit.cleared { font-weight: 700; color: var(--success); }
 .misread {
   position: absolute;
