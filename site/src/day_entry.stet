@@ -1,4 +1,6 @@
 // The dialog in which a real driver's day is entered.
+import browser
+import extra/code_view
 import widgets/dialog
 import ./day_form { DayForm, Refusal }
 import ./session
@@ -30,15 +32,15 @@ pub view DayEntry(on.accept, on.close) {
           "Leg length"<input autocomplete="off" placeholder="2h15" value={edit @form.leg}/>
         </label>
       </div>
-      <label>
-        "Duty log"
-        <textarea
-          spellcheck="false"
+      <div class="duty-log" on.mount={let_tab_leave(element)}>
+        <label for="duty-log">"Duty log"</label>
+        <code_view.CodeField
+          id="duty-log"
           placeholder="06:00-06:30 loading"
           aria-describedby="log-help"
           value={edit @form.log}
-        ></textarea>
-      </label>
+        />
+      </div>
       <p id="log-help" class="muted">
         "Write one span to a line, from clock-in until now, as driving, loading or pause. Each line starts where the one before ended."
       </p>
@@ -49,4 +51,9 @@ pub view DayEntry(on.accept, on.close) {
       </footer>
     </form>
   </dialog.AlertDialog>
+}
+
+// A CodeField indents on Tab until Escape is pressed, and here Escape would close the dialog.
+fn let_tab_leave(around: HTMLElement) {
+  around.on_keydown(event => if event.key == "Tab" { event.stop_propagation() }, capture: true)
 }

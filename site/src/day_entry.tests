@@ -122,6 +122,18 @@ test "a refusal keeps the form open with her text, and changes nothing" {
   expect tab.is_visible("When must Marta stop?") and reopened(tab) == DayForm {}
 }
 
+test "the form can be filled in and sent with the keyboard alone" {
+  tab = open_tab("/")
+  enter(tab, ines("06:00-07:00 driving", leg: ""))
+  tab.type("Leg length", "1h")
+  tab.press("tab")
+  expect tab.is_focused("Duty log")
+  tab.press("tab")
+  tab.press("tab")
+  tab.press("enter")
+  expect saved(tab).last_entered == ines("06:00-07:00 driving", leg: "1h")
+}
+
 test "a day's list pastes in as the same history" {
   tab = open_tab("/")
   answer(tab, "13:50")
