@@ -9,8 +9,8 @@ only one limit, and it builds more days on which that matters.
 Click or drag on the shaded part of the strip, or type a time. With the strip focused, the arrow
 keys move the mark by five minutes, or by one with Shift, and Enter checks it. Point at the
 counters, or move the slider under them, to read them at any minute. **Edit rules** changes the
-depot's rules, **Practice** deals a day for one skill, and the logbook reopens a past day.
-Everything is saved in your browser, and there's no server.
+depot's rules, **Practice** deals a day for one skill, **Enter a day** takes a real driver's, and the
+logbook reopens a past day. Everything is saved in your browser, and there's no server.
 
     stet run --watch    # serves it at http://127.0.0.1:8080
     stet prove --thorough && stet test --thorough --scripts
@@ -149,8 +149,9 @@ minute, finds the last break, and adds up the spans. Read that to see what "reac
 
 **Skills and days**
 
-- A day is scored and logged once. A right answer counts for just the skills that the day tested. A
-  wrong one counts against the blamed skill, if there is one, and leaves the others as they were.
+- A day is scored and logged once. A right answer on a dealt day counts for just the skills that it
+  tested. A wrong one counts against the blamed skill, if there is one, and leaves the others as they
+  were.
 - A skill is solid after three right answers in a row, and shaky from a slip until then.
 - **Changing the rules resets just the skills that the table above gives,** and keeps the score and
   the logbook. Nothing else that the drill does touches a skill, the score or the logbook, apart from
@@ -162,16 +163,37 @@ minute, finds the last break, and adds up the spans. Read that to see what "reac
   The builder checks that at run time, on every call, and gives up if it finds no such day.
 - Every skill can be practiced under the starting rules. The compiler runs that search.
 
+**Entered days**
+
+Reading one line's times and activity, a name or a length is only tested. These start from there.
+
+- **An accepted day has exactly the activity that the log gave for every minute,** and no minute that
+  the log doesn't cover. It runs from the first time to the last, and is asked by the same code as a
+  dealt day, so all that's said above of the answer holds for it.
+- A form is well formed just if its names and leg can be read, and its log has 1 to 100 lines that
+  can all be read, leave no gap or overlap, and come to 15h at most.
+- **A well-formed log is refused just if it reaches a limit. The time named is the earliest,** and the
+  limits named are just those reached then. A refusal changes nothing.
+- **No entered day ever improves a skill.** Entering one changes none, and if marking it changes one,
+  that has gained a slip and is shaky.
+- **Just show the answer** works only on an entered day that hasn't been marked. It changes nothing
+  else, and the day then takes no mark. No dealt day is labeled as entered.
+- The last accepted form is kept until another is accepted, or **Start over** forgets it.
+
 **Where the proofs stop**
 
 - They're about calls that return. Working out the answer, reading a typed time and judging a mark
-  are also proved not to panic, short of running out of stack. For building a day, that's only tested.
+  are also proved not to panic, short of running out of stack. For building a day or reading a log,
+  that's only tested.
 - "Can be practiced" means that one fixed search finds a day. Under edited rules it can miss a skill
   that has very few days, and the skill's card then says that none was found.
 - They end at the values. That the views show those values, and pass on what was typed or pressed, is
   only tested, and so is that the editor saves just the rules that were edited. The claim about
   **Start over** rests on Stet's experimental model of a page, and doesn't cover code that writes to
   the browser's storage by itself.
+- The places that are worked out for the strip's labels are proved not to overlap on any one line.
+  That the words fit those places, and that the lines are clear of each other, is only tested. A
+  label's width is estimated from a digit's, which is measured.
 - The slips model one mistake at a time. No proof can say that she really made the one that fits.
 
 ## What's only tested
@@ -183,13 +205,16 @@ minute, finds the last break, and adds up the spans. Read that to see what "reac
 - That the drill adapts: shaky skills come up most, days get longer, and a simulated trainee with one
   bad habit ends up shaky at that skill alone.
 - That taking loading for a break, and leaving pauses out of the shift, are charged to their skills.
+- The spellings of a log's line, which refusal comes first, the line's number and the words.
+- That the list opens just when a label is left out, the thinning of the hours, the leg's arrow, and
+  where the hint goes. The strip measures itself, so the tests that show it need Chromium.
 - All that's drawn and said: the "invented" labels, that the card shows just the limits in force, the
   strip, the counters' lines and sums, the dashed line of a slip, the explanations, the
   skills and the logbook. They're read back and compared with answers worked by hand, and the lines
   with the counters on dealt days.
 - Marking by pointer, touch and keys, reading the counters by pointer and keys, the other ways to
-  spell a time, the editor, reloads, two tabs, earlier and damaged saves, and a phone's screen. Under
-  very short limits, a phone's strip can get crowded, so the day can also be read as a list.
+  spell a time, the editor, the form, reloads, two tabs, earlier and damaged saves, and a phone's
+  screen.
 
 ## The code
 
@@ -201,11 +226,13 @@ It's all in site/src, with the styles in site/styles.
 | What the claims are measured against, and lemmas | book, proofs/question |
 | Finding slips | slips, verdict, skills |
 | Building days, and running the drill | sketch, builder, drill |
-| Words and geometry | clock, explain, chart, rule_form |
+| Reading an entered day | duty_log, day_form |
+| Words and geometry | clock, explain, chart, labels, rule_form |
 | What's saved | session |
-| Views | app, rule_card, rule_editor, strip, asking, review, lanes, skill_board, logbook |
+| Views | app, rule_card, rule_editor, day_entry, strip, asking, review, lanes, skill_board, logbook |
 
-The page uses Stet's look, icons, dialogs and data table. It leaves out these parts:
+The page uses Stet's look, icons, dialogs and data table, and its code field for the duty log's
+numbered lines. It leaves out these parts:
 
 - widgets/range_slider has two thumbs, and both the mark and the counters' slider are one minute.
 - widgets/tooltips describes a whole element, and the counters' readout follows the pointer.
