@@ -243,7 +243,9 @@ pub fn Drill.next_day(edit self, seed: Int) {
       untried.has(slip) or not can_build(@question.rules, slip.skill())
     }
 
-    skill = untried.remove(rng.below(untried.size)).skill()
+    suspect = untried.remove(rng.below(untried.size))
+    prove suspects.has(suspect)
+    skill = suspect.skill()
     if deal(@question.rules, @progress, skill, edit rng) is some(question) {
       return @show(question, :after_slip(skill))
     }
