@@ -10,7 +10,8 @@ Click or drag on the shaded part of the strip, or type a time. With the strip fo
 keys move the mark by five minutes, or by one with Shift, and Enter checks it. Point at the
 counters, or move the slider under them, to read them at any minute. **Edit rules** changes the
 depot's rules, **Practice** deals a day for one skill, **Enter a day** takes a real driver's, and the
-logbook reopens a past day. Everything is saved in your browser, and there's no server.
+logbook reopens a past day. When a leg is too long, **Rest 25 min first** asks the day again after a
+break. Everything is saved in your browser, and there's no server.
 
     stet run --watch    # serves it at http://127.0.0.1:8080
     stet prove --thorough && stet test --thorough --scripts
@@ -87,6 +88,27 @@ An accepted day replaces the one on show, and is labeled "Entered", in the logbo
   and it can't be marked unless it's entered again. Dealt days don't offer that.
 - The form reopens with the last accepted day, as it was typed, until **Start over**. So that's
   offered once a day has been entered, even if none has been answered.
+
+## Resting first
+
+**Rest 25 min first**, with the real length, stands beside **Next day**. It's there when the answer is
+on show, marked or not, the leg is too long by that answer, and the history doesn't end in a break.
+A past day in the logbook doesn't have it.
+
+- The rest starts now. **It adds only pause, and every earlier minute stays as it was.** If the
+  history ends in a pause, the two are one span, and the button gives only the added minutes.
+- **The rested day ends in a break, and wouldn't with one minute less,** under the rules in force. So
+  the pause is as long as a break, or as a split's second part if an earlier pause was its first.
+- The day is asked again with its counters hidden, and with the same driver, clock-in and leg. The leg
+  may still not fit.
+- It counts as an entered day, with its own number in the logbook, so **it never improves a skill.**
+  Pressing the button changes no skill, score or logbook entry, and **Enter a day** still holds what
+  she last typed.
+
+The ticket left this open, so it was decided here: **no rest is offered if the shift would reach its
+limit during it,** even on its last minute, **or if it would take the history over 15h.** Every
+history has to obey the rules up to the question, and a shorter rest wouldn't be a break. A sentence
+in the button's place says which it is.
 
 ## The strip
 
