@@ -100,6 +100,22 @@ spec fn is_first_part(rules: Rules, span: Span) -> Bool {
   span.activity == :pause and rules.split is some(split) and span.minutes >= split.first
 }
 
+pub spec fn ends_in_break(rules: Rules, spans: [Span]) -> Bool {
+  last = spans.last() else return false
+  credit(rules, since_break(rules, spans[..spans.size - 1]), last) is :full_break | :second_part
+}
+
+// The day after this many more minutes of pause, which lengthen a pause that it ends in.
+pub spec fn with_rest(spans: [Span], minutes: Int) -> [Span] {
+  require minutes >= 1 and elapsed(spans) + minutes <= 24 * 60
+
+  if spans.last() is some(last) and last.activity == :pause {
+    spans[..spans.size - 1] + [Span { activity: :pause, minutes: last.minutes + minutes }]
+  } else {
+    spans + [Span { activity: :pause, minutes }]
+  }
+}
+
 // What the driver is doing in the minute that starts at `minute`, if the history has it.
 pub spec fn activity_at(spans: [Span], minute: Int) -> Activity? {
   last = spans.last() else return none

@@ -21,6 +21,20 @@ pub fn first_minute_at_a_limit(rules: Rules, spans: [Span]) -> Int {
   panic("wheel time is always reached")
 }
 
+// Pauses a minute at a time until the history ends in a break.
+pub fn rested(rules: Rules, spans: [Span]) -> List<Span> {
+  var history: List<Span> = spans
+  while not break_ends(rules, history).has(history.sum(span => Int(span.minutes))) {
+    if history.last()?.activity == :pause {
+      history[history.size - 1].minutes += 1
+    } else {
+      history.push(Span { activity: :pause, minutes: 1 })
+    }
+  }
+
+  history
+}
+
 fn break_ends(rules: Rules, spans: [Span]) -> List<Int> {
   var ends = List<Int>(), earlier_pauses = List<Int>(), minute = 0
   for span in spans {
