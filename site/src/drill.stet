@@ -1,11 +1,13 @@
 // The whole drill as one value: the day on show, the skills, and the days already answered.
 import json { Json }
 import random { Rng }
+import ./book
 import ./builder { can_build }
 import ./counters { Span }
 import ./day { Day, Leg }
 import ./day_form { DayForm, Refusal }
 import ./question { Question, every_mark_can_be_typed }
+import ./rest { RestLength }
 import ./rules { Rules, invented }
 import ./skills { Progress, Record, Skill, gains }
 import ./slips { Slip }
@@ -282,6 +284,39 @@ pub fn Drill.enter(edit self, form: DayForm) fails Refusal {
 
   @show(form.question(@question.rules), :entered)
   @last_entered = form
+}
+
+// The rest to try, once the answer is on show and the leg is too long by it.
+pub fn Drill.rest_to_try(self) -> RestLength? {
+  spec is_on_show = @attempt is not none or @is_answer_shown
+  spec is_too_long = @question.day.now() + @question.day.leg.minutes > @question.answer()
+  claim (result is not none)
+    == (is_on_show and is_too_long and not book.ends_in_break(@question.rules, @question.day.spans))
+  claim if result is not none { result == rest.shortest(@question) }
+
+  if @awaits_mark() or @question.leg_fits(@question.answer()) { return none }
+  rest.shortest(@question)
+}
+
+// Asks the day again after that rest, if there's room for it. She made the new day herself, so it
+// counts as entered.
+pub fn Drill.rest_first(edit self) {
+  claim if (old self).rest_to_try() is some(minutes)
+      and rest.after(old @question, minutes) returns rested {
+    @question == rested and @reason == :entered and @awaits_mark()
+  } else {
+    identical(self, old self)
+  }
+
+  claim @question.rules == old @question.rules and @progress == old @progress
+
+  // A rested day ends in a break, and never passes for a dealt one, which could improve a skill.
+  claim identical(self, old self)
+    or (@is_entered() and book.ends_in_break(@question.rules, @question.day.spans))
+
+  minutes = @rest_to_try() else return
+  rested = rest.after(@question, minutes) catch _ { return }
+  @show(rested, :entered)
 }
 
 // Puts new rules in force, with a day that obeys them.

@@ -250,3 +250,41 @@ test "a day whose answer is on show takes no mark until it's entered again" {
   drill.answer(split_answer)
   expect drill.right == 1
 }
+
+// After a rest of 25 minutes on the first day, now is minute 385, with a whole wheel time left.
+const rested_answer = 625
+
+test "a rest changes only the day on show, and getting that right counts for no skill" {
+  var drill = Drill()
+  drill.answer(each(first_answer, first_short_pause_mark))
+  before = copy drill
+  expect drill.rest_to_try() == 25
+  drill.rest_first()
+  expect drill.question.day.spans == before.question.day.spans + [pause(25)]
+  expect drill == Drill { ..before, question: drill.question, reason: :entered, attempt: none }
+  drill.answer(rested_answer)
+  expect (drill.answered, drill.right, results(drill)) == (2, before.right + 1, results(before))
+  expect drill.log.map(attempt => attempt.is_entered) == [false, true]
+}
+
+test "no rest is taken before the answer, for a leg that fits, after a break or without room" {
+  (log, is_on_show) = each(
+    ("06:00-07:19 driving", false),
+    ("06:00-07:18 driving", true),
+    ("06:00-15:00 pause / 15:00-16:00 driving / 16:00-16:40 pause", true),
+    ("06:00-15:00 pause / 15:00-17:20 driving", true),
+  )
+  var drill = Drill()
+  drill.enter(ines(log))
+  if is_on_show { drill.show_answer() }
+  before = copy drill
+  drill.rest_first()
+  expect drill == before
+}
+
+test "a leg that fits needs no rest, even if her mark would have held it back" {
+  var drill = Drill()
+  drill.enter(ines(split_log))
+  drill.answer(split_now)
+  expect drill.rest_to_try() is none
+}
