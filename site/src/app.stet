@@ -1,6 +1,7 @@
 import icons { Icon }
 import widgets/dialog
 import ./asking { Asking }
+import ./clock
 import ./day_entry { DayEntry }
 import ./drill { Drill }
 import ./explain
@@ -97,10 +98,10 @@ view Today() {
   <section class="sheet" aria-label="The day">
     if session.drill.attempt is some(attempt) {
       <Review attempt={attempt} note={explain.reason(session.drill.reason)} headline_id="headline">
-        <NextDay/>
+        <WhatNext/>
       </Review>
     } else if session.drill.is_answer_shown {
-      <JustTheAnswer question={session.drill.question}><NextDay/></JustTheAnswer>
+      <JustTheAnswer question={session.drill.question}><WhatNext/></JustTheAnswer>
     } else {
       question = session.drill.question
       <Asking
@@ -115,11 +116,29 @@ view Today() {
   </section>
 }
 
-view NextDay() {
+view WhatNext() {
   fn next_day() {
     session.next_day()
     Window.focus("headline")
   }
 
-  <button class="primary" on.click={next_day()}>"Next day"<Icon name={icons.arrow_right}/></button>
+  fn rest_first() {
+    session.rest_first(session.drill.question)
+    Window.focus("headline")
+  }
+
+  <div class="what-next">
+    <button class="primary" on.click={next_day()}>
+      "Next day"<Icon name={icons.arrow_right}/>
+    </button>
+    if session.drill.rest_to_try() is some(minutes) {
+      if explain.no_rest(session.drill.question, minutes) is some(why) {
+        <p class="muted">{why}</p>
+      } else {
+        <button on.click={rest_first()}>
+          <Icon name={icons.coffee}/>"Rest {clock.length(minutes)} first"
+        </button>
+      }
+    }
+  </div>
 }

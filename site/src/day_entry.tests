@@ -1,27 +1,11 @@
 import json
-import test_tabs { BrowserTab, css, open_tab }
+import test_tabs { css, open_tab }
 import ./drill { Drill, seen_under }
 import ./helpers { ines, night_log, split_log }
 import ./rules { Rules, invented }
-import ./visits { answer, enter, saved }
+import ./visits { answer, enter, in_fields, reopened, saved }
 
 with test_tabs
-
-fn in_fields(tab: BrowserTab) -> DayForm {
-  DayForm {
-    driver: tab.value("Driver's name"),
-    to: tab.value("Destination"),
-    leg: tab.value("Leg length"),
-    log: tab.value("Duty log"),
-  }
-}
-
-fn reopened(tab: BrowserTab) -> DayForm {
-  tab.click("Enter a day")
-  form = in_fields(tab)
-  tab.click("Cancel")
-  form
-}
 
 test "an entered day is asked, scored and logged, and a right answer counts for no skill" {
   tab = open_tab("/")

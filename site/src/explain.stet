@@ -1,7 +1,9 @@
 // Puts an answered day into words.
 import ./clock { length }
+import ./day { longest_history }
 import ./drill { Attempt, Reason }
 import ./question { Question }
+import ./rest { RestLength }
 import ./slips { Slip }
 
 pub fn headline(attempt: Attempt) -> Text {
@@ -37,6 +39,20 @@ pub fn leg(question: Question, mark: Int) -> Text {
     (false, true) => "You'd have sent {driver} out, to be stranded {length(-spare)} short of {to}."
     (false, false) => "The leg to {to} is {length(-spare)} too long."
   }
+}
+
+// Why the day can't be asked again after this rest, or none if it can.
+pub fn no_rest(question: Question, minutes: RestLength) -> Text? {
+  _ = rest.after(question, minutes) catch obstacle {
+    outcome: Text = match obstacle {
+      :reaches_shift => "use up the shift"
+      :too_long => "take the history over {length(longest_history)}"
+    }
+
+    return "Resting {length(minutes)} first would {outcome}."
+  }
+
+  none
 }
 
 // A few words for what the mark showed.

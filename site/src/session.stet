@@ -22,6 +22,11 @@ pub fn show_answer(question: Question) {
   @saved.change(it => if is_still_on(it, question, true) { it.show_answer() })
 }
 
+pub fn rest_first(question: Question) {
+  is_entered = @drill.is_entered()
+  @saved.change(it => if is_still_on(it, question, is_entered) { it.rest_first() })
+}
+
 // Another tab may have moved on to another day, which her press isn't meant for. That day can have
 // the same history, if one of the two was entered.
 fn is_still_on(newest: Drill, question: Question, is_entered: Bool) -> Bool {

@@ -27,6 +27,22 @@ pub fn enter(tab: BrowserTab, form: DayForm) {
   tab.click("Use this day")
 }
 
+pub fn in_fields(tab: BrowserTab) -> DayForm {
+  DayForm {
+    driver: tab.value("Driver's name"),
+    to: tab.value("Destination"),
+    leg: tab.value("Leg length"),
+    log: tab.value("Duty log"),
+  }
+}
+
+pub fn reopened(tab: BrowserTab) -> DayForm {
+  tab.click("Enter a day")
+  form = in_fields(tab)
+  tab.click("Cancel")
+  form
+}
+
 pub fn saved(tab: BrowserTab) -> Drill {
   json.decode<Drill>(tab.stored(:local, "drill") else panic("nothing is saved"))
 }

@@ -4,7 +4,11 @@
 .lead h2 svg { display: inline; width: 1em; height: 1em; margin-right: 0.4rem; vertical-align: -0.12em; }
 .lead .right { color: var(--success); }
 .lead .wrong svg { color: var(--stop); }
-.lead > button { flex: none; height: 2.6rem; margin-top: 1rem; }
+.lead button { height: 2.6rem; }
+.lead > button, .what-next { flex: none; margin-top: 1rem; }
+/* Next day keeps its place, whether or not a rest is offered. */
+.what-next { display: flex; flex-flow: row-reverse wrap; align-items: center; gap: 0.5rem; max-width: 100%; }
+.lead .what-next p { max-width: 11.5rem; font-size: 0.8125rem; line-height: 1.3; }
 .lead:has(+ .diagnosis) { min-height: 0; }
 
 .diagnosis {
@@ -35,5 +39,6 @@
 }
 
 @media (max-width: 720px) {
-  .lead > button { margin-top: 0; }
+  .lead > button, .what-next { margin-top: 0; }
+  .what-next { flex-direction: row; }
 }
