@@ -76,6 +76,9 @@ pub proof fn counts_by_the_book(rules: Rules, spans: [Span], minute: Int) {
     Counters().at(rules, spans, minute).count(limit) == book.count_at(rules, spans, limit, minute)
   }
 
+  claim Counters().at(rules, spans, minute).has_first_part
+    == book.has_first_part(rules, book.since_break(rules, book.up_to(spans, minute)))
+
   agrees_all_day(rules, [], Counters(), spans, minute)
 }
 

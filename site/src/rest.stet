@@ -1,8 +1,9 @@
 // What if the driver takes a break before the leg?
 import ./book
-import ./counters { Span }
+import ./counters { Counters, Span }
 import ./day { Day, longest_history }
-import ./question { Question, ask }
+import ./question { Question, ask, counts_by_the_book, obeys }
+import ./rules { Rules }
 
 // A rest is never longer than a break.
 pub type RestLength = Int where 1 <= it <= 120
@@ -13,6 +14,7 @@ pub type Obstacle = reaches_shift | too_long
 // The fewest minutes of pause that would end the history in a break, unless it ends in one already.
 pub fn shortest(question: Question) -> RestLength? {
   spec spans = question.day.spans
+  claim never panics except ["deep recursion"]
   claim (result is none) == book.ends_in_break(question.rules, spans)
   claim if result is some(minutes) {
     book.ends_in_break(question.rules, book.with_rest(spans, minutes))
@@ -23,6 +25,8 @@ pub fn shortest(question: Question) -> RestLength? {
 
   // One pause can't be both parts of a split, so a first part has to come before this one.
   (rules, paused) = (question.rules, last_pause(question.day))
+  proof book.cut_between_spans(spans, spans.size - (if paused > 0 { 1 } else { 0 }))
+  proof counts_by_the_book(rules, spans, question.day.now() - paused)
   has_first_part = question.counters_at(question.day.now() - paused).has_first_part
   needed: Int = if has_first_part and rules.split is some(split) {
     split.second
@@ -38,6 +42,7 @@ pub fn after(question: Question, minutes: RestLength) -> Question fails Obstacle
   spec history = question.day.spans
   spec now = book.elapsed(history)
   spec reaches_shift = question.rules.shift is some(most) and now + minutes >= most
+  claim never panics except ["deep recursion", Counters.after]
   claim fails == (reaches_shift or now + minutes > 15 * 60)
   claim if fails obstacle { (obstacle == :reaches_shift) == reaches_shift }
   claim if succeeds {
@@ -62,10 +67,25 @@ pub fn after(question: Question, minutes: RestLength) -> Question fails Obstacle
   var spans = copy day.spans
   if paused > 0 { _ = spans.pop() }
   spans.push(Span { activity: :pause, minutes: paused + minutes })
+  proof still_obeys(rules, Counters(), day.spans, minutes)
+  prove spans == book.with_rest(day.spans, minutes)
   ask(rules, Day { ..day, spans }) else panic("a pause can reach no limit but the shift's")
 }
 
 // The length of the pause that the history ends in, or 0 if the driver is still working.
 fn last_pause(day: Day) -> Int {
   if day.spans.last() is some(last) and last.activity == :pause { last.minutes } else { 0 }
+}
+
+// A pause adds to no counter but the shift's.
+proof fn still_obeys(rules: Rules, from: Counters, spans: [Span], minutes: RestLength) {
+  require obeys(rules, from, spans)
+    and from.shift + book.elapsed(spans) + minutes <= longest_history
+  require if rules.shift is some(most) { from.shift + book.elapsed(spans) + minutes < most }
+  claim obeys(rules, from, book.with_rest(spans, minutes))
+
+  span = spans.first() else return
+  if spans.size == 1 and span.activity == :pause { return }
+  still_obeys(rules, from.after(rules, span.activity, span.minutes), spans[1..], minutes)
+  prove book.with_rest(spans, minutes) == [span] + book.with_rest(spans[1..], minutes)
 }
