@@ -87,5 +87,4 @@ proof fn still_obeys(rules: Rules, from: Counters, spans: [Span], minutes: RestL
   span = spans.first() else return
   if spans.size == 1 and span.activity == :pause { return }
   still_obeys(rules, from.after(rules, span.activity, span.minutes), spans[1..], minutes)
-  prove book.with_rest(spans, minutes) == [span] + book.with_rest(spans[1..], minutes)
 }
