@@ -103,7 +103,8 @@ A past day in the logbook doesn't have it.
   may still not fit.
 - It counts as an entered day, with its own number in the logbook, so **it never improves a skill.**
   Pressing the button changes no skill, score or logbook entry, and **Enter a day** still holds what
-  she last typed.
+  she last typed. As after any entered day, **Next day** follows her answer to that day, and no longer
+  a slip on the one before.
 
 The ticket left this open, so it was decided here: **no rest is offered if the shift would reach its
 limit during it,** even on its last minute, **or if it would take the history over 15h.** Every
@@ -202,6 +203,17 @@ Reading one line's times and activity, a name or a length is only tested. These 
   else, and the day then takes no mark. No dealt day is labeled as entered.
 - The last accepted form is kept until another is accepted, or **Start over** forgets it.
 
+**Resting first**
+
+- There's a rest to try just when the answer is on show, the leg is too long, and the history doesn't
+  end in a break. It's then taken unless it would reach the shift's limit or make the history over 15h.
+  Otherwise asking for one changes nothing.
+- **A rest adds only pause, and every earlier minute stays as it was.** So do the rules, the driver,
+  the clock-in and the leg. It lengthens a last pause, and the history still obeys the rules.
+- **The rested day ends in a break, and wouldn't with any shorter rest.**
+- It waits for a mark as an entered day, so **no rested day ever improves a skill.** Resting changes
+  no skill, and leaves the score, the logbook and the last accepted form as they were.
+
 **Where the proofs stop**
 
 - They're about calls that return. Working out the answer, reading a typed time and judging a mark
@@ -228,6 +240,8 @@ Reading one line's times and activity, a name or a length is only tested. These 
   bad habit ends up shaky at that skill alone.
 - That taking loading for a break, and leaving pauses out of the shift, are charged to their skills.
 - The spellings of a log's line, which refusal comes first, the line's number and the words.
+- The rests, against the minute-by-minute model. The rest's button, its length, the sentence in its place, and
+  that a past day has neither.
 - That the list opens just when a label is left out, the thinning of the hours, the leg's arrow, and
   where the hint goes. The strip measures itself, so the tests that show it need Chromium.
 - All that's drawn and said: the "invented" labels, that the card shows just the limits in force, the
@@ -249,6 +263,7 @@ It's all in site/src, with the styles in site/styles.
 | Finding slips | slips, verdict, skills |
 | Building days, and running the drill | sketch, builder, drill |
 | Reading an entered day | duty_log, day_form |
+| Resting first | rest |
 | Words and geometry | clock, explain, chart, labels, rule_form |
 | What's saved | session |
 | Views | app, rule_card, rule_editor, day_entry, strip, asking, review, lanes, skill_board, logbook |
