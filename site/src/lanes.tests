@@ -107,8 +107,11 @@ test "limits that tie are both reached first, here and in the logbook" {
 test "the counters can be read at a past minute with the keyboard alone" {
   tab = open_tab("/")
   answer(tab, "15:10")
-  tab.press("tab")
-  tab.press("tab")
+  for stop in ["Next day", "Rest 25 min first", "Read them at"] {
+    tab.press("tab")
+    expect tab.is_focused(stop)
+  }
+
   tab.press("left")
   expect tab.texts(css(".probe"))
     == ["2h10 at 11:59", "2h29 at 11:59", "3h50 at 11:59", "5h59 at 11:59"]
