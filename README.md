@@ -159,44 +159,52 @@ minute, finds the last break, and adds up the spans. Read that to see what "reac
 
 **Finding slips**
 
-- A mark is judged right just when it's the answer. A wrong one is compared with these slips,
-  wherever the day allows them, and no others: crediting a pause or a long loading since the last
-  break, missing a split that was the last break, leaving pauses out of the shift, and watching one
-  limit. Each slip's minute is the one that the rules give when they're misread in that way, and it
-  can always be marked.
+- A mark is judged right just when it's the answer. A wrong one is compared with these slips, and no
+  others:
+  - taking a short pause or a long loading, since the last break, for a break
+  - counting no split breaks at all, on a day whose last break was a split
+  - leaving pauses out of the shift
+  - watching only one limit
+- A slip's minute is the one that the rules give when they're misread in that way, or now if that
+  minute has passed. It can always be marked.
 - If slips of one skill lead to the mark, that skill is blamed. If those of several do, all are named
   and none is blamed. "No known slip" means that none does.
-- The brief's three habits are noticed. Marking a later limit's stopping time always is. For
-  crediting a short pause since the last break, and forgetting a split that was the last break,
-  that's stated for days when wheel time alone comes first, and the mistake changes it.
+- The brief's three habits are noticed. For watching one limit, that's proved on every day when
+  another comes first. For short pauses and split breaks, it's proved on days when wheel time alone
+  comes first and the slip changes it. Seeing one split and missing a later one isn't on the list
+  above, so it's usually "no known slip".
 
 **Skills and days**
 
-- A day is scored and logged once. A right answer on a dealt day counts for just the skills that it
-  tested. A wrong one counts against the blamed skill, if there is one, and leaves the others as they
-  were.
-- A skill is solid after three right answers in a row, and shaky from a slip until then.
+- A day takes one mark, which is scored and logged. The logbook keeps the last 50.
+- A right answer on a dealt day counts for just the skills that it tested: those whose slips would
+  have given a wrong minute. A wrong answer counts against the blamed skill, if there is one, and
+  leaves the others as they were.
+- A skill is solid after three right answers in a row, and shaky from a slip until then. Only a slip
+  that's blamed on that skill ends the run, so other wrong answers can come between the three.
 - **Changing the rules resets just the skills that the table above gives,** and keeps the score and
   the logbook. Nothing else that the drill does touches a skill, the score or the logbook, apart from
   an answer and **Start over**, and no control starts over without a yes in a dialog.
-- **Next day** always deals a day. It's for a slip that she may just have made, if one of those
-  skills can be practiced, and otherwise for some skill unless none can. **Practice** deals a day for
-  any skill that can be practiced.
-- On a day that's dealt for a skill, a slip of that skill gives a wrong minute, and is blamed on it.
-  The builder checks that at run time, on every call, and gives up if it finds no such day.
+- **Next day** always deals a day. If her mark fitted a slip whose skill can be practiced, the day is
+  for such a skill. Otherwise it's for any skill that can be, if there is one. **Practice** deals a
+  day for the skill that she chose, if it can be practiced.
+- On a day that's dealt for a skill, at least one slip of that skill gives a wrong minute, and is
+  blamed on it. The builder checks that on every call, and gives up if it finds no such day.
 - Every skill can be practiced under the starting rules. The compiler runs that search.
 
 **Entered days**
 
-Reading one line's times and activity, a name or a length is only tested. These start from there.
+These take each line of the log as it was read: one span, with anything after its activity ignored,
+even a second span. Reading a line is only tested, and so is giving the day the names and the leg
+that were typed.
 
 - **An accepted day has exactly the activity that the log gave for every minute,** and no minute that
   the log doesn't cover. It runs from the first time to the last, and is asked by the same code as a
   dealt day, so all that's said above of the answer holds for it.
-- A form is well formed just if its names and leg can be read, and its log has 1 to 100 lines that
-  can all be read, leave no gap or overlap, and come to 15h at most.
-- **A well-formed log is refused just if it reaches a limit. The time named is the earliest,** and the
-  limits named are just those reached then. A refusal changes nothing.
+- A form is refused unless its names and leg can be read, and its log has 1 to 100 lines that can all
+  be read, leave no gap or overlap, and come to 15h at most.
+- **A form that passes those checks is refused just if its log reaches a limit. The time named is the
+  earliest,** and the limits named are just those reached then. A refusal changes nothing.
 - **No entered day ever improves a skill.** Entering one changes none, and if marking it changes one,
   that has gained a slip and is shaky.
 - **Just show the answer** works only on an entered day that hasn't been marked. It changes nothing
@@ -205,9 +213,9 @@ Reading one line's times and activity, a name or a length is only tested. These 
 
 **Resting first**
 
-- There's a rest to try just when the answer is on show, the leg is too long, and the history doesn't
-  end in a break. It's then taken unless it would reach the shift's limit or make the history over 15h.
-  Otherwise asking for one changes nothing.
+- She can rest first just when the answer is on show, the leg is too long, the history doesn't end in
+  a break, and the rest would neither reach the shift's limit nor take the history over 15h. At any
+  other time, asking for a rest changes nothing.
 - **A rest adds only pause, and every earlier minute stays as it was.** So do the rules, the driver,
   the clock-in and the leg. It lengthens a last pause, and the history still obeys the rules.
 - **The rested day ends in a break, and wouldn't with any shorter rest.**
@@ -221,10 +229,13 @@ Reading one line's times and activity, a name or a length is only tested. These 
   that's only tested.
 - "Can be practiced" means that one fixed search finds a day. Under edited rules it can miss a skill
   that has very few days, and the skill's card then says that none was found.
-- They end at the values. That the views show those values, and pass on what was typed or pressed, is
-  only tested, and so is that the editor saves just the rules that were edited. The claim about
-  **Start over** rests on Stet's experimental model of a page, and doesn't cover code that writes to
-  the browser's storage by itself.
+- They cover what's worked out, and not what's on the screen. That the page shows those results, and
+  passes on what was typed or pressed, is only tested. So is that the editor saves just the rules that
+  were edited.
+- Saving and loading are only tested. If the saved drill is damaged, the page starts afresh under the
+  invented rules, with no skills, score or logbook, and doesn't say so.
+- That **Start over** asks first rests on Stet's experimental model of a page, and doesn't cover code
+  that writes to the browser's storage by itself.
 - The places that are worked out for the strip's labels are proved not to overlap on any one line.
   That the words fit those places, and that the lines are clear of each other, is only tested. A
   label's width is estimated from a digit's, which is measured.
