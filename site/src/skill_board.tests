@@ -1,5 +1,5 @@
 import json
-import test_tabs { css, open_tab }
+import test_tabs { BrowserTab, css, open_tab }
 import ./drill { showing }
 import ./helpers { drive, load, question_of }
 import ./rules { Rules, invented }
@@ -33,6 +33,25 @@ test "a slip is reported as a habit, and three right days clear it" {
   ) == (1, 3)
   expect tab.texts(css(".score")) == ["3 of 4 right"]
   expect tab.has_text(css("#findings"), "No bad habit on record.")
+}
+
+// Answers a day for short pauses this many minutes late, and gives that skill's standing.
+fn practice_pauses(tab: BrowserTab, late: Int) -> Text {
+  tab.click("Practice short pauses")
+  question = saved(tab).question
+  answer(tab, question.day.time(question.answer() + late))
+  tab.texts(css(".skill-short_pauses .badge")).join("")
+}
+
+test "three right answers with wrong ones between them don't make a skill solid" {
+  set_time_limit(120s)
+  tab = open_tab("/")
+  for late in [0, 7, 7, 0, 7, 7, 0] { expect practice_pauses(tab, late) == "Good so far" }
+  expect tab.texts(css(".score")) == ["3 of 7 right"]
+  tab.reload()
+  expect practice_pauses(tab, 0) == "Good so far"
+  expect practice_pauses(tab, 0) == "Solid"
+  expect practice_pauses(tab, 7) == "Solid"
 }
 
 test "watching only one limit is charged to the limit that was missed" {
