@@ -126,6 +126,28 @@ pub fn Drill.answer(edit self, mark: Int) {
     }
   }
 
+  // No run outlasts a wrong answer on a dealt day that tests its skill, unless that's solid
+  // already.
+  claim if is_taken and @reason != :entered and mark != @question.answer() {
+    every skill in skills_tested(@question) {
+      @progress.record(skill).streak() == 0 or old @progress.record(skill).standing() == :solid
+    }
+  }
+
+  // A run only grows by a right answer on a dealt day that tests its skill, and by one. A skill
+  // only turns solid as that makes three.
+  claim every skill: Skill {
+    (before, after) = (old @progress.record(skill), @progress.record(skill))
+    if after.streak() > before.streak()
+        or (after.standing() == :solid and before.standing() != :solid) {
+      mark == @question.answer()
+        and @reason != :entered
+        and skills_tested(@question).has(skill)
+        and after.streak() == before.streak() + 1
+        and (after.standing() == :solid) == (after.streak() >= 3)
+    }
+  }
+
   // Nor does a right answer ever make a skill shaky, or cost one its standing as solid.
   claim if mark == @question.answer() {
     every skill: Skill {

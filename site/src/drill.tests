@@ -93,6 +93,52 @@ test "a trainee who is always right ends up solid at everything" {
   expect Skill.all.all(skill => drill.progress.record(skill).standing() == :solid)
 }
 
+type Reply = right | late | slip(u8)
+type Turn = dealt(Reply) | practiced(Reply) | entered(Reply)
+
+fn mark_for(question: Question, reply: Reply) -> Int {
+  traps = slips.that_matter(question)
+  match reply {
+    :slip(choice) if not traps.is_empty() => traps[choice % traps.size].mark(question)
+    :right => question.answer()
+    else => question.answer() + 7
+  }
+}
+
+test "whatever she answers, a skill's standing follows her run on the dealt days that test it" (
+  turns: List<Turn>,
+  seed: u32,
+) {
+  set_time_limit(120s)
+  var drill = Drill(), runs = Skill.all.map(_ => 0)
+  var standings = Skill.all.map(_ => skills.Standing.untested)
+  for number, turn in turns[..min(turns.size, 30)] {
+    :dealt(reply) | :practiced(reply) | :entered(reply) = turn
+    match turn {
+      :dealt(_) => drill.next_day(seed + number)
+      :practiced(_) => drill.practice(:split_breaks, seed + number)
+      :entered(_) => drill.enter(ines(split_log))
+    }
+
+    mark = mark_for(drill.question, reply)
+    drill.answer(mark)
+    for i, skill in Skill.all {
+      is_tested = turn is not :entered(_) and skills_tested(drill.question).has(skill)
+      if judge(drill.question, mark).blamed()?.skill() == skill {
+        (runs[i], standings[i]) = (0, :shaky)
+      } else if is_tested and mark == drill.question.answer() {
+        runs[i] += 1
+        if standings[i] == :untested { standings[i] = :learning }
+        if runs[i] == 3 { standings[i] = :solid }
+      } else if is_tested {
+        runs[i] = 0
+      }
+    }
+
+    expect Skill.all.map(skill => drill.progress.record(skill).standing()) == standings
+  }
+}
+
 test "any rules can be put in force, and survive starting over" (rules: Rules, seed: u32) {
   set_time_limit(120s)
   var drill = Drill()
