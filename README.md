@@ -48,6 +48,9 @@ The brief left these open, so they were decided here:
   just "no known slip", and a lucky guess can be taken for a slip or for skill.
 - A skill is solid after three right answers in a row, and its days get longer on the way there. The
   day after a slip is built for that slip's skill, and shaky skills come up most often after that.
+- **Any wrong answer on a dealt day ends the run of each skill that the day tests,** unless that skill
+  is solid. That changes no standing and leaves no mark on the card: only a blamed slip makes a skill
+  shaky. An earlier save keeps its standings and its runs, as they were counted then.
 - Some rules leave a skill no days of its own. It then can't be practiced, but its record
   stays on show, and other days still count for or against it.
 - Changing a rule deals a new day. The score and the logbook are kept, each day with its own rules.
@@ -178,10 +181,10 @@ minute, finds the last break, and adds up the spans. Read that to see what "reac
 
 - A day takes one mark, which is scored and logged. The logbook keeps the last 50.
 - A right answer on a dealt day counts for just the skills that it tested: those whose slips would
-  have given a wrong minute. A wrong answer counts against the blamed skill, if there is one, and
-  leaves the others as they were.
-- A skill is solid after three right answers in a row, and shaky from a slip until then. Only a slip
-  that's blamed on that skill ends the run, so other wrong answers can come between the three.
+  have given a wrong minute. A wrong answer counts against the blamed skill, if there is one. On a
+  dealt day it also ends the run of each tested skill that isn't solid, and changes nothing else.
+- **A skill turns solid just when three dealt days in a row that test it are got right,** and is shaky
+  from a slip until then.
 - **Changing the rules resets just the skills that the table above gives,** and keeps the score and
   the logbook. Nothing else that the drill does touches a skill, the score or the logbook, apart from
   an answer and **Start over**, and no control starts over without a yes in a dialog.

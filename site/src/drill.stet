@@ -9,7 +9,7 @@ import ./day_form { DayForm, Refusal }
 import ./question { Question, every_mark_can_be_typed }
 import ./rest { RestLength }
 import ./rules { Rules, invented }
-import ./skills { Progress, Record, Skill, gains }
+import ./skills { Progress, Record, Skill, gains, loses_run }
 import ./slips { Slip }
 import ./verdict { Verdict, exposes, judge, skills_tested }
 
@@ -111,16 +111,19 @@ pub fn Drill.answer(edit self, mark: Int) {
       and @log == (old @log)[if (old @log).size < attempts_kept { 0 } else { 1 }..] + [attempt]
   }
 
-  claim if is_taken {
-    is_learned(old @progress, @progress, @question, mark, @reason == :entered)
+  claim if is_taken and @attempt is some(attempt) {
+    every skill: Skill {
+      is_learned(old @progress.record(skill), @progress.record(skill), skill, attempt)
+    }
   }
 
-  // Whatever the verdicts say, a wrong answer changes one skill at most, and never for the better.
+  // Whatever the verdicts say, a wrong answer changes one skill's results or standing at most, and
+  // never for the better.
   claim if mark != @question.answer() {
     every skill: Skill {
-      if @progress.record(skill) != old @progress.record(skill) {
+      if not shows_the_same(old @progress.record(skill), @progress.record(skill)) {
         @progress.record(skill).standing() == :shaky and every other: Skill {
-          other == skill or @progress.record(other) == old @progress.record(other)
+          other == skill or shows_the_same(old @progress.record(other), @progress.record(other))
         }
       }
     }
@@ -197,53 +200,45 @@ pub fn the_answer_can_be_typed(drill: Drill) -> Bool {
   after.attempt?.is_right() == true and after.right == drill.right + 1
 }
 
-// A right answer counts for each skill that the day tested, unless she entered the day herself. A
-// wrong one counts against a skill only if that alone explains it.
-spec fn is_learned(
-  before: Progress,
-  after: Progress,
-  question: Question,
-  mark: Int,
-  is_entered: Bool,
-) -> Bool {
-  is_right = mark == question.answer()
-  every skill: Skill {
-    counts = if is_right {
-      not is_entered and skills_tested(question).has(skill)
-    } else {
-      judge(question, mark).blamed()?.skill() == skill
-    }
+spec fn shows_the_same(before: Record, after: Record) -> Bool {
+  after.results == before.results and after.standing() == before.standing()
+}
 
-    if counts {
-      gains(before.record(skill), after.record(skill), is_right)
-    } else {
-      after.record(skill) == before.record(skill)
-    }
+// A wrong answer counts against a skill only if that alone explains it. Otherwise, an entered day
+// changes nothing. A dealt one counts for each skill that it tested, or ends its run.
+spec fn is_learned(before: Record, after: Record, skill: Skill, attempt: Attempt) -> Bool {
+  question = attempt.question
+  if judge(question, attempt.mark).blamed()?.skill() == skill { return gains(before, after, false) }
+  if attempt.is_entered or not skills_tested(question).has(skill) { return after == before }
+  if attempt.mark == question.answer() {
+    gains(before, after, true)
+  } else {
+    loses_run(before, after)
   }
 }
 
 fn learn(edit progress: Progress, attempt: Attempt) {
-  claim is_learned(old progress, progress, attempt.question, attempt.mark, attempt.is_entered)
+  claim every skill: Skill {
+    is_learned(old progress.record(skill), progress.record(skill), skill, attempt)
+  }
 
-  match attempt.verdict() {
-    :right if attempt.is_entered => {}
-    :right => {
-      passed = skills_tested(attempt.question)
-      for i, skill in passed {
-        // Just the skills that are done have gained a result.
-        invariant every other: Skill {
-          if passed[..i].has(other) {
-            gains(old progress.record(other), progress.record(other), true)
-          } else {
-            progress.record(other) == old progress.record(other)
-          }
-        }
-
-        progress.note(skill, true)
+  blamed = attempt.verdict().blamed()?.skill()
+  tested = skills_tested(attempt.question)
+  for i, skill in Skill.all {
+    // Just the skills that are done have changed.
+    invariant every other: Skill {
+      if Int(other) < i {
+        is_learned(old progress.record(other), progress.record(other), other, attempt)
+      } else {
+        progress.record(other) == old progress.record(other)
       }
     }
-    :slipped(slip) => progress.note(slip.skill(), false)
-    :unclear(_) | :unexplained => {}
+
+    if blamed == skill {
+      progress.note(skill, false)
+    } else if tested.has(skill) and not attempt.is_entered {
+      if attempt.is_right() { progress.note(skill, true) } else { progress.end_run(skill) }
+    }
   }
 }
 

@@ -65,31 +65,54 @@ pub table Standing | title: Str     | weight: Int {
   solid            | "Solid"        | 1
 }
 
-// A skill's latest results, oldest first. True is a day got right, and false is a slip.
-pub data Record is Json { results: List<Bool> = [] }
+// The right answers in a row up to the latest, and whether the skill was shaky before them.
+pub data Run is Json { length: Size, follows_slip: Bool }
+
+pub data Record is Json {
+  // The latest results, oldest first. True is a day got right, and false is a slip.
+  results: List<Bool> = [],
+  // A run can end without a result, and a slip can drop out of the results before it's made good.
+  // This is none in an earlier save, which only has its results to go by.
+  run: Run? = none,
+}
 
 // How many days in a row have been got right, up to the latest.
 pub fn Record.streak(self) -> Int {
+  if @run is some(run) { return run.length }
   last_slip = @results.find_last_where(is_right => not is_right) else return @results.size
   @results.size - last_slip - 1
 }
 
 pub fn Record.standing(self) -> Standing {
-  // A skill is solid after three right answers in a row, and shaky from a slip until then.
   spec size = @results.size
-  claim (result == :solid) == (size >= 3 and every i in size - 3..size { @results[i] })
-  claim (result == :shaky) == any i in max(0, size - 3)..size { not @results[i] }
   claim (result == :untested) == (size == 0)
+
+  // A record from an earlier save stands where it did.
+  claim if @run is none {
+    (result == :solid) == (size >= 3 and every i in size - 3..size { @results[i] })
+      and (result == :shaky) == any i in max(0, size - 3)..size { not @results[i] }
+  }
 
   if @results.is_empty() { return :untested }
   if @streak() >= passes_for_solid { return :solid }
-  if @results.has(false) { :shaky } else { :learning }
+  if @run?.follows_slip else @results.has(false) { :shaky } else { :learning }
 }
 
-// Whether `after` is `before` with one more result. Only the oldest may have gone to make room.
+// Whether `after` is `before` with one more result. Only the oldest may have gone to make room. A
+// skill is solid after three right answers in a row, and shaky from a slip until then.
 pub spec fn gains(before: Record, after: Record, is_right: Bool) -> Bool {
   dropped = if before.results.size < results_kept { 0 } else { 1 }
   after.results == before.results[dropped..] + [is_right]
+    and after.streak() == (if is_right { before.streak() + 1 } else { 0 })
+    and (after.standing() == :solid) == (after.streak() >= 3)
+    and (after.standing() == :shaky)
+      == (not is_right or (before.standing() == :shaky and after.streak() < 3))
+}
+
+// Whether `after` is `before` with its run ended, and nothing else changed. A solid skill keeps it.
+pub spec fn loses_run(before: Record, after: Record) -> Bool {
+  if before.standing() == :solid or before.streak() == 0 { return after == before }
+  after.streak() == 0 and after.results == before.results and after.standing() == before.standing()
 }
 
 pub data Progress is Json { records: Map<Skill, Record> = Map() }
@@ -101,10 +124,26 @@ pub fn Progress.note(edit self, skill: Skill, is_right: Bool) {
   claim gains(old @record(skill), @record(skill), is_right)
   claim every other: Skill { other == skill or @record(other) == old @record(other) }
 
-  var results = @record(skill).results
+  before = @record(skill)
+  run = Run {
+    length: if is_right { before.streak() + 1 } else { 0 },
+    follows_slip: not is_right or before.standing() == :shaky,
+  }
+
+  var results = before.results
   if results.size >= results_kept { _ = results.remove(0) }
   results.push(is_right)
-  @records[skill] = Record { results }
+  @records[skill] = Record { results, run }
+}
+
+pub fn Progress.end_run(edit self, skill: Skill) {
+  claim loses_run(old @record(skill), @record(skill))
+  claim every other: Skill { other == skill or @record(other) == old @record(other) }
+
+  before = @record(skill)
+  if before.standing() == :solid or before.streak() == 0 { return }
+  run = Run { length: 0, follows_slip: before.standing() == :shaky }
+  @records[skill] = Record { ..before, run }
 }
 
 // Forgets the skills that depend on a changed rule, and no others.

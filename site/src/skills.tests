@@ -35,3 +35,27 @@ test "only the latest results are kept" {
   for _ in 0..results_kept { progress.note(:work, true) }
   expect progress.record(:work).results == List.filled(results_kept, true)
 }
+
+test "a skill stays shaky through runs that are ended, after its slip has left the results" {
+  var progress = Progress {}
+  progress.note(:work, false)
+  for _ in 0..results_kept {
+    progress.note(:work, true)
+    progress.note(:work, true)
+    progress.end_run(:work)
+    expect progress.record(:work).standing() == :shaky
+  }
+
+  for _ in 0..3 { progress.note(:work, true) }
+  expect progress.record(:work).standing() == :solid
+}
+
+test "a record from an earlier save keeps its standing, and its run goes on or is ended" {
+  (results, standing) = each(("true,true", Standing.learning), ("false,true,true", :shaky))
+  var progress = json.decode<Progress>(`{"records":[["work",{"results":[` + results + "]}]]}")
+  expect progress.record(:work).standing() == standing
+  is_ended = each(false, true)
+  if is_ended { progress.end_run(:work) }
+  progress.note(:work, true)
+  expect progress.record(:work).standing() == (if is_ended { standing } else { :solid })
+}
