@@ -1,8 +1,9 @@
 import json
 import test_tabs { BrowserTab, css, open_tab }
-import ./drill { showing }
-import ./helpers { drive, load, question_of }
+import ./drill { Drill, showing }
+import ./helpers { drive, load, pause, question_of }
 import ./rules { Rules, invented }
+import ./slips
 import ./verdict { exposes }
 import ./visits { answer, open_on, saved }
 
@@ -52,6 +53,38 @@ test "three right answers with wrong ones between them don't make a skill solid"
   expect practice_pauses(tab, 0) == "Good so far"
   expect practice_pauses(tab, 0) == "Solid"
   expect practice_pauses(tab, 7) == "Solid"
+}
+
+test "after she credits Marta's 35 min pause, her days turn on one as long, until she's solid" {
+  set_time_limit(120s)
+  tab = open_tab("/")
+  answer(tab, "15:10")
+  for (button, standing) in [
+    ("Next day", "Shaky"),
+    ("Practice short pauses", "Shaky"),
+    ("Practice short pauses", "Solid"),
+  ] {
+    tab.reload()
+    tab.click(button)
+    question = saved(tab).question
+    expect slips.that_matter(question)
+      .any(slip => slip is :credited_pause(index) and 35 <= question.day.spans[index].minutes <= 39)
+    answer(tab, question.day.time(question.answer()))
+    expect tab.texts(css(".skill-short_pauses .badge")) == [standing]
+  }
+}
+
+test "a day with only a shorter pause than she credited counts for its other skills alone" {
+  tab = open_tab("/")
+  has_slipped = each(true, false)
+  if has_slipped { answer(tab, "15:10") }
+  question = question_of([drive(80), load(20), pause(10), drive(35), load(40)])
+  drill = if has_slipped { saved(tab) } else { Drill() }
+  tab.store(:local, "drill", json.encode(showing(drill, question)))
+  answer(tab, "11:10")
+  expect tab.attribute(css(".skill-loading .results"), "aria-label") == "Oldest first: right"
+  expect tab.attribute(css(".skill-short_pauses .results"), "aria-label")
+    == "Oldest first: {if has_slipped { "slip" } else { "right" }}"
 }
 
 test "watching only one limit is charged to the limit that was missed" {
