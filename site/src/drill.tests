@@ -1,4 +1,5 @@
 import ./helpers { drive, ines, load, pause, question_of, split_log }
+import ./model
 import ./slips
 import ./verdict { exposes }
 
@@ -81,6 +82,60 @@ test "a trainee with one bad habit is found out, and cleared of the others" {
   expect Skill.all.filter(skill => drill.progress.record(skill).standing() == :shaky) == [habit]
   expect days_for_habit >= 30
   expect drill.log.map(attempt => Int(attempt.number)) == List.filled_by(50, i => i + 11)
+}
+
+// She takes any pause of `habit` minutes or more for a break, and is otherwise right.
+fn answer_by_habit(edit drill: Drill, habit: Int) {
+  day = drill.question.day
+  stop = model.first_minute_at_a_limit(drill.question.rules, day.spans, habit: habit)
+  drill.answer(max(stop, day.now()))
+}
+
+// Every day that's built for her habit catches it, and she's never cleared of it.
+fn expect_never_cleared(take drill: Drill, habit: Int, seed: Int) {
+  for day in 0..30 {
+    expect drill.progress.record(:short_pauses).standing() == :shaky
+    if day % 5 == 4 {
+      drill.practice(:short_pauses, seed + day)
+    } else {
+      drill.next_day(seed + day)
+    }
+
+    answer_by_habit(edit drill, habit)
+    if drill.reason is :after_slip(:short_pauses)
+        | :chosen(:short_pauses)
+        | :in_turn(:short_pauses) {
+      expect drill.attempt?.is_right() == false
+    }
+  }
+
+  expect drill.progress.record(:short_pauses).standing() == :shaky
+}
+
+test "someone who goes on taking 30 or 35 min for a break stays shaky after Marta's day" {
+  set_time_limit(120s)
+  var drill = Drill()
+  drill.answer(first_short_pause_mark)
+  expect_never_cleared(drill, each(30, 35), 100 * each(0..10))
+}
+
+type ShortPause = Int where 1 <= it < 40
+
+test "whatever pause she's caught taking for a break, she isn't cleared while she keeps doing it" (
+  habit: ShortPause,
+  drawn: ShortPause,
+  has_shorter_pause: Bool,
+  seed: u32,
+) {
+  set_time_limit(120s)
+
+  // With only loading between the two pauses, crediting either gives her minute.
+  var spans: List<Span> = [drive(90)]
+  if has_shorter_pause { spans.extend([pause(1), load(5)]) }
+  spans.extend([pause(max(habit, drawn)), drive(20)])
+  var drill = showing(Drill(), question_of(spans))
+  answer_by_habit(edit drill, habit)
+  expect_never_cleared(drill, habit, seed)
 }
 
 test "a trainee who is always right ends up solid at everything" {

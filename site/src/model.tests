@@ -3,11 +3,12 @@
 import ./counters { Activity, Span }
 import ./rules { Rules }
 
-// The earliest minute at which a limit is reached, if the driver drives on after the spans.
-pub fn first_minute_at_a_limit(rules: Rules, spans: [Span]) -> Int {
+// The earliest minute at which a limit is reached, if the driver drives on after the spans. With
+// `habit`, it's as reckoned by someone who takes any pause that long for a break.
+pub fn first_minute_at_a_limit(rules: Rules, spans: [Span], habit: Int? = none) -> Int {
   var log = spans.flat_map(span => List.filled(span.minutes, span.activity))
   log.extend(List.filled(rules.wheel, Activity.driving))
-  ends = break_ends(rules, spans)
+  ends = break_ends(rules, spans, habit: habit)
   for minute in 1..=log.size {
     since_break = log[(ends.last_where(end => end <= minute) else 0)..minute]
     if since_break.count(it => it == :driving) == rules.wheel
@@ -35,7 +36,7 @@ pub fn rested(rules: Rules, spans: [Span]) -> List<Span> {
   history
 }
 
-fn break_ends(rules: Rules, spans: [Span]) -> List<Int> {
+fn break_ends(rules: Rules, spans: [Span], habit: Int? = none) -> List<Int> {
   var ends = List<Int>(), earlier_pauses = List<Int>(), minute = 0
   for span in spans {
     minute += span.minutes
@@ -43,7 +44,7 @@ fn break_ends(rules: Rules, spans: [Span]) -> List<Int> {
     ends_a_split = rules.split is some(split)
       and span.minutes >= split.second
       and earlier_pauses.any(earlier => earlier >= split.first)
-    if span.minutes >= rules.full_break or ends_a_split {
+    if span.minutes >= (habit else rules.full_break) or ends_a_split {
       ends.push(minute)
       earlier_pauses.clear()
     } else {
