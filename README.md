@@ -43,9 +43,10 @@ The brief left these open, so they were decided here:
   24 hours, so that a clock time names one minute on it.
 - The strip ends half an hour after a whole wheel time from now. A typed time can be later, up to the
   longest limit from now, since that's where watching only a long limit can lead.
-- A right answer on a dealt day counts for every skill that it tested. A wrong one counts against a
-  skill only if no other skill's slip gives the same minute. So a slip and a wrong sum are usually
-  just "no known slip", and a lucky guess can be taken for a slip or for skill.
+- A right answer on a dealt day counts for every skill that it tested, apart from the rule for short
+  pauses below. A wrong one counts against a skill only if no other skill's slip gives the same
+  minute. So a slip and a wrong sum are usually just "no known slip", and a lucky guess can be taken
+  for a slip or for skill.
 - A skill is solid after three right answers in a row, and its days get longer on the way there. The
   day after a slip is built for that slip's skill, and shaky skills come up most often after that.
 - **Any wrong answer on a dealt day ends the run of each skill that the day tests,** unless that skill
@@ -55,6 +56,28 @@ The brief left these open, so they were decided here:
   stays on show, and other days still count for or against it.
 - Changing a rule deals a new day. The score and the logbook are kept, each day with its own rules.
   If another tab changes the rules while the editor is open, the ones that you haven't edited follow.
+
+## Drilling a pause that she credited
+
+The drill goes by the longest pause that she has been blamed for crediting since Short pauses last
+turned shaky. Until that skill is solid or reset, **every day that's built for it is one where
+crediting a pause at least that long gives a wrong minute, and only such days count in its favor.**
+
+- If crediting any of several pauses gives her minute, the longest is taken, though the page explains
+  the first.
+- A day that turns only on a shorter pause still tests the skill, so a wrong answer to it ends the run.
+
+The rule has these limits.
+
+- **If no such day is found, any day for Short pauses is dealt, and counts.** One fixed search decides
+  that. It mostly fails where the shift leaves no room for the pause, and it can miss a rare day.
+- **An earlier save gives the length only by its logbook,** for the slips that are still on the skill's
+  card. If they've left the logbook, any day counts until she slips again. A skill that was saved as
+  solid stays so.
+- It starts with a blamed slip. Until then, and after a reset, days with shorter pauses can make her
+  solid. A mark that fits two skills' slips gives no length.
+- It knows only a length. Someone who adds up short pauses, or takes too short a second part for
+  enough, can still be cleared by days that don't catch that.
 
 ## Entering a real day
 
@@ -181,10 +204,14 @@ minute, finds the last break, and adds up the spans. Read that to see what "reac
 
 - A day takes one mark, which is scored and logged. The logbook keeps the last 50.
 - A right answer on a dealt day counts for just the skills that it tested: those whose slips would
-  have given a wrong minute. A wrong answer counts against the blamed skill, if there is one. On a
+  have given a wrong minute, less Short pauses where the day can't catch the pause that she credited.
+  A wrong answer counts against the blamed skill, if there is one. On a
   dealt day it also ends the run of each tested skill that isn't solid, and changes nothing else.
 - **A skill turns solid just when three dealt days in a row that test it are got right,** and is shaky
   from a slip until then.
+- While Short pauses is shaky, the pause to go by is the longest that she has been blamed for, and only
+  an answer or a reset changes it. If the search finds a day on which crediting one that long gives a
+  wrong minute, **every day that's dealt for the skill is like that, and no other adds to its run.**
 - **Changing the rules resets just the skills that the table above gives,** and keeps the score and
   the logbook. Nothing else that the drill does touches a skill, the score or the logbook, apart from
   an answer and **Start over**, and no control starts over without a yes in a dialog.
@@ -250,8 +277,11 @@ that were typed.
 - That a day is found for every skill that has something to do under two other sets of rules. With
   any one limit set to any whole hour, a skill is found if one of a long list of short days would
   drill it, and its days differ from one deal to the next.
-- That the drill adapts: shaky skills come up most, days get longer, and a simulated trainee with one
-  bad habit ends up shaky at that skill alone.
+- That the drill adapts: shaky skills come up most, days get longer, and a simulated trainee who makes
+  one skill's slip whenever she can ends up shaky at that skill alone.
+- That someone who's caught taking a pause of 1 to 39 min for a break stays shaky while she keeps doing
+  it, under the starting rules. That days are found for six lengths of pause with any one limit set to
+  any whole hour, and that an earlier save's logbook gives the length.
 - That taking loading for a break, and leaving pauses out of the shift, are charged to their skills.
 - The spellings of a log's line, which refusal comes first, the line's number and the words.
 - The rests, against the minute-by-minute model. The rest's button, its length, the sentence in its place, and

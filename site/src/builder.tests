@@ -88,11 +88,24 @@ test "whichever rule is edited, a skill can't be made solid by remembering one d
   }
 }
 
+test "whichever rule is edited, short pauses can be drilled by any pause that's too short" {
+  set_time_limit(120s)
+  rules = each(with_one_edit())
+  if not can_build(rules, :short_pauses) { return }
+  for minutes in [1, 12, 25, rules.full_break - 10, rules.full_break - 5, rules.full_break - 1] {
+    histories = List.filled_by(
+      3,
+      seed => deal(rules, :short_pauses, 5, seed + 1, least_pause: minutes)?.day.spans,
+    )
+    expect Set.of(histories).size == 3
+  }
+}
+
 test "a known day can be varied into others for the same skill" {
   skill = each(Skill.all)
   known = build(invented, skill, fewest_spans, 0) else panic("no day for {skill.name}")
   var rng = random.new(1)
-  days = List.filled_by(10, _ => varied(known, skill, edit rng))
+  days = List.filled_by(10, _ => varied(known, skill, none, edit rng))
   expect days.all(question => is_fair(question, skill))
   expect Set.of(days.map(question => question.day.spans)).size == 10
 }

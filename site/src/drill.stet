@@ -3,7 +3,7 @@ import json { Json }
 import random { Rng }
 import ./book
 import ./builder { can_build }
-import ./counters { Span }
+import ./counters { Span, SpanLength }
 import ./day { Day, Leg }
 import ./day_form { DayForm, Refusal }
 import ./question { Question, every_mark_can_be_typed }
@@ -11,7 +11,7 @@ import ./rest { RestLength }
 import ./rules { Rules, invented }
 import ./skills { Progress, Record, Skill, gains, loses_run }
 import ./slips { Slip }
-import ./verdict { Verdict, exposes, judge, skills_tested }
+import ./verdict { Verdict, blamed_pause, exposes, judge, skills_tested, turns_on_pause }
 
 pub const attempts_kept = 50
 
@@ -41,6 +41,8 @@ pub type Drill {
   pub readonly right: Size = 0,
   // The last day that was entered and accepted, as it was typed.
   pub readonly last_entered: DayForm? = none,
+  // What `longest_credited` gave at the last answer. An earlier save doesn't have it.
+  longest_pause: SpanLength? = none,
 }
   where (attempt is none or attempt?.question == question)
     and (not is_answer_shown or (reason == :entered and attempt is none))
@@ -51,6 +53,15 @@ pub type Drill {
   // Nor does anything else touch the score or the logbook.
   claim every method except [answer, start_over] {
     @log == old @log and @answered == old @answered and @right == old @right
+  }
+  // The pause that she credited is remembered until short pauses are reset.
+  claim every method except [answer, start_over, show] {
+    @longest_credited()
+      == (if skills.is_reset(:short_pauses, old @question.rules, @question.rules) {
+        none
+      } else {
+        old @longest_credited()
+      })
   }
   // The form's day is kept through other days and other rules.
   claim every method except [enter, start_over] { @last_entered == old @last_entered }
@@ -88,6 +99,25 @@ pub fn Drill.day_number(self) -> Int { @attempt?.number else (@answered + 1) }
 
 pub fn Drill.awaits_mark(self) -> Bool { @attempt is none and not @is_answer_shown }
 
+// The longest pause that she has been blamed for crediting since short pauses last turned shaky,
+// for as long as they stay so.
+pub fn Drill.longest_credited(self) -> SpanLength? {
+  record = @progress.record(:short_pauses)
+  if record.standing() != :shaky { return none }
+  if @longest_pause is not none { return @longest_pause }
+
+  // An earlier save may still have those slips in its logbook.
+  pauses = @log.filter_map(attempt => blamed_pause(attempt.question, attempt.mark))
+  pauses[max(0, pauses.size - record.slips_since_solid())..].max()
+}
+
+// A day has to turn on a pause this long to be built for a skill, or to count in its favor. Where
+// no such day can be found, any will do.
+fn least_pause(rules: Rules, skill: Skill, credited: SpanLength?) -> SpanLength? {
+  if skill != :short_pauses or credited is none { return none }
+  if can_build(rules, skill, least_pause: credited) { credited } else { none }
+}
+
 // Takes a mark, unless the day has one already, its answer is on show or the minute can't be
 // marked.
 pub fn Drill.answer(edit self, mark: Int) {
@@ -113,7 +143,13 @@ pub fn Drill.answer(edit self, mark: Int) {
 
   claim if is_taken and @attempt is some(attempt) {
     every skill: Skill {
-      is_learned(old @progress.record(skill), @progress.record(skill), skill, attempt)
+      is_learned(
+        old @progress.record(skill),
+        @progress.record(skill),
+        skill,
+        attempt,
+        old @longest_credited(),
+      )
     }
   }
 
@@ -151,6 +187,20 @@ pub fn Drill.answer(edit self, mark: Int) {
     }
   }
 
+  // While short pauses are shaky, the pause to go by is the longest that she has been blamed for.
+  spec longest = max(old @longest_credited() else 0, blamed_pause(old @question, mark) else 0)
+  claim if is_taken and longest > 0 and @progress.record(:short_pauses).standing() == :shaky {
+    @longest_credited() == longest
+  }
+
+  // She makes no headway at them on a day that her habit would have got right.
+  claim if old @longest_credited() is some(minutes)
+      and can_build(@question.rules, :short_pauses, least_pause: minutes)
+      and not turns_on_pause(@question, minutes) {
+    @progress.record(:short_pauses).standing() == :shaky
+      and @progress.record(:short_pauses).streak() <= old @progress.record(:short_pauses).streak()
+  }
+
   // Nor does a right answer ever make a skill shaky, or cost one its standing as solid.
   claim if mark == @question.answer() {
     every skill: Skill {
@@ -171,7 +221,9 @@ pub fn Drill.answer(edit self, mark: Int) {
 
   if not @awaits_mark() or not @question.can_mark(mark) { return }
   attempt = Attempt { number: @answered + 1, question: @question, mark, is_entered: @is_entered() }
-  learn(edit @progress, attempt)
+  credited = @longest_credited()
+  learn(edit @progress, attempt, credited)
+  @longest_pause = [credited, blamed_pause(@question, mark)].filter_map(pause => pause).max()
   @answered += 1
   if attempt.is_right() { @right += 1 }
   if @log.size >= attempts_kept { _ = @log.remove(0) }
@@ -205,30 +257,39 @@ spec fn shows_the_same(before: Record, after: Record) -> Bool {
 }
 
 // A wrong answer counts against a skill only if that alone explains it. Otherwise, an entered day
-// changes nothing. A dealt one counts for each skill that it tested, or ends its run.
-spec fn is_learned(before: Record, after: Record, skill: Skill, attempt: Attempt) -> Bool {
+// changes nothing. A dealt one ends the run of each skill that it tested if it's got wrong, and
+// else counts for it, unless its pauses are too short to catch her habit.
+spec fn is_learned(
+  before: Record,
+  after: Record,
+  skill: Skill,
+  attempt: Attempt,
+  credited: SpanLength?,
+) -> Bool {
   question = attempt.question
   if judge(question, attempt.mark).blamed()?.skill() == skill { return gains(before, after, false) }
   if attempt.is_entered or not skills_tested(question).has(skill) { return after == before }
-  if attempt.mark == question.answer() {
+  if attempt.mark != question.answer() { return loses_run(before, after) }
+  if turns_on_pause(question, least_pause(question.rules, skill, credited)) {
     gains(before, after, true)
   } else {
-    loses_run(before, after)
+    after == before
   }
 }
 
-fn learn(edit progress: Progress, attempt: Attempt) {
+fn learn(edit progress: Progress, attempt: Attempt, credited: SpanLength?) {
   claim every skill: Skill {
-    is_learned(old progress.record(skill), progress.record(skill), skill, attempt)
+    is_learned(old progress.record(skill), progress.record(skill), skill, attempt, credited)
   }
 
+  question = attempt.question
   blamed = attempt.verdict().blamed()?.skill()
-  tested = skills_tested(attempt.question)
+  tested = skills_tested(question)
   for i, skill in Skill.all {
     // Just the skills that are done have changed.
     invariant every other: Skill {
       if Int(other) < i {
-        is_learned(old progress.record(other), progress.record(other), other, attempt)
+        is_learned(old progress.record(other), progress.record(other), other, attempt, credited)
       } else {
         progress.record(other) == old progress.record(other)
       }
@@ -237,7 +298,11 @@ fn learn(edit progress: Progress, attempt: Attempt) {
     if blamed == skill {
       progress.note(skill, false)
     } else if tested.has(skill) and not attempt.is_entered {
-      if attempt.is_right() { progress.note(skill, true) } else { progress.end_run(skill) }
+      if not attempt.is_right() {
+        progress.end_run(skill)
+      } else if turns_on_pause(question, least_pause(question.rules, skill, credited)) {
+        progress.note(skill, true)
+      }
     }
   }
 }
@@ -265,12 +330,12 @@ pub fn Drill.next_day(edit self, seed: Int) {
     suspect = untried.remove(rng.below(untried.size))
     prove suspects.has(suspect)
     skill = suspect.skill()
-    if deal(@question.rules, @progress, skill, edit rng) is some(question) {
+    if @deal(@question.rules, skill, edit rng) is some(question) {
       return @show(question, :after_slip(skill))
     }
   }
 
-  (question, reason) = deal_in_turn(@question.rules, @progress, edit rng)
+  (question, reason) = @deal_in_turn(@question.rules, edit rng)
   @show(question, reason)
 }
 
@@ -281,9 +346,7 @@ pub fn Drill.practice(edit self, skill: Skill, seed: Int) {
     or (not can_build(@question.rules, skill) and identical(self, old self))
 
   var rng = random.new(seed)
-  if deal(@question.rules, @progress, skill, edit rng) is some(question) {
-    @show(question, :chosen(skill))
-  }
+  if @deal(@question.rules, skill, edit rng) is some(question) { @show(question, :chosen(skill)) }
 }
 
 // Puts a day that she has typed in place of the one on show, unless it's refused.
@@ -359,7 +422,7 @@ pub fn Drill.change_rules(edit self, rules: Rules, seed: Int) {
   if rules == @question.rules { return }
   @progress.follow_change(@question.rules, rules)
   var rng = random.new(seed)
-  (question, reason) = deal_in_turn(rules, @progress, edit rng)
+  (question, reason) = @deal_in_turn(rules, edit rng)
   @show(question, reason)
 }
 
@@ -378,16 +441,18 @@ pub fn Drill.start_over(edit self, seed: Int) {
 // Whether a day that suits its reason is waiting for a mark, with the score and the logbook kept.
 spec fn has_fresh_day(before: Drill, after: Drill) -> Bool {
   after.awaits_mark()
-    and suits(after.question, after.reason)
+    and suits(after.question, after.reason, after.longest_credited())
     and after.log == before.log
     and after.answered == before.answered
     and after.right == before.right
 }
 
-// A day exposes the skill that it was dealt for, and is only dealt for none if none can be built.
-spec fn suits(question: Question, reason: Reason) -> Bool {
+// A day exposes the skill that it was dealt for, by a long enough pause if she has credited one.
+// It's only dealt for none if none can be built.
+spec fn suits(question: Question, reason: Reason, credited: SpanLength?) -> Bool {
   match reason {
     :after_slip(skill) | :chosen(skill) | :in_turn(skill) => exposes(question, skill)
+      and turns_on_pause(question, least_pause(question.rules, skill, credited))
     :opening => every skill: Skill { not can_build(question.rules, skill) }
     :entered => false
   }
@@ -398,27 +463,29 @@ fn Drill.show(edit self, take question: Question, reason: Reason) {
 }
 
 // Days get longer as a skill's streak does.
-fn deal(rules: Rules, progress: Progress, skill: Skill, edit rng: Rng) -> Question? {
-  claim if result is some(question) { question.rules == rules and exposes(question, skill) }
+fn Drill.deal(self, rules: Rules, skill: Skill, edit rng: Rng) -> Question? {
+  claim if result is some(question) {
+    question.rules == rules and suits(question, :chosen(skill), @longest_credited())
+  }
+
   claim if can_build(rules, skill) { result is not none }
 
-  size = 5 + 2 * min(progress.record(skill).streak(), 3)
-  builder.deal(rules, skill, size, 1 + rng.below(1_000_000_000))
+  size = 5 + 2 * min(@progress.record(skill).streak(), 3)
+  least = least_pause(rules, skill, @longest_credited())
+  builder.deal(rules, skill, size, 1 + rng.below(1_000_000_000), least_pause: least)
 }
 
 // Picks a skill by chance, with the shaky ones likeliest, and passes over any that can't be built.
-fn deal_in_turn(rules: Rules, progress: Progress, edit rng: Rng) -> (Question, Reason) {
-  claim result.0.rules == rules and suits(result.0, result.1)
+fn Drill.deal_in_turn(self, rules: Rules, edit rng: Rng) -> (Question, Reason) {
+  claim result.0.rules == rules and suits(result.0, result.1, @longest_credited())
 
   var untried: List<Skill> = Skill.all
   while not untried.is_empty() {
     invariant every skill: Skill { untried.has(skill) or not can_build(rules, skill) }
 
-    weights = untried.map(skill => F64(progress.record(skill).standing().weight))
+    weights = untried.map(skill => F64(@progress.record(skill).standing().weight))
     skill = untried.remove(rng.weighted(weights) else panic("every standing has some weight"))
-    if deal(rules, progress, skill, edit rng) is some(question) {
-      return (question, :in_turn(skill))
-    }
+    if @deal(rules, skill, edit rng) is some(question) { return (question, :in_turn(skill)) }
   }
 
   (builder.plain(rules), :opening)

@@ -92,8 +92,8 @@ fn answer_by_habit(edit drill: Drill, habit: Int) {
 }
 
 // Every day that's built for her habit catches it, and she's never cleared of it.
-fn expect_never_cleared(take drill: Drill, habit: Int, seed: Int) {
-  for day in 0..30 {
+fn expect_never_cleared(take drill: Drill, habit: Int, days: Int, seed: Int) {
+  for day in 0..days {
     expect drill.progress.record(:short_pauses).standing() == :shaky
     if day % 5 == 4 {
       drill.practice(:short_pauses, seed + day)
@@ -116,7 +116,7 @@ test "someone who goes on taking 30 or 35 min for a break stays shaky after Mart
   set_time_limit(120s)
   var drill = Drill()
   drill.answer(first_short_pause_mark)
-  expect_never_cleared(drill, each(30, 35), 100 * each(0..10))
+  expect_never_cleared(drill, each(30, 35), 30, 100 * each(0..10))
 }
 
 type ShortPause = Int where 1 <= it < 40
@@ -135,7 +135,97 @@ test "whatever pause she's caught taking for a break, she isn't cleared while sh
   spans.extend([pause(max(habit, drawn)), drive(20)])
   var drill = showing(Drill(), question_of(spans))
   answer_by_habit(edit drill, habit)
-  expect_never_cleared(drill, habit, seed)
+  expect_never_cleared(drill, habit, 6, seed)
+}
+
+// She credits the one pause of a day that she has entered.
+fn credit(edit drill: Drill, minutes: Int) {
+  drill.enter(ines("06:00-07:00 driving / 07:00-07:{minutes} pause"))
+  answer_by_habit(edit drill, minutes)
+}
+
+fn get_right(edit drill: Drill, days: Int) {
+  for seed in 0..days {
+    drill.practice(:short_pauses, seed)
+    drill.answer(drill.question.answer())
+  }
+}
+
+test "the longest pause that she credited is gone by until she's solid, and then afresh" {
+  var drill = Drill()
+  for (minutes, longest) in [(20, 20), (37, 37), (10, 37)] {
+    credit(edit drill, minutes)
+    expect drill.longest_credited() == longest
+  }
+
+  get_right(edit drill, 2)
+  expect drill.longest_credited() == 37
+  get_right(edit drill, 1)
+  expect drill.longest_credited() is none
+  credit(edit drill, 10)
+  expect drill.longest_credited() == 10
+}
+
+test "that pause outlasts the logbook and other rules, but not a reset of short pauses" {
+  var drill = Drill()
+  credit(edit drill, 35)
+  for _ in 0..attempts_kept { credit(edit drill, 10) }
+  drill.change_rules(Rules { ..invented, wheel: 270 }, 1)
+  expect json.decode<Drill>(json.encode(drill)).longest_credited() == 35
+  match each(0..3) {
+    0 => drill.change_rules(Rules { ..invented, full_break: 45 }, 1)
+    1 => drill.change_rules(Rules { ..invented, split: none }, 1)
+    else => drill.start_over(1)
+  }
+
+  expect drill.longest_credited() is none
+  credit(edit drill, 10)
+  expect drill.longest_credited() == 10
+}
+
+test "where no day has room for so long a pause, any day for short pauses is dealt, and counts" {
+  var drill = Drill()
+  rules = Rules { ..invented, wheel: 60, full_break: 120 }
+  drill.change_rules(rules, 1)
+  drill = showing(drill, question_of([drive(30), pause(115)], rules: rules))
+  answer_by_habit(edit drill, 115)
+  drill.change_rules(Rules { ..rules, shift: 115 }, 1)
+  expect drill.longest_credited() == 115
+  get_right(edit drill, 3)
+  expect drill.progress.record(:short_pauses).standing() == :solid
+}
+
+// The drill as it was saved before runs and pauses were.
+fn as_saved_earlier(drill: Drill) -> Drill {
+  records = Map.of(results(drill), ((skill, results)) => (skill, Record { results }))
+  Drill { ..drill, progress: Progress { records }, longest_pause: none }
+}
+
+test "an earlier save gives the pause by its logbook, from the slips since she was solid or reset" {
+  var drill = Drill()
+  credit(edit drill, 39)
+  if each(true, false) {
+    get_right(edit drill, 3)
+  } else {
+    drill.change_rules(Rules { ..invented, split: none }, 1)
+  }
+
+  credit(edit drill, 30)
+  credit(edit drill, 10)
+  drill = as_saved_earlier(drill)
+  expect drill.longest_credited() == 30
+  expect_never_cleared(drill, 30, 10, 1)
+}
+
+test "if an earlier save doesn't give the pause, any day for short pauses counts" {
+  var drill = json.decode<Drill>(early_save)
+  expect drill.longest_credited() is none
+  for _ in 0..3 {
+    drill = showing(drill, question_of([drive(80), pause(10), drive(35)]))
+    drill.answer(drill.question.answer())
+  }
+
+  expect drill.progress.record(:short_pauses).standing() == :solid
 }
 
 test "a trainee who is always right ends up solid at everything" {
@@ -165,7 +255,7 @@ test "whatever she answers, a skill's standing follows her run on the dealt days
   seed: u32,
 ) {
   set_time_limit(120s)
-  var drill = Drill(), runs = Skill.all.map(_ => 0)
+  var drill = Drill(), runs = Skill.all.map(_ => 0), longest = 0
   var standings = Skill.all.map(_ => skills.Standing.untested)
   for number, turn in turns[..min(turns.size, 30)] {
     :dealt(reply) | :practiced(reply) | :entered(reply) = turn
@@ -177,11 +267,16 @@ test "whatever she answers, a skill's standing follows her run on the dealt days
 
     mark = mark_for(drill.question, reply)
     drill.answer(mark)
+    if standings[0] != :shaky { longest = 0 }
+    pauses = slips.that_matter(drill.question).filter(slip => slip.skill() == :short_pauses)
+    is_telling = pauses.any(slip => (slip.pause_length(drill.question) else 0) >= longest)
     for i, skill in Skill.all {
       is_tested = turn is not :entered(_) and skills_tested(drill.question).has(skill)
       if judge(drill.question, mark).blamed()?.skill() == skill {
         (runs[i], standings[i]) = (0, :shaky)
+        longest = max(longest, blamed_pause(drill.question, mark) else 0)
       } else if is_tested and mark == drill.question.answer() {
+        if skill == :short_pauses and not is_telling { continue }
         runs[i] += 1
         if standings[i] == :untested { standings[i] = :learning }
         if runs[i] == 3 { standings[i] = :solid }

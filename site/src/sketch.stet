@@ -48,9 +48,14 @@ pub fn odd_spans(rules: Rules, edit rng: Rng) -> List<Span> {
 
 // The same day with one span up to half an hour longer or shorter, if that can be.
 pub fn stretched(original: [Span], edit rng: Rng) -> List<Span>? {
+  index = rng.below(original.size)
+  resized(original, index, try SpanLength.of(original[index].minutes + 5 * rng.between(-6, 6)))
+}
+
+// The same day with one span this long, if that can be.
+pub fn resized(original: [Span], index: Int, minutes: SpanLength) -> List<Span>? {
   var changed: List<Span> = original
-  edit span = changed[rng.below(changed.size)]
-  span.minutes = try SpanLength.of(span.minutes + 5 * rng.between(-6, 6))
+  changed[index].minutes = minutes
   if day.length(changed) <= longest_history { changed } else { none }
 }
 

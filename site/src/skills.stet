@@ -98,6 +98,18 @@ pub fn Record.standing(self) -> Standing {
   if @run?.follows_slip else @results.has(false) { :shaky } else { :learning }
 }
 
+// How many of an earlier save's results are slips since the skill was last solid.
+pub fn Record.slips_since_solid(self) -> Int {
+  var count = 0, in_a_row = 0
+  for is_right in @results {
+    in_a_row = if is_right { in_a_row + 1 } else { 0 }
+    if not is_right { count += 1 }
+    if in_a_row >= passes_for_solid { count = 0 }
+  }
+
+  count
+}
+
 // Whether `after` is `before` with one more result. Only the oldest may have gone to make room. A
 // skill is solid after three right answers in a row, and shaky from a slip until then.
 pub spec fn gains(before: Record, after: Record, is_right: Bool) -> Bool {

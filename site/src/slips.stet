@@ -1,7 +1,7 @@
 // The ways to misread a day. Each is a small model of a dispatcher who makes just that mistake, so
 // the minute that she marks tells which one she made.
 import ./book
-import ./counters { Counters }
+import ./counters { Counters, SpanLength }
 import ./question { Question, counts_by_the_book }
 import ./rules { Limit, Rules }
 import ./skills { Skill, skill_for }
@@ -30,6 +30,11 @@ pub fn Slip.span(self) -> Int? {
     :credited_pause(index) | :credited_loading(index) | :missed_split(index) => index
     else => none
   }
+}
+
+// How long the pause is, if the slip is crediting one.
+pub fn Slip.pause_length(self, question: Question) -> SpanLength? {
+  if self is :credited_pause(index) { question.day.spans[index].minutes } else { none }
 }
 
 // Whether the span or the limit that the slip names is on this day's strip.

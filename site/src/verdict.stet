@@ -1,5 +1,6 @@
 // What a mark says about the trainee's reckoning.
 import ./book
+import ./counters { SpanLength }
 import ./question { Question }
 import ./rules { Limit, Rules }
 import ./skills { Skill, skill_for }
@@ -111,6 +112,36 @@ pub fn exposes(question: Question, skill: Skill) -> Bool {
 
   not own_marks.is_empty()
     and traps.all(slip => slip.skill() == skill or not own_marks.has(slip.mark(question)))
+}
+
+// The pause that she's blamed for crediting. If crediting any of several leads to her minute, it's
+// the longest, since she may well know that the others are too short.
+pub fn blamed_pause(question: Question, mark: Int) -> SpanLength? {
+  claim (result is not none) == (judge(question, mark).blamed()?.skill() == :short_pauses)
+  claim if result is some(longest) {
+    (any slip in slips.that_matter(question) {
+      slip.mark(question) == mark and slip.pause_length(question) == longest
+    })
+      and every slip in slips.that_matter(question) {
+        slip.mark(question) != mark or (slip.pause_length(question) else 0) <= longest
+      }
+  }
+
+  if judge(question, mark).blamed()?.skill() != :short_pauses { return none }
+  suspects = slips.that_matter(question).filter(slip => slip.mark(question) == mark)
+  suspects.filter_map(slip => slip.pause_length(question)).max()
+}
+
+// Whether crediting a pause at least this long gives a wrong minute. With no length, any day passes.
+pub fn turns_on_pause(question: Question, least_pause: SpanLength?) -> Bool {
+  claim result == (least_pause is none or any index, span in question.day.spans {
+    slips.can_be_made(question, :credited_pause(index))
+      and span.minutes >= (least_pause else 0)
+      and Slip.credited_pause(index).mark(question) != question.answer()
+  })
+
+  least = least_pause else return true
+  slips.that_matter(question).any(slip => slip.pause_length(question) is some(minutes) and minutes >= least)
 }
 
 // On a day that exposes a skill, whoever makes one of its slips is told so.
