@@ -106,6 +106,26 @@ test "a refusal keeps the form open with her text, and changes nothing" {
   expect tab.is_visible("When must Marta stop?") and reopened(tab) == DayForm {}
 }
 
+test "a line that holds a second span is refused by its number, and the form keeps her text" {
+  (log, number) = each(
+    ("06:00-07:00 driving 07:00-07:10 pause 07:10-09:50 driving", 1),
+    ("06:00-07:00 driving /  / 07:00-07:10 pause 0710 – 9.50 DRIVING", 3),
+  )
+  tab = open_tab("/")
+  enter(tab, ines(log))
+  expect tab.texts(css(".day-entry [role=alert]"))
+    == ["Line {number} holds more than one span. Write one span to a line."]
+  expect in_fields(tab) == ines(log) and tab.stored(:local, "drill") is none
+}
+
+test "times in a remark are ignored if no activity follows them" {
+  tab = open_tab("/")
+  enter(tab, ines("06:00-07:00 driving / 07:00-07:10 pause 10 min, dock slot 07:30-08:00"))
+  tab.click("Just show the answer")
+  expect tab.texts(css("#headline")) == ["Ines must stop at 10:10."]
+  expect tab.has_text(css(".brief"), "The leg to Corby fits, with 18 min to spare.")
+}
+
 test "the form can be filled in and sent with the keyboard alone" {
   tab = open_tab("/")
   enter(tab, ines("06:00-07:00 driving", leg: ""))
