@@ -71,6 +71,58 @@ test "a log has 1 to 100 lines that aren't blank, and that's checked before any 
   expect read_lines("lunch\n{by_turns(100)}") fails :too_many(101)
 }
 
+const dashes: List<Text> = ["-", " - ", "–", "\t–\u{a0}"]
+
+const remarks: List<Text> = [
+  "", " 1h40", " 45 min.", " - bay 4-5 loading", " slot 07:30-08:00", " 7:30-8:00 paused",
+]
+
+// What can be left of a line break that was lost.
+const scars: List<Text> = [" ", "", "\t", "; ", ", then ", " - ", " (", "\r", "\u{2028}"]
+
+fn spelled(time: Int, spelling: u8) -> Text {
+  (hour, minute) = (time / 60, (time % 60).zero_pad(2))
+  "{hour.zero_pad(1 + spelling % 2)}{[":", ".", ""][spelling % 3]}{minute}"
+}
+
+data Written {
+  activity: Activity,
+  minutes: u8,
+  from: u8,
+  dash: u8,
+  to: u8,
+  is_upper: Bool,
+  remark: u8,
+  scar: u8?,
+}
+
+test "however a log is written, all of its spans are read, or it's refused where two share a line" (
+  clock_in: TimeOfDay,
+  first: Written,
+  later: List<Written>,
+) {
+  var log = "", lines = List<Line>(), shared: Int? = none
+  for i, span in [first] + later[..min(later.size, most_lines - 1)] {
+    if i > 0 {
+      if span.scar is not none and shared is none { shared = i }
+      log.add(span.scar.map(scar => scars[scar % scars.size]) else "\n")
+    }
+
+    from = lines.last()?.to else clock_in
+    to = (from + span.minutes + 1) % (24 * 60)
+    name: Text = if span.is_upper { span.activity.name.upper_ascii() } else { span.activity.name }
+    log.add("{spelled(from, span.from)}{dashes[span.dash % dashes.size]}{spelled(to, span.to)}")
+    log.add(" {name}{remarks[span.remark % remarks.size]}")
+    lines.push(Line { from, to, activity: span.activity })
+  }
+
+  if shared is some(number) {
+    expect read_lines(log) fails :in_line(refused, _) and refused == number
+  } else {
+    expect read_lines(log) == lines
+  }
+}
+
 test "any text is either read or refused" (log: Text) {
   _ = read_lines(log) catch _ { [] }
 }
