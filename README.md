@@ -92,6 +92,9 @@ number is minutes. The log has a span to a line:
 - Times are spelled as for a mark, and joined by a hyphen or an en dash. The activity is driving,
   loading or pause, in any case. Blank lines are ignored, and so is what follows the activity and a
   space. A tab or a no-break space is a space.
+- **A line is unreadable if what follows its activity holds another span:** two joined times and then
+  an activity. That may touch other text, as in `1h4008:10-08:55 pause,`, since a line break that's
+  lost in pasting may leave no space. The refusal asks for one span to a line.
 - The first time is clock-in, and the last is now. A line that ends at an earlier time than it starts
   runs past midnight. Each line starts where the one before ended, and no gap is ever filled in.
 - There can be 100 lines that aren't blank. Neighbors of one activity then become one span, before
@@ -224,9 +227,9 @@ minute, finds the last break, and adds up the spans. Read that to see what "reac
 
 **Entered days**
 
-These take each line of the log as it was read: one span, with anything after its activity ignored,
-even a second span. Reading a line is only tested, and so is giving the day the names and the leg
-that were typed.
+These take each line of the log as it was read: one span, with any remark after it ignored. Reading
+a line is only tested, and so are refusing one that holds a second span, and giving the day the names
+and the leg that were typed.
 
 - **An accepted day has exactly the activity that the log gave for every minute,** and no minute that
   the log doesn't cover. It runs from the first time to the last, and is asked by the same code as a

@@ -107,6 +107,7 @@ fn what_is_wrong(fault: LineFault) -> Text {
   match fault {
     :bad_times => "can't be read. Begin it with two times and a space, as in 06:00-06:30 loading."
     :bad_activity => "needs an activity after its times: driving, loading or pause."
+    :several_spans => "holds more than one span. Write one span to a line."
     :no_length => "has no length. It ends at the time that it starts."
     :wrong_start(found, expected) => "should start at {clock.time(expected)}, where the line before it ended, and not at {clock.time(found)}. A log can't have a gap or an overlap."
   }

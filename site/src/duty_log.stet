@@ -6,6 +6,7 @@ import ./counters { Activity, Span }
 import ./day { TimeOfDay }
 
 pub const most_lines = 100
+const letters = ascii_set_where(byte => byte is 'a'..='z')
 
 // A line that ends at an earlier time than it starts runs past midnight.
 pub data Line { from: TimeOfDay, to: TimeOfDay, activity: Activity } where from != to
@@ -15,6 +16,7 @@ pub fn Line.minutes(self) -> Int { (@to - @from).floor_mod(24 * 60) }
 pub type LineFault =
   | bad_times
   | bad_activity
+  | several_spans
   | no_length
   // It leaves a gap or an overlap. On a clock that wraps round, either can pass for the other.
   | wrong_start(found: TimeOfDay, expected: TimeOfDay)
@@ -80,8 +82,39 @@ fn read_line(text: Str) -> Line fails LineFault {
   to = clock.read_time(words.first() else fail LineFault.bad_times) else fail LineFault.bad_times
   name = words.get(1) else fail LineFault.bad_activity
   activity = Activity.from_name(name.lower_ascii()) else fail LineFault.bad_activity
+  if holds_span(rest) { fail LineFault.several_spans }
   if from == to { fail LineFault.no_length }
   Line { from, to, activity }
+}
+
+// Whether two joined times and an activity are anywhere in this text. A line break that was lost
+// may leave no space, so they can touch what's around them, as in "1h4008:10-08:55 pause,".
+fn holds_span(text: Str) -> Bool {
+  parts = text.split('-').list()
+  for i in 1..parts.size {
+    [to, name, ..] = unicode.words(parts[i]) else continue
+    if ends_in_time(parts[i - 1])
+        and clock.read_time(to) is not none
+        and begins_with_activity(name) {
+      return true
+    }
+  }
+
+  false
+}
+
+// A time is from "600" to "06:00" long.
+fn ends_in_time(text: Str) -> Bool {
+  bytes = unicode.trim(text).bytes
+  [3, 4, 5].any(
+    size => bytes[max(0, bytes.size - size)..].utf8() is some(end)
+      and clock.read_time(end) is not none
+  )
+}
+
+fn begins_with_activity(word: Str) -> Bool {
+  name = word.lower_ascii()
+  Activity.from_name(name.first_bytes(name.bytes.skip(0, letters))) is not none
 }
 
 pub fn length(lines: [Line]) -> Int { lines.sum(line => line.minutes()) }

@@ -39,6 +39,38 @@ test "no activity is guessed" {
   expect read_line("06:00-06:30{rest}") fails :bad_activity
 }
 
+test "a second span is found, whatever it touches and wherever it starts or ends" {
+  rest = each(
+    "1h4008:10–08:55 Pause 45 min",
+    "(07:00-07:10 pause)",
+    "slot 07:30-08:00, é0900\u{a0}-\t900 LOADING-bay",
+    "7.00-7.10 pause7.10-9.50 lunch",
+  )
+  expect read_line("06:00-07:00 driving {rest}") fails :several_spans
+}
+
+test "a remark that isn't two joined times and an activity is ignored" {
+  rest = each(
+    "then loading",
+    "07:30 loading",
+    "07:30 08:00 loading",
+    "07:30-08:00 for loading",
+    "07:30-08:00 paused",
+    "bays 4-5 loading",
+    "23:00-24:00 loading",
+    "née-07:30 pause",
+    "- - -",
+  )
+  expect read_line("06:00-07:00 driving {rest}") == Line { from: 360, to: 420, activity: :driving }
+}
+
+test "a line with two spans ranks as an unreadable one" {
+  two = "08:00-08:00 pause 08:00-09:00 driving"
+  expect read_lines("06:00-07:00 driving\n{two}\nlunch") fails :in_line(2, :several_spans)
+  expect read_lines("06:00-06:00 driving\n{two}") fails :in_line(1, :no_length)
+  expect read_lines("{two}\n{by_turns(100)}") fails :too_many(101)
+}
+
 test "lines run past midnight, and neighbors of one activity become one span" {
   lines = read_lines(
     "2130 - 0010 DRIVING\n\n0.10-0.22 pause\r\n00:22–00:50 Pause 28 min\n \t\n00:50-02:05 driving\n"
