@@ -148,6 +148,9 @@ in the button's place says which it is.
   **Read the day as a list** is already open.
 - Hours are labeled every 1, 2, 3, 4 or 6 hours, as room allows. Where the shaded part is narrow, its
   hint is shortened and turned on its side.
+- The rows grow with the labels' type, and the whole page takes its narrow layouts sooner in large type.
+  With a browser's font size up to 24, a minimum size up to 16 and a window from 360 px, no words
+  overlap and the page doesn't scroll sideways.
 
 ## Limits
 
@@ -298,10 +301,12 @@ and the leg that were typed.
 - Marking by pointer, touch and keys, reading the counters by pointer and keys, the other ways to
   spell a time, the editor, the form, reloads, two tabs, earlier and damaged saves, and a phone's
   screen.
+- Large type, on nine screens under eight settings, with the fonts that the testing machine has.
 
 ## The code
 
-It's all in site/src, with the styles in site/styles.
+It's all in site/src, with the styles in site/styles. The scripts in test/ need Python, and drive
+Chromium under settings that Stet's page tests can't make.
 
 | | Files |
 |-|-|

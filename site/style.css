@@ -9,6 +9,8 @@
 @import "./styles/entry.css";
 @import "./styles/logbook.css";
 
+/* A width at which the layout changes is given in px and in em, so that it grows with the browser's font size. */
+
 @palette { color: #1f5fa8; gray: warm; buttons: ink }
 
 :root {

@@ -43,8 +43,10 @@ def is_too_wide(tab, selector):
 
 
 def page_faults(tab):
-    if is_too_wide(tab, "html, dialog"):
+    if is_too_wide(tab, "html, dialog, .answered div:has(> table)"):
         yield "the page scrolls sideways"
+    if is_too_wide(tab, "input"):
+        yield "a field is too narrow for its text"
     words = tab.evaluate(WORDS)
     yield from overlaps(words)
     yield from (f"{line['text']!r} sticks out" for line in words if line["sticks_out"])
@@ -62,8 +64,6 @@ def answer_faults(tab, type_size):
     parts = tab.boxes(".answer :is(label, input, button, p)")
     yield from overlaps(parts)
     yield from (f"{part['text']!r} leaves the card" for part in parts if not card["left"] < part["left"] < part["right"] < card["right"])
-    if is_too_wide(tab, "#mark"):
-        yield "the time doesn't fit its field"
     if hint["right"] - hint["left"] < 9 * type_size:
         yield "the hint has no room for ordinary lines"
     if max(field["top"] - check["bottom"], check["top"] - field["bottom"]) > 8 * type_size:
@@ -91,8 +91,8 @@ def screens(tab):
 
 def faults_under(setting):
     font_size, minimum = setting
-    # The layout changes at 45 and 60 times the type's size, and is at its tightest just past those.
-    widths = sorted({360, 520, 910, 1024, 1100, 45 * max(setting) + 1, 60 * max(setting) + 1})
+    # The layout changes at these multiples of the type's size, and is at its tightest just past them.
+    widths = sorted({360, 910, 1024, 1100, *(max(360, ems * max(setting) + 1) for ems in [22, 45, 60])})
     faults = []
     with open_page(font_size, minimum) as tab:
         for screen in screens(tab):

@@ -45,7 +45,7 @@
 @keyframes run-counters { from { clip-path: inset(0 100% 0 0); } to { clip-path: inset(0); } }
 @keyframes appear { from { opacity: 0; } }
 
-@media (max-width: 720px) {
+@media (max-width: max(720px, 45em)) {
   .lanes { gap: 0.6rem; }
   .lane, .scrubber { display: block; }
   .sums { display: flex; flex-wrap: wrap; justify-content: space-between; align-items: baseline; gap: 0 0.4rem; font-size: 0.75rem; }

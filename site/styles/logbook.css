@@ -7,11 +7,12 @@
 .logbook .badge { float: left; }
 .logbook td:has(.badge) { min-width: 9.5rem; }
 .logbook td:nth-child(2) { min-width: 6rem; white-space: normal; overflow-wrap: anywhere; }
+.logbook .status { white-space: normal; }
 
 dialog.past-day { width: min(75rem, 100vw - 1rem); max-width: none; background: var(--paper); }
 .past-day h3 { margin: 0.5rem 0; font-size: 0.9375rem; }
 
-@media (max-width: 720px) {
+@media (max-width: max(720px, 45em)) {
   .logbook .badge { float: none; }
   .logbook td:has(.badge) { min-width: 0; }
   dialog.past-day { padding-inline: 0.75rem; }

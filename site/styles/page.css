@@ -53,7 +53,7 @@ main { display: grid; grid-template-columns: minmax(0, 1fr); gap: 1rem; padding-
 .rule-card .origin { grid-area: 1 / 2; align-self: center; font-size: 0.6875rem; font-style: italic; color: var(--muted-foreground); }
 .rule-card .edited { font-style: normal; font-weight: 700; color: var(--primary-text); }
 
-@media (max-width: 720px) {
+@media (max-width: max(720px, 45em)) {
   main, .masthead > div { padding-inline: 0.75rem; }
   .masthead h1 { flex-basis: 100%; font-size: 1.1rem; }
   .score { margin: 0; }

@@ -26,7 +26,8 @@
 .pin.stop .flag { top: auto; bottom: 0; }
 
 .credit { bottom: 0.45rem; font-size: min(0.75rem, var(--lettering)); font-weight: 400; line-height: 1.3; color: var(--muted-foreground); }
-.tight .credit { top: calc(100% - var(--band) + 1px); bottom: auto; font-size: 0.5625rem; line-height: calc(var(--width) * 1cqw); writing-mode: vertical-rl; }
+.tight:has(.credit) { --foot: max(var(--band), 3.25 * var(--type)); }
+.tight .credit { top: calc(100% - var(--foot) + 1px); bottom: auto; font-size: 0.5625rem; line-height: calc(var(--width) * 1cqw); writing-mode: vertical-rl; }
 .credit.cleared { font-weight: 700; color: var(--success); }
 .misread {
   position: absolute;
@@ -38,7 +39,7 @@
   z-index: 4;
 }
 
-@media (max-width: 720px) {
+@media (max-width: max(720px, 45em)) {
   .lead > button, .what-next { margin-top: 0; }
   .what-next { flex-direction: row; }
 }

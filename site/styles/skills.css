@@ -1,7 +1,7 @@
 /* The cards of skills. */
 
 .skills { margin-top: 0.5rem; }
-.skills ul { display: grid; grid-template-columns: repeat(auto-fit, minmax(9.5rem, 1fr)); gap: 0.6rem; margin: 0; padding: 0; list-style: none; }
+.skills ul { display: grid; grid-template-columns: repeat(auto-fit, minmax(max(9.5rem, 17ch), 1fr)); gap: 0.6rem; margin: 0; padding: 0; list-style: none; }
 .skills li { display: flex; flex-direction: column; align-items: start; gap: 0.5rem; margin: 0; padding: 0.75rem; border: 1px solid var(--grid); border-radius: 12px; background: var(--paper); }
 .skills li.shaky { border-color: var(--stop); }
 .skills li.idle { border: 1px dashed var(--input); background: none; color: var(--muted-foreground); }

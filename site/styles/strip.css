@@ -5,14 +5,29 @@
 .loading { --ink: var(--loading); --row: 1; }
 .pause { --ink: var(--pause); --row: 2; }
 
-:root { --gutter: 10rem; --band: 1.75rem; --axis: 1.25rem; --row-height: 3rem; --bar: 0.8rem; --bar-top: 1.1rem; --lettering: 0.8125rem; }
+:root { --gutter: 10rem; --least-row: 3rem; --bar: 0.8rem; --least-bar-top: 1.1rem; --lettering: 0.8125rem; }
 
-.strip { --head: calc(var(--band) + var(--axis)); display: grid; grid-template-columns: var(--gutter) minmax(0, 1fr); }
+/* --type is the size that the labels really have. A browser's minimum font size raises that, and lh with it, but not rem or em. */
+@property --type { syntax: "<length>"; inherits: true; initial-value: 0px; }
+
+.strip {
+  --type: 1lh;
+  --label: calc(1.15 * var(--type) + 2px);
+  --band: max(1.75rem, 1.3 * var(--type) + 0.5rem);
+  --head: calc(var(--band) + max(1.25rem, var(--label) + 2px));
+  --bar-top: max(var(--least-bar-top), var(--label));
+  --row-height: max(var(--least-row), var(--bar-top) + var(--bar) + var(--label));
+  --foot: var(--band);
+  display: grid;
+  grid-template-columns: var(--gutter) minmax(0, 1fr);
+  font-size: var(--lettering);
+  line-height: 1;
+}
 .row-names { padding-top: var(--head); }
 .row-names span { display: flex; align-items: center; gap: 0.5rem; height: var(--row-height); font-size: 0.875rem; font-weight: 600; }
 .row-names span::before { content: ""; width: 0.7rem; height: 0.7rem; border-radius: 2px; background: var(--ink); }
 
-.plot { --at: 0; container-type: inline-size; position: relative; height: calc(var(--head) + 3 * var(--row-height) + var(--band)); user-select: none; }
+.plot { --at: 0; container-type: inline-size; position: relative; height: calc(var(--head) + 3 * var(--row-height) + var(--foot)); user-select: none; }
 
 /* --at is where an hour, a bar or a pin begins. It, and its label's --left and --width, are percentages of the plot. */
 .hour, .bar, .plot .pin { left: calc(var(--at) * 1cqw); }
@@ -23,7 +38,7 @@
 
 .drawing {
   position: absolute;
-  inset: var(--head) 0 var(--band);
+  inset: var(--head) 0 var(--foot);
   box-shadow: 0 -1px var(--grid), 1px 0 var(--grid), -1px 0 var(--grid);
   pointer-events: none;
   background: linear-gradient(transparent calc(100% - 1px), var(--grid) 0) 0 0 / 100% var(--row-height);
@@ -47,7 +62,7 @@
 }
 
 /* A pin is a line at one minute. */
-.pin { --pin: var(--foreground); position: absolute; inset-block: 0.2rem var(--band); margin-left: -1px; border-left: 2px solid var(--pin); pointer-events: none; z-index: 2; }
+.pin { --pin: var(--foreground); position: absolute; inset-block: 0.2rem var(--foot); margin-left: -1px; border-left: 2px solid var(--pin); pointer-events: none; z-index: 2; }
 .flag { top: 0; margin-left: -1px; padding-block: 0.15rem; border-radius: 4px; line-height: 1.3; color: var(--paper); background: var(--pin); }
 .now .flag { margin-left: 0; border-bottom-right-radius: 0; }
 
@@ -57,9 +72,9 @@
 .log li { margin: 0 0 0.25rem; padding-left: 0.5rem; border-left: 4px solid var(--ink); break-inside: avoid; }
 .log time { margin-right: 0.25rem; color: var(--muted-foreground); }
 
-@media (max-width: 720px) {
-  :root { --gutter: 0px; --row-height: 2.75rem; --bar-top: 1.05rem; --bar: 0.65rem; --lettering: 0.6875rem; }
+@media (max-width: max(720px, 45em)) {
+  :root { --gutter: 0px; --least-row: 2.75rem; --least-bar-top: 1.05rem; --bar: 0.65rem; --lettering: 0.6875rem; }
   .strip { display: block; }
-  .row-names { display: flex; gap: 1rem; padding: 0; }
-  .row-names span { height: 1.5rem; padding: 0; font-size: 0.75rem; }
+  .row-names { display: flex; flex-wrap: wrap; gap: 0 1rem; padding: 0; }
+  .row-names span { height: max(1.5rem, var(--label)); padding: 0; font-size: 0.75rem; }
 }

@@ -59,7 +59,7 @@ class Tab:
         """The strip measures itself in one frame, and is laid out again in the next."""
         self.evaluate("""(async () => {
             for (let i = 0; i < 3 || !document.querySelector('.plot'); i++) await new Promise(requestAnimationFrame);
-            document.getAnimations().forEach(animation => animation.finish());
+            document.getAnimations().forEach(animation => animation.cancel());
         })()""")
 
     def start_afresh(self):
