@@ -1,5 +1,6 @@
 #!/usr/bin/env -S python3 -B
 """The strip and the counters can be seen with forced colors, and on paper. This goes by pixels."""
+import itertools
 import json
 import sys
 
@@ -8,6 +9,10 @@ from support.chromium import open_page
 # By default, a printer leaves out each background that doesn't insist. The print styles alone don't.
 SAVE_INK = """for (const element of document.querySelectorAll('*')) {
     if (getComputedStyle(element).printColorAdjust != 'exact') element.style.background = 'none';
+}"""
+
+MARK_FILLED = """for (const element of document.querySelectorAll(':is(.sheet, .skills) :not(button, input)')) {
+    if (getComputedStyle(element).backgroundColor != 'rgba(0, 0, 0, 0)') element.dataset.filled = '';
 }"""
 
 LUMINANCES = """async (picture, points) => {
@@ -62,20 +67,43 @@ def counter_faults(tab):
             yield "a counter's line can't be seen"
 
 
+def fills(tab):
+    """The contrast of each thing that has a color behind it on an ordinary screen, just inside its left edge."""
+    boxes = tab.boxes("[data-filled]")
+    points = [(min(box["left"] + 3, middle(box)[0]), middle(box)[1]) for box in boxes]
+    return list(zip(boxes, contrasts(tab, points)))
+
+
+def emulate(tab, medium, scheme):
+    features = {"prefers-color-scheme": scheme, "forced-colors": "active" if medium == "forced colors" else "none"}
+    tab.send("Emulation.setEmulatedMedia", media="print" if medium == "paper" else "screen",
+             features=[{"name": name, "value": value} for name, value in features.items()])
+    tab.settle()
+
+
+def faults_in(tab, medium, scheme, is_answered):
+    emulate(tab, "screen", "light")
+    tab.start_afresh()
+    if is_answered:
+        tab.answer("15:10")
+    tab.evaluate(MARK_FILLED)
+    on_screen = fills(tab)
+    emulate(tab, medium, scheme)
+    if medium == "paper":
+        tab.evaluate(SAVE_INK)
+
+    yield from strip_faults(tab)
+    if is_answered:
+        yield from counter_faults(tab)
+    for (box, before), (_, after) in zip(on_screen, fills(tab), strict=True):
+        if before >= 3 > after:
+            yield f"{box['text'] or 'a dot'} has lost its fill"
+
+
 faults = []
 with open_page() as tab:
-    for medium, scheme, width in [(m, s, w) for m in ["forced colors", "paper"] for s in ["light", "dark"] for w in [700, 1280]]:
-        features = {"prefers-color-scheme": scheme, "forced-colors": "none" if medium == "paper" else "active"}
-        tab.send("Emulation.setEmulatedMedia", media="print" if medium == "paper" else "screen",
-                 features=[{"name": name, "value": value} for name, value in features.items()])
+    for width, *case in itertools.product([700, 1280], ["forced colors", "paper"], ["light", "dark"], [False, True]):
         tab.resize(width, 2400)
-        for is_answered in [False, True]:
-            tab.start_afresh()
-            if is_answered:
-                tab.answer("15:10")
-            if medium == "paper":
-                tab.evaluate(SAVE_INK)
-            found = [*strip_faults(tab), *(counter_faults(tab) if is_answered else [])]
-            faults += [f"{medium}, {scheme}, {width} px, {'answered' if is_answered else 'asked'}: {fault}" for fault in found]
+        faults += [f"{width} px, {case}: {fault}" for fault in faults_in(tab, *case)]
 
 sys.exit("\n".join(faults) or None)
