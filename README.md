@@ -151,6 +151,8 @@ in the button's place says which it is.
 - The rows grow with the labels' type, and the whole page takes its narrow layouts sooner in large type.
   With a browser's font size up to 24, a minimum size up to 16 and a window from 360 px, no words
   overlap and the page doesn't scroll sideways.
+- With forced colors, and in a print, the bars, the flags and the counters keep their colors, and the
+  part still to come is gray. A print's labels are laid out for the paper's width.
 
 ## Limits
 
@@ -302,6 +304,8 @@ and the leg that were typed.
   spell a time, the editor, the form, reloads, two tabs, earlier and damaged saves, and a phone's
   screen.
 - Large type, on nine screens under eight settings, with the fonts that the testing machine has.
+- Forced colors and paper, by the pixels of Marta's day. For paper, that's the print styles with the
+  backgrounds taken out as a browser would. A real PDF is only checked for its labels.
 
 ## The code
 

@@ -8,6 +8,7 @@
 @import "./styles/editor.css";
 @import "./styles/entry.css";
 @import "./styles/logbook.css";
+@import "./styles/ink.css";
 
 /* A width at which the layout changes is given in px and in em, so that it grows with the browser's font size. */
 

@@ -100,8 +100,23 @@ def faults_in(tab, medium, scheme, is_answered):
             yield f"{box['text'] or 'a dot'} has lost its fill"
 
 
-faults = []
+def printing_faults(tab):
+    """A real print is narrower than the window, which the print styles alone don't show."""
+    tab.resize(1400)
+    tab.answer("15:10")
+    on_screen = tab.boxes(".lettering")
+    tab.evaluate("""(window.printing = matchMedia('print')).onchange = event => {
+        if (event.matches) window.cut = [...document.querySelectorAll('.lettering')].filter(it => it.scrollWidth > it.clientWidth);
+    }""")
+    tab.send("Page.printToPDF")
+    tab.settle()
+    yield from (f"{text!r} doesn't fit its place on paper" for text in tab.evaluate("cut.map(it => it.textContent)"))
+    if tab.boxes(".lettering") != on_screen:
+        yield "the labels don't go back after a print"
+
+
 with open_page() as tab:
+    faults = list(printing_faults(tab))
     for width, *case in itertools.product([700, 1280], ["forced colors", "paper"], ["light", "dark"], [False, True]):
         tab.resize(width, 2400)
         faults += [f"{width} px, {case}: {fault}" for fault in faults_in(tab, *case)]

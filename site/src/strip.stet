@@ -10,15 +10,19 @@ import ./question { Question }
 // kept at the strip's width, for laying out its labels.
 pub view Strip(question: Question, labels: Labels, edit room: Int, children: view()) {
   // The ruler is ten digits in the labels' type, so it's 100 of their units wide.
+  fn measure(plot: Element, ruler: HTMLElement) {
+    ratio = plot.get_bounding_client_rect().width / ruler.get_bounding_client_rect().width
+    if (100.0 * ratio).floor().to_int() is some(width) and width > 0 { @room = width }
+  }
+
   fn watch_width(ruler: HTMLElement) {
     plot = ruler.parent_element else panic("the ruler is in the plot")
-    observer = ResizeObserver(_ => {
-      ratio = plot.get_bounding_client_rect().width / ruler.get_bounding_client_rect().width
-      if (100.0 * ratio).floor().to_int() is some(width) and width > 0 { @room = width }
-    })
-
+    observer = ResizeObserver(_ => measure(plot, ruler))
     observer.observe(plot)
     observer.observe(ruler)
+
+    // An observer isn't told of the paper's width.
+    window.match_media("print").on_change(_ => measure(plot, ruler))
   }
 
   day = question.day

@@ -38,7 +38,7 @@
 .key .key-limit::before { border-top: 2px dotted var(--stop); }
 .key .key-yours::before { border-top: 2px dashed var(--yours); }
 
-@media (prefers-reduced-motion: no-preference) {
+@media screen and (prefers-reduced-motion: no-preference) {
   .graph svg { animation: run-counters 1.1s ease-out; }
   .reached, .tags { animation: appear 0.3s 0.8s backwards; }
 }

@@ -18,6 +18,7 @@
   --bar-top: max(var(--least-bar-top), var(--label));
   --row-height: max(var(--least-row), var(--bar-top) + var(--bar) + var(--label));
   --foot: var(--band);
+  --shade: color-mix(in srgb, var(--road-paint) 13%, var(--paper));
   display: grid;
   grid-template-columns: var(--gutter) minmax(0, 1fr);
   font-size: var(--lettering);
@@ -41,10 +42,11 @@
   inset: var(--head) 0 var(--foot);
   box-shadow: 0 -1px var(--grid), 1px 0 var(--grid), -1px 0 var(--grid);
   pointer-events: none;
-  background: linear-gradient(transparent calc(100% - 1px), var(--grid) 0) 0 0 / 100% var(--row-height);
+  --rules: linear-gradient(transparent calc(100% - 1px), var(--grid) 0) 0 0 / 100% var(--row-height);
+  background: var(--rules);
 }
 .drawing > * { position: absolute; }
-.ahead { inset-block: 0; right: 0; background: color-mix(in srgb, var(--road-paint) 13%, transparent); }
+.ahead { inset-block: 0; right: 0; background: var(--rules), var(--shade); }
 .hour { inset-block: 0; border-left: 1px solid var(--grid); }
 .hour span { bottom: calc(100% + 2px); z-index: 3; line-height: 1.1; background: var(--paper); font-size: min(0.75rem, var(--lettering)); font-weight: 400; color: var(--muted-foreground); }
 
@@ -54,7 +56,7 @@
 .bar.leg { --row: 0; border: 1.5px dashed var(--driving); background: color-mix(in srgb, var(--driving) 14%, transparent); }
 .bar.leg.onward { border-right: 0; }
 .bar.leg.onward::after { content: ""; position: absolute; inset: -0.25rem 0 -0.25rem auto; width: 0.6rem; background: var(--driving); clip-path: polygon(0 0, 100% 50%, 0 100%); }
-.bar.leg > span { text-align: left; font-weight: 400; background: color-mix(in srgb, var(--road-paint) 13%, var(--paper)); }
+.bar.leg > span { text-align: left; font-weight: 400; background: var(--shade); }
 .step {
   top: calc(var(--row) * var(--row-height) + var(--bar-top) + var(--bar) / 2);
   height: calc(var(--rows) * var(--row-height));
