@@ -135,10 +135,9 @@ A past day in the logbook doesn't have it.
   she last typed. As after any entered day, **Next day** follows her answer to that day, and no longer
   a slip on the one before.
 
-The ticket left this open, so it was decided here: **no rest is offered if the shift would reach its
-limit during it,** even on its last minute, **or if it would take the history over 15h.** Every
-history has to obey the rules up to the question, and a shorter rest wouldn't be a break. A sentence
-in the button's place says which it is.
+**No rest is offered if the shift would reach its limit during it,** even on its last minute, **or if
+it would take the history over 15h.** Every history has to obey the rules up to the question, and a
+shorter rest wouldn't be a break. A sentence in the button's place says which it is.
 
 ## The strip
 
@@ -166,6 +165,14 @@ The owner has decided to keep these.
   when it matters alone.
 - **The strip doesn't run as far as the longest limit.** It stops short to stay readable, so a later
   time has to be typed, and the strip's end hints that such a time is wrong.
+- **A tab that wakes to another answered day keeps its old reading of the counters,** until she reads
+  them again. If that minute is past the new strip's end, the page scrolls sideways.
+- **Escape closes Enter a day without asking,** and drops a log that she has typed.
+- **A damaged save is replaced with no warning.** The page starts afresh under the invented rules, with
+  no skills, score or logbook.
+- **Seeing one split and missing a later one isn't named as a slip.** It's usually "no known slip".
+- **A skill may get no days, though some exist.** Under edited rules, the search can miss a skill that
+  has very few. Its card then says that none was found, even while it's shaky.
 
 ## What's proved
 
@@ -205,8 +212,7 @@ minute, finds the last break, and adds up the spans. Read that to see what "reac
   and none is blamed. "No known slip" means that none does.
 - The brief's three habits are noticed. For watching one limit, that's proved on every day when
   another comes first. For short pauses and split breaks, it's proved on days when wheel time alone
-  comes first and the slip changes it. Seeing one split and missing a later one isn't on the list
-  above, so it's usually "no known slip".
+  comes first and the slip changes it.
 
 **Skills and days**
 
@@ -265,13 +271,11 @@ and the leg that were typed.
 - They're about calls that return. Working out the answer, reading a typed time and judging a mark
   are also proved not to panic, short of running out of stack. For building a day or reading a log,
   that's only tested.
-- "Can be practiced" means that one fixed search finds a day. Under edited rules it can miss a skill
-  that has very few days, and the skill's card then says that none was found.
+- "Can be practiced" means that one fixed search finds a day.
 - They cover what's worked out, and not what's on the screen. That the page shows those results, and
   passes on what was typed or pressed, is only tested. So is that the editor saves just the rules that
   were edited.
-- Saving and loading are only tested. If the saved drill is damaged, the page starts afresh under the
-  invented rules, with no skills, score or logbook, and doesn't say so.
+- Saving and loading are only tested.
 - That **Start over** asks first rests on Stet's experimental model of a page, and doesn't cover code
   that writes to the browser's storage by itself.
 - The places that are worked out for the strip's labels are proved not to overlap on any one line.
