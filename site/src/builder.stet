@@ -26,8 +26,8 @@ const depots: List<Text> = [
   "Iron Gate", "Kiln Road", "Long Ford", "Marsh End",
 ]
 
-// A day for this skill, with about `size` spans, or none if none was found. With
-// `least_pause`, crediting a pause at least that long has to give a wrong minute.
+// A day for this skill, with about `size` spans, or none if none was found. With `least_pause`,
+// crediting a pause at least that long has to give a wrong minute.
 pub fn build(
   rules: Rules,
   skill: Skill,

@@ -114,6 +114,11 @@ pub fn Drill.longest_credited(self) -> SpanLength? {
 // A day has to turn on a pause this long to be built for a skill, or to count in its favor. Where
 // no such day can be found, any will do.
 fn least_pause(rules: Rules, skill: Skill, credited: SpanLength?) -> SpanLength? {
+  claim result is none or (skill == :short_pauses and result == credited)
+  claim if skill == :short_pauses and credited is not none {
+    (result is not none) == can_build(rules, skill, least_pause: credited)
+  }
+
   if skill != :short_pauses or credited is none { return none }
   if can_build(rules, skill, least_pause: credited) { credited } else { none }
 }

@@ -132,16 +132,19 @@ pub fn blamed_pause(question: Question, mark: Int) -> SpanLength? {
   suspects.filter_map(slip => slip.pause_length(question)).max()
 }
 
-// Whether crediting a pause at least this long gives a wrong minute. With no length, any day passes.
+// Whether crediting a pause at least this long gives a wrong minute. With no length, any day
+// passes.
 pub fn turns_on_pause(question: Question, least_pause: SpanLength?) -> Bool {
-  claim result == (least_pause is none or any index, span in question.day.spans {
-    slips.can_be_made(question, :credited_pause(index))
-      and span.minutes >= (least_pause else 0)
-      and Slip.credited_pause(index).mark(question) != question.answer()
-  })
+  claim result
+    == (least_pause is none or any index, span in question.day.spans {
+      slips.can_be_made(question, :credited_pause(index))
+        and span.minutes >= (least_pause else 0)
+        and Slip.credited_pause(index).mark(question) != question.answer()
+    })
 
   least = least_pause else return true
-  slips.that_matter(question).any(slip => slip.pause_length(question) is some(minutes) and minutes >= least)
+  slips.that_matter(question)
+    .any(slip => slip.pause_length(question) is some(minutes) and minutes >= least)
 }
 
 // On a day that exposes a skill, whoever makes one of its slips is told so.
