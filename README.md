@@ -221,11 +221,13 @@ minute, finds the last break, and adds up the spans. Read that to see what "reac
   have given a wrong minute, less Short pauses where the day can't catch the pause that she credited.
   A wrong answer counts against the blamed skill, if there is one. On a
   dealt day it also ends the run of each tested skill that isn't solid, and changes nothing else.
-- **A skill turns solid just when three dealt days in a row that test it are got right,** and is shaky
-  from a slip until then.
+- **A skill turns solid only after three right answers in a row on dealt days that test it,** and does
+  once three have counted for it. It's shaky from a slip until then. A run that an earlier save began is
+  taken as it was saved.
 - While Short pauses is shaky, the pause to go by is the longest that she has been blamed for, and only
   an answer or a reset changes it. If the search finds a day on which crediting one that long gives a
   wrong minute, **every day that's dealt for the skill is like that, and no other adds to its run.**
+  That the search finds one is only tested.
 - **Changing the rules resets just the skills that the table above gives,** and keeps the score and
   the logbook. Nothing else that the drill does touches a skill, the score or the logbook, apart from
   an answer and **Start over**, and no control starts over without a yes in a dialog.
