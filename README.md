@@ -219,8 +219,8 @@ minute, finds the last break, and adds up the spans. Read that to see what "reac
 - A day takes one mark, which is scored and logged. The logbook keeps the last 50.
 - A right answer on a dealt day counts for just the skills that it tested: those whose slips would
   have given a wrong minute, less Short pauses where the day can't catch the pause that she credited.
-  A wrong answer counts against the blamed skill, if there is one. On a
-  dealt day it also ends the run of each tested skill that isn't solid, and changes nothing else.
+  A wrong answer counts against the blamed skill, if there is one. On a dealt day it also ends the run
+  of each tested skill that isn't solid, and changes nothing else.
 - **A skill turns solid only after three right answers in a row on dealt days that test it,** and does
   once three have counted for it. It's shaky from a slip until then. A run that an earlier save began is
   taken as it was saved.
