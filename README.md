@@ -170,6 +170,7 @@ The owner has decided to keep these.
 - **Escape closes Enter a day without asking,** and drops a log that she has typed.
 - **A damaged save is replaced with no warning.** The page starts afresh under the invented rules, with
   no skills, score or logbook.
+- **A tab of an older build drops the runs and the pause's length when it saves.**
 - **Seeing one split and missing a later one isn't named as a slip.** It's usually "no known slip".
 - **A skill may get no days, though some exist.** Under edited rules, the search can miss a skill that
   has very few. Its card then says that none was found, even while it's shaky.
