@@ -148,3 +148,18 @@ test "a break that's typed as two numbers isn't saved as one" {
   tab.type("Break", "1 10")
   expect tab.texts(css(".problem")) == ["Write a length from 10 min to 2h."]
 }
+
+test "a limit that's out of its range is given that range, in its own row" {
+  tab = open_tab("/")
+  tab.click("Edit rules")
+  tab.type("Wheel time", "8h01")
+  tab.type("Shift length", "59 min")
+  expect tab.texts(css(".faulty b, .faulty .problem")) == [
+    "Wheel time",
+    "Write a length from 1h to 8h, such as 4h30.",
+    "Shift length",
+    "Write a length from 1h to 16h, such as 8h30.",
+  ]
+  expect tab.texts(css(".effect")) == ["Mend the rule that's marked, and then you can save."]
+  expect tab.is_disabled("Save rules")
+}

@@ -1,11 +1,11 @@
 import json
 import test_tabs { BrowserTab, css, open_tab }
 import ./drill { Drill, showing }
-import ./helpers { drive, load, pause, question_of }
+import ./helpers { drive, ines, load, pause, question_of }
 import ./rules { Rules, invented }
 import ./slips
 import ./verdict { exposes }
-import ./visits { answer, open_on, saved }
+import ./visits { answer, enter, open_on, saved }
 
 with test_tabs
 
@@ -161,4 +161,19 @@ test "work time can still be practiced when it's raised to eight hours" {
   expect tab.texts(css(".idle h3")) == []
   tab.click("Practice work time")
   expect saved(tab).question.first_limits() == [:work]
+}
+
+test "three habits are listed in the order of their skills" {
+  tab = open_tab("/")
+  answer(tab, "14:45")
+  expect tab.texts(css(".diagnosis p")) == [
+    "Watched only work time. Your minute is when work time runs out, but wheel time runs out first. Work out what's left of every limit, and take the least.",
+  ]
+  enter(tab, ines("06:00-07:40 driving / 07:40-08:25 loading"))
+  answer(tab, "12:25")
+  enter(tab, ines("06:00-07:00 driving / 07:00-07:20 pause"))
+  answer(tab, "11:20")
+  expect tab.texts(css("#findings")) == [
+    "Watch out for crediting pauses that are too short, taking loading for a break and losing track of wheel time. More days are built on which that matters.",
+  ]
 }
