@@ -1,11 +1,10 @@
-import json
 import test_tabs { BrowserTab, css, open_tab }
 import ./builder
 import ./day_form { DayForm }
 import ./drill { showing }
-import ./helpers { drive, ines, load, pause, question_of }
+import ./helpers { drive, form_of, load, pause, question_of }
 import ./rules { LongLimit, Rules, Split, invented }
-import ./visits { answer, enter, open_on, reopened, saved }
+import ./visits { answer, open_on, reopened, saved, show_answer_to, store, store_text, stored_text }
 
 with test_tabs
 
@@ -51,8 +50,8 @@ test "a long day fits a phone, and no two of its labels collide" {
 test "saved text that can't be read gives the first day" {
   tab = open_tab("/")
   answer(tab, "13:50")
-  text = tab.stored(:local, "drill") else panic("nothing is saved")
-  tab.store(:local, "drill", each(Text("not JSON"), text.replace(`"wheel":240`, `"wheel":60`)))
+  text = stored_text(tab) else panic("nothing is saved")
+  store_text(tab, each(Text("not JSON"), text.replace(`"wheel":240`, `"wheel":60`)))
   tab.reload()
   expect tab.is_visible("When must Marta stop?")
   expect tab.texts(css(".rule-card .figure"))[0] == "4h"
@@ -69,17 +68,12 @@ test "a mark from a tab that has fallen behind isn't taken for another day" {
   tab = open_tab("/")
   tab.type("Must stop at", "13:50")
   newer = showing(Drill(), question_of([drive(100), pause(40), drive(200), load(20)]))
-  tab.store(:local, "drill", json.encode(newer), is_heard: false)
+  store(tab, newer, is_heard: false)
   tab.click("Check and show counters")
   expect saved(tab) == newer and tab.is_visible("When must Ana stop?")
 }
 
 fn buttons(tab: BrowserTab) -> List<Text> { tab.texts(css(".lead button")) }
-
-fn show_answer_to(tab: BrowserTab, form: DayForm) {
-  enter(tab, form)
-  tab.click("Just show the answer")
-}
 
 test "a rest asks the day again as an entered one, which is scored and logged by itself" {
   tab = open_tab("/")
@@ -123,14 +117,14 @@ test "a slip on a rested day counts, and the next day is built for it" {
 
 test "a rest can pass midnight, and stays out of the score, the logbook and the form" {
   tab = open_tab("/")
-  show_answer_to(tab, ines("20:30-23:45 driving"))
+  show_answer_to(tab, form_of("20:30-23:45 driving"))
   expect tab.texts(css("#headline")) == ["Ines must stop at 00:30."]
   tab.click("Rest 40 min first")
   expect tab.texts(css(".now")) == ["Now 00:25"]
   tab.click("Just show the answer")
   expect tab.texts(css("#headline")) == ["Ines must stop at 04:25."]
   expect tab.texts(css(".score")) == ["A drill for dispatchers"]
-  expect tab.count(css(".logbook .link")) == 0 and reopened(tab) == ines("20:30-23:45 driving")
+  expect tab.count(css(".logbook .link")) == 0 and reopened(tab) == form_of("20:30-23:45 driving")
 }
 
 test "a rest lengthens the last pause to a break, under the rules in force" {
@@ -148,7 +142,7 @@ test "a rest lengthens the last pause to a break, under the rules in force" {
     ),
   )
   tab = open_on(question_of([], rules: Rules { ..invented, split }))
-  show_answer_to(tab, ines(log))
+  show_answer_to(tab, form_of(log))
   tab.click("Rest {added} min first")
   tab.click("Read the day as a list")
   expect tab.count(css(".log li")) == spans and tab.texts(css(".log li:last-child")) == [last]
@@ -158,7 +152,7 @@ test "a rest lengthens the last pause to a break, under the rules in force" {
 
 test "a leg can still be too long after a rest, and no second one is offered" {
   tab = open_tab("/")
-  show_answer_to(tab, ines("05:00-08:30 driving / 08:30-09:15 pause / 09:15-12:45 driving"))
+  show_answer_to(tab, form_of("05:00-08:30 driving / 08:30-09:15 pause / 09:15-12:45 driving"))
   expect tab.texts(css("#headline")) == ["Ines must stop at 13:15."]
   tab.click("Rest 40 min first")
   tab.click("Just show the answer")
@@ -172,9 +166,9 @@ test "a leg can still be too long after a rest, and no second one is offered" {
 test "a rest is offered once the leg is a minute too long, and both buttons fit a phone" {
   tab = open_tab("/")
   tab.resize(360, 740)
-  show_answer_to(tab, ines("06:00-07:18 driving"))
+  show_answer_to(tab, form_of("06:00-07:18 driving"))
   expect tab.texts(css(".what-next > *")) == ["Next day"]
-  show_answer_to(tab, ines("06:00-07:19 driving"))
+  show_answer_to(tab, form_of("06:00-07:19 driving"))
   expect buttons(tab) == ["Next day", "Rest 40 min first"]
   expect not tab.overflows_horizontally(css("html"))
   [headline, next, rest] =
@@ -196,7 +190,7 @@ test "where there's no room for a rest, a sentence says why" {
     (none, "06:00-18:00 pause / 18:00-20:21 driving", "take the history over 15h"),
   )
   tab = open_on(question_of([], rules: Rules { ..invented, shift }))
-  show_answer_to(tab, ines(log))
+  show_answer_to(tab, form_of(log))
   expect buttons(tab) == ["Next day"]
   expect tab.texts(css(".what-next p")) == ["Resting 40 min first would {why}."]
 }
@@ -205,9 +199,9 @@ test "a tab that has fallen behind doesn't rest another day, or the same one twi
   tab = open_tab("/")
   answer(tab, "13:50")
   var newer = saved(tab)
-  if each(true, false) { newer.rest_first() } else { newer.enter(ines("06:00-09:00 driving")) }
+  if each(true, false) { newer.rest_first() } else { newer.enter(form_of("06:00-09:00 driving")) }
   newer.show_answer()
-  tab.store(:local, "drill", json.encode(newer), is_heard: false)
+  store(tab, newer, is_heard: false)
   tab.click("Rest 25 min first")
   expect saved(tab) == newer
 }

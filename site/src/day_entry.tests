@@ -1,15 +1,17 @@
 import json
 import test_tabs { css, open_tab }
 import ./drill { Drill, seen_under }
-import ./helpers { ines, night_log, split_log }
+import ./helpers { form_of, night_log, split_log }
 import ./rules { Rules, invented }
-import ./visits { answer, enter, in_fields, reopened, saved }
+import ./visits {
+  answer, enter, in_fields, reopened, saved, show_answer_to, store, store_text, stored_text,
+}
 
 with test_tabs
 
 test "an entered day is asked, scored and logged, and a right answer counts for no skill" {
   tab = open_tab("/")
-  enter(tab, ines(split_log))
+  enter(tab, form_of(split_log))
   expect tab.count(css("dialog")) == 0 and tab.is_focused(css("#headline"))
   tab.reload()
   expect tab.texts(css(".eyebrow")) == ["Day 1 · Entered"] and tab.count(css(".lane")) == 0
@@ -29,7 +31,7 @@ test "an entered day is asked, scored and logged, and a right answer counts for 
     == ["Day 1 Entered", "Ines", "14:46", "14:46", "Wheel time", "Right"]
 
   for _ in 0..2 {
-    enter(tab, ines(split_log))
+    enter(tab, form_of(split_log))
     answer(tab, "14:46")
   }
 
@@ -41,15 +43,15 @@ test "an entered day is asked, scored and logged, and a right answer counts for 
 
 test "a slip on an entered day steers the next, and the form still holds the day" {
   tab = open_tab("/")
-  enter(tab, ines(split_log))
+  enter(tab, form_of(split_log))
   answer(tab, "12:04")
   expect tab.texts(css(".diagnosis b")) == ["Missed a split break."]
   expect tab.texts(css(".shaky h3")) == ["Split breaks"]
   tab.click("Next day")
   expect saved(tab).reason == :after_slip(:split_breaks) and tab.texts(css(".eyebrow")) == ["Day 2"]
-  expect reopened(tab) == ines(split_log)
+  expect reopened(tab) == form_of(split_log)
   tab.reload()
-  expect reopened(tab) == ines(split_log)
+  expect reopened(tab) == form_of(split_log)
 
   tab.click("Enter a day")
   tab.click("Use this day")
@@ -61,7 +63,7 @@ test "a slip on an entered day steers the next, and the form still holds the day
 test "just showing the answer scores nothing, and lasts until the next day" {
   tab = open_tab("/")
   expect not tab.is_visible("Just show the answer")
-  enter(tab, ines(night_log))
+  enter(tab, form_of(night_log))
   tab.type("Must stop at", "05:00")
   tab.click("Just show the answer")
   expect tab.is_focused(css("#headline"))
@@ -84,11 +86,11 @@ test "just showing the answer scores nothing, and lasts until the next day" {
 
 test "a tab that has fallen behind can't mark a shown answer, or give away another day's" {
   tab = open_tab("/")
-  enter(tab, ines(split_log))
+  enter(tab, form_of(split_log))
   var newer = saved(tab)
   is_marking = each(true, false)
-  if is_marking { newer.show_answer() } else { newer.enter(ines(night_log)) }
-  tab.store(:local, "drill", json.encode(newer), is_heard: false)
+  if is_marking { newer.show_answer() } else { newer.enter(form_of(night_log)) }
+  store(tab, newer, is_heard: false)
   if is_marking { answer(tab, "14:46") } else { tab.click("Just show the answer") }
   expect saved(tab) == newer
 }
@@ -99,9 +101,9 @@ test "a refusal keeps the form open with her text, and changes nothing" {
     ("06:00-08:00 driving / 07:55-08:45 pause", "Line 2 should start at 08:00"),
   )
   tab = open_tab("/")
-  enter(tab, ines(log))
-  expect tab.has_text(css(".day-entry [role=alert]"), words) and in_fields(tab) == ines(log)
-  expect tab.stored(:local, "drill") is none
+  enter(tab, form_of(log))
+  expect tab.has_text(css(".day-entry [role=alert]"), words) and in_fields(tab) == form_of(log)
+  expect stored_text(tab) is none
   tab.click("Cancel")
   expect tab.is_visible("When must Marta stop?") and reopened(tab) == DayForm {}
 }
@@ -112,30 +114,32 @@ test "a line that holds a second span is refused by its number, and the form kee
     ("06:00-07:00 driving /  / 07:00-07:10 pause 0710 – 9.50 DRIVING", 3),
   )
   tab = open_tab("/")
-  enter(tab, ines(log))
+  enter(tab, form_of(log))
   expect tab.texts(css(".day-entry [role=alert]"))
     == ["Line {number} holds more than one span. Write one span to a line."]
-  expect in_fields(tab) == ines(log) and tab.stored(:local, "drill") is none
+  expect in_fields(tab) == form_of(log) and stored_text(tab) is none
 }
 
 test "times in a remark are ignored if no activity follows them" {
   tab = open_tab("/")
-  enter(tab, ines("06:00-07:00 driving / 07:00-07:10 pause 10 min, dock slot 07:30-08:00"))
-  tab.click("Just show the answer")
+  show_answer_to(
+    tab,
+    form_of("06:00-07:00 driving / 07:00-07:10 pause 10 min, dock slot 07:30-08:00"),
+  )
   expect tab.texts(css("#headline")) == ["Ines must stop at 10:10."]
   expect tab.has_text(css(".brief"), "The leg to Corby fits, with 18 min to spare.")
 }
 
 test "the form can be filled in and sent with the keyboard alone" {
   tab = open_tab("/")
-  enter(tab, ines("06:00-07:00 driving", leg: ""))
+  enter(tab, form_of("06:00-07:00 driving", leg: ""))
   tab.type("Leg length", "1h")
   tab.press("tab")
   expect tab.is_focused("Duty log")
   tab.press("tab")
   tab.press("tab")
   tab.press("enter")
-  expect saved(tab).last_entered == ines("06:00-07:00 driving", leg: "1h")
+  expect saved(tab).last_entered == form_of("06:00-07:00 driving", leg: "1h")
 }
 
 test "a day's list pastes in as the same history" {
@@ -149,7 +153,7 @@ test "a day's list pastes in as the same history" {
 
 test "starting over forgets the entered day, even if none has been answered" {
   tab = open_tab("/")
-  enter(tab, ines(split_log))
+  enter(tab, form_of(split_log))
   tab.click("Start over")
   tab.click("Forget my results")
   expect tab.is_visible("When must Marta stop?") and reopened(tab) == DayForm {}
@@ -158,17 +162,17 @@ test "starting over forgets the entered day, even if none has been answered" {
 test "a day is judged by rules that another tab has just saved" {
   tab = open_tab("/")
   theirs = seen_under(Rules { ..invented, wheel: 180 })
-  tab.store(:local, "drill", json.encode(theirs), is_heard: false)
-  enter(tab, ines(split_log))
+  store(tab, theirs, is_heard: false)
+  enter(tab, form_of(split_log))
   expect tab.has_text(css(".day-entry [role=alert]"), "wheel time is reached at 09:36.")
   expect saved(tab) == theirs and tab.texts(css(".rule-card .figure"))[0] == "3h"
 }
 
 test "a mark for an entered day isn't taken for a dealt one with the same history" {
   tab = open_tab("/")
-  enter(tab, ines(split_log))
+  enter(tab, form_of(split_log))
   dealt = json.encode(saved(tab)).replace(`"reason":"entered"`, `"reason":"opening"`)
-  tab.store(:local, "drill", dealt, is_heard: false)
+  store_text(tab, dealt, is_heard: false)
   answer(tab, "14:46")
   expect saved(tab).answered == 0 and tab.texts(css(".eyebrow")) == ["Day 1"]
 }
@@ -176,7 +180,7 @@ test "a mark for an entered day isn't taken for a dealt one with the same histor
 test "the longest names fit a phone" {
   tab = open_tab("/")
   tab.resize(360, 740)
-  enter(tab, DayForm { ..ines(split_log), driver: "W".repeat(30), to: "W".repeat(30) })
+  enter(tab, DayForm { ..form_of(split_log), driver: "W".repeat(30), to: "W".repeat(30) })
   tab.type("Must stop at", "15:00")
   expect not tab.overflows_horizontally(css("html"))
   tab.click("Check and show counters")

@@ -1,5 +1,5 @@
 import ./counters { Activity, Span }
-import ./helpers { drive, ines, load, night_log, pause, split_log }
+import ./helpers { drive, form_of, load, night_log, pause, split_log }
 import ./model
 import ./rules { invented }
 
@@ -10,7 +10,7 @@ fn outcome(form: DayForm, rules: Rules = invented) -> Text {
 }
 
 test "an accepted day is the one that was typed" {
-  question = DayForm { ..ines(split_log), driver: " Ines\u{a0}" }.question(invented)
+  question = DayForm { ..form_of(split_log), driver: " Ines\u{a0}" }.question(invented)
   spans = [load(32), drive(103), pause(17), drive(92), pause(27), drive(78), load(28)]
   expect question.day
     == Day { driver: "Ines", clock_in: 347, spans, leg: Leg { to: "Corby", minutes: 162 } }
@@ -18,12 +18,12 @@ test "an accepted day is the one that was typed" {
 }
 
 test "two short pauses in a row are one, and so can be a break" {
-  expect ines(night_log).question(invented).credits() == [:nothing, :full_break, :nothing]
-  expect outcome(ines(night_log)) == "04:50"
+  expect form_of(night_log).question(invented).credits() == [:nothing, :full_break, :nothing]
+  expect outcome(form_of(night_log)) == "04:50"
 }
 
 test "a name has 1 to 30 characters, however many bytes they take" {
-  form = ines(split_log)
+  form = form_of(split_log)
   good = each(Text("I"), "é".repeat(30))
   expect outcome(DayForm { ..form, driver: good, to: good }) == "14:46"
   bad = each(Text(""), " \u{a0}", "x".repeat(31))
@@ -33,8 +33,8 @@ test "a name has 1 to 30 characters, however many bytes they take" {
 
 test "the leg is 1 min to 8h30, and a bare number is minutes" {
   (leg, minutes) = each(("1", 1), ("8", 8), ("45 min", 45), ("2:42", 162), ("8h30", 510))
-  expect ines(split_log, leg: leg).day().leg.minutes == minutes
-  expect ines(split_log, leg: each("", "0", "8h31", "511", "1 10", "soon")).day() fails :bad_leg
+  expect form_of(split_log, leg: leg).day().leg.minutes == minutes
+  expect form_of(split_log, leg: each("", "0", "8h31", "511", "1 10", "soon")).day() fails :bad_leg
 }
 
 test "each refusal waits until those before it are mended" {
@@ -57,36 +57,38 @@ test "each refusal waits until those before it are mended" {
       "In this log, wheel time is reached at 09:00. A history has to stay under every limit.",
     ),
   ] {
-    expect outcome(ines(log)) == words
+    expect outcome(form_of(log)) == words
   }
 }
 
 test "a bad line is given by its number, with what's wrong" {
-  expect outcome(ines("06:00-08:00 driving / 08:05-08:45 pause"))
+  expect outcome(form_of("06:00-08:00 driving / 08:05-08:45 pause"))
     == "Line 2 should start at 08:00, where the line before it ended, and not at 08:05. A log can't have a gap or an overlap."
-  expect outcome(ines("06:00-08:00 driving / 08:00-08:00 pause"))
+  expect outcome(form_of("06:00-08:00 driving / 08:00-08:00 pause"))
     == "Line 2 has no length. It ends at the time that it starts."
-  expect outcome(ines("06:00-11:00 driving /  / 11:00-11:45 lunch"))
+  expect outcome(form_of("06:00-11:00 driving /  / 11:00-11:45 lunch"))
     == "Line 3 needs an activity after its times: driving, loading or pause."
 }
 
 test "a history that reaches a limit is refused, even if the driver stopped on that minute" {
-  expect outcome(ines("06:00-10:00 driving / 10:00-10:45 pause"))
+  expect outcome(form_of("06:00-10:00 driving / 10:00-10:45 pause"))
     .starts_with("In this log, wheel time is reached at 10:00.")
-  expect outcome(ines("06:00-07:15 loading / 07:15-11:30 driving / 11:30-12:15 pause"))
+  expect outcome(form_of("06:00-07:15 loading / 07:15-11:30 driving / 11:30-12:15 pause"))
     .starts_with("In this log, wheel time and work time are reached at 11:15.")
-  expect outcome(ines("22:00-02:00 driving"))
+  expect outcome(form_of("22:00-02:00 driving"))
     .starts_with("In this log, wheel time is reached at 02:00.")
-  expect outcome(ines("06:00-09:59 driving / 09:59-10:45 pause")) == "14:45"
+  expect outcome(form_of("06:00-09:59 driving / 09:59-10:45 pause")) == "14:45"
 }
 
 test "a history can be 15h long if the rules allow, and never longer" {
   no_shift = Rules { ..invented, shift: none }
-  longest = ines("05:00-06:00 driving / 06:00-20:00 pause")
+  longest = form_of("05:00-06:00 driving / 06:00-20:00 pause")
   expect outcome(longest).starts_with("In this log, shift length is reached at 17:00.")
   expect outcome(longest, rules: no_shift) == "00:00"
-  expect outcome(ines("05:00-06:00 driving / 06:00-20:01 pause"), rules: each(invented, no_shift))
-    == "The history is 15h01 long, which is over 15h."
+  expect outcome(
+    form_of("05:00-06:00 driving / 06:00-20:01 pause"),
+    rules: each(invented, no_shift),
+  ) == "The history is 15h01 long, which is over 15h."
 }
 
 type Minutes = Int where 1 <= it <= 150
@@ -105,16 +107,16 @@ test "a log that's written from any minutes gives them back, and agrees with the
   }
 
   if not (1 <= log.count("\n") <= 100) {
-    expect ines(log).day() fails :bad_log(:no_spans | :too_many(_))
+    expect form_of(log).day() fails :bad_log(:no_spans | :too_many(_))
     return
   }
 
-  day = ines(log).day()
+  day = form_of(log).day()
   expect day.clock_in == clock_in
   expect day.spans.flat_map(span => List.filled(span.minutes, span.activity)) == minutes
   for rules in [drawn, invented] {
     first = model.first_minute_at_a_limit(rules, day.spans)
-    words = outcome(ines(log), rules: rules)
+    words = outcome(form_of(log), rules: rules)
     expect if first > minutes.size {
       words == day.time(first)
     } else {

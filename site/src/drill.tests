@@ -1,4 +1,4 @@
-import ./helpers { drive, ines, load, pause, question_of, split_log }
+import ./helpers { drive, form_of, load, pause, question_of, split_log }
 import ./model
 import ./slips
 import ./verdict { exposes }
@@ -140,7 +140,7 @@ test "whatever pause she's caught taking for a break, she isn't cleared while sh
 
 // She credits the one pause of a day that she has entered.
 fn credit(edit drill: Drill, minutes: Int) {
-  drill.enter(ines("06:00-07:00 driving / 07:00-07:{minutes} pause"))
+  drill.enter(form_of("06:00-07:00 driving / 07:00-07:{minutes} pause"))
   answer_by_habit(edit drill, minutes)
 }
 
@@ -262,7 +262,7 @@ test "whatever she answers, a skill's standing follows her run on the dealt days
     match turn {
       :dealt(_) => drill.next_day(seed + number)
       :practiced(_) => drill.practice(:split_breaks, seed + number)
-      :entered(_) => drill.enter(ines(split_log))
+      :entered(_) => drill.enter(form_of(split_log))
     }
 
     mark = mark_for(drill.question, reply)
@@ -377,7 +377,7 @@ const split_answer = 539
 test "right answers on an entered day are scored and logged, and count for no skill" {
   var drill = Drill()
   for _ in 0..3 {
-    drill.enter(ines(split_log))
+    drill.enter(form_of(split_log))
     drill.answer(split_answer)
   }
 
@@ -392,34 +392,34 @@ test "right answers on an entered day are scored and logged, and count for no sk
 
 test "a slip on an entered day counts and steers, and getting it right later doesn't undo that" {
   var drill = Drill()
-  drill.enter(ines(split_log))
+  drill.enter(form_of(split_log))
   drill.answer(split_now)
   drill.next_day(1)
   expect drill.reason == :after_slip(:split_breaks)
-  drill.enter(ines(split_log))
+  drill.enter(form_of(split_log))
   drill.answer(split_answer)
   expect results(drill) == [(:split_breaks, [false])]
 }
 
 test "a day is refused under the rules in force, and nothing changes" {
   var drill = Drill()
-  drill.enter(ines(split_log))
+  drill.enter(form_of(split_log))
   drill.change_rules(Rules { ..invented, split: none }, 1)
   before = copy drill
-  expect drill.enter(ines(split_log, leg: "1h")) fails :reaches([:wheel], 663)
+  expect drill.enter(form_of(split_log, leg: "1h")) fails :reaches([:wheel], 663)
   expect drill == before
 }
 
 test "the entered day is kept through other days and rules, until starting over" {
   var drill = Drill()
-  drill.enter(ines(split_log))
+  drill.enter(form_of(split_log))
   match each(0..3) {
     0 => drill.next_day(1)
     1 => drill.practice(:shift, 1)
     else => drill.change_rules(Rules { ..invented, wheel: 270 }, 1)
   }
 
-  expect not drill.is_entered() and drill.last_entered == ines(split_log)
+  expect not drill.is_entered() and drill.last_entered == form_of(split_log)
   drill.start_over(1)
   expect drill.last_entered is none
 }
@@ -427,7 +427,7 @@ test "the entered day is kept through other days and rules, until starting over"
 test "an answer is only given away on an entered day that hasn't been marked" {
   var drill = Drill()
   if each(false, true) {
-    drill.enter(ines(split_log))
+    drill.enter(form_of(split_log))
     drill.answer(split_now)
   }
 
@@ -438,11 +438,11 @@ test "an answer is only given away on an entered day that hasn't been marked" {
 
 test "a day whose answer is on show takes no mark until it's entered again" {
   var drill = Drill()
-  drill.enter(ines(split_log))
+  drill.enter(form_of(split_log))
   drill.show_answer()
   drill.answer(each(split_now, split_answer))
   expect (drill.answered, drill.log.size, results(drill)) == (0, 0, [])
-  drill.enter(ines(split_log))
+  drill.enter(form_of(split_log))
   drill.answer(split_answer)
   expect drill.right == 1
 }
@@ -471,7 +471,7 @@ test "no rest is taken before the answer, for a leg that fits, after a break or 
     ("06:00-15:00 pause / 15:00-17:20 driving", true),
   )
   var drill = Drill()
-  drill.enter(ines(log))
+  drill.enter(form_of(log))
   if is_on_show { drill.show_answer() }
   before = copy drill
   drill.rest_first()
@@ -480,7 +480,7 @@ test "no rest is taken before the answer, for a leg that fits, after a break or 
 
 test "a leg that fits needs no rest, even if her mark would have held it back" {
   var drill = Drill()
-  drill.enter(ines(split_log))
+  drill.enter(form_of(split_log))
   drill.answer(split_now)
   expect drill.rest_to_try() is none
 }

@@ -4,6 +4,7 @@ import ./day { Day, Leg }
 import ./day_form { DayForm }
 import ./question { Question, ask }
 import ./rules { Rules, invented }
+import ./slips
 
 pub fn drive(minutes: Int) -> Span { Span { activity: :driving, minutes } }
 pub fn load(minutes: Int) -> Span { Span { activity: :loading, minutes } }
@@ -18,6 +19,15 @@ pub fn question_of(spans: [Span], rules: Rules = invented) -> Question {
   ask(rules, day_of(spans)) else panic("this history breaks the rules")
 }
 
+// The lengths of the pauses that give a wrong minute if they're credited.
+pub fn pauses_that_matter(question: Question) -> List<Int> {
+  slips.that_matter(question).filter_map(slip => if slip is :credited_pause(index) {
+    Int(question.day.spans[index].minutes)
+  } else {
+    none
+  })
+}
+
 // A log of one-minute lines from 06:00, driving and loading by turns.
 pub fn by_turns(count: Int) -> Text {
   List
@@ -28,8 +38,8 @@ pub fn by_turns(count: Int) -> Text {
     .join("\n")
 }
 
-// As in the ticket, a slash stands for a new line.
-pub fn ines(log: Str, leg: Str = "2h42") -> DayForm {
+// The form for Ines's day, with a leg to Corby. In the log, a slash stands for a new line.
+pub fn form_of(log: Str, leg: Str = "2h42") -> DayForm {
   DayForm { driver: "Ines", to: "Corby", leg, log: log.replace(" / ", "\n") }
 }
 

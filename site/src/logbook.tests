@@ -1,7 +1,6 @@
-import json
 import test_tabs { css, open_tab }
 import ./drill { Drill }
-import ./visits { answer, saved }
+import ./visits { answer, answer_rightly, store }
 
 with test_tabs
 
@@ -12,8 +11,7 @@ test "answered days are listed, newest first" {
   expect tab.texts(css(".logbook tbody td"))
     == ["Day 1", "Marta", "14:45", "13:50", "Wheel time", "Watched only work time"]
   tab.click("Next day")
-  question = saved(tab).question
-  answer(tab, question.day.time(question.answer()))
+  answer_rightly(tab)
   expect tab.texts(css(".logbook .link")) == ["Day 2", "Day 1"]
   expect tab.texts(css(".logbook .status")) == ["Right", "Watched only work time"]
   tab.click("Open day 2")
@@ -43,7 +41,7 @@ test "a full logbook's oldest day can be reached" {
   }
 
   tab = open_tab("/")
-  tab.store(:local, "drill", json.encode(drill))
+  store(tab, drill)
   tab.reload()
   var days = tab.texts(css(".logbook .link"))
   while not tab.is_disabled("Next page") {

@@ -1,7 +1,7 @@
 import test_tabs { css, open_tab }
 import ./day { Day }
-import ./helpers { drive, ines, load, pause, question_of }
-import ./visits { answer, enter, open_on, saved }
+import ./helpers { drive, form_of, load, pause, pauses_that_matter, question_of }
+import ./visits { answer, answer_rightly, enter, open_on, saved }
 
 with test_tabs
 
@@ -29,8 +29,7 @@ test "crediting the short pause is named, and the next day is built for it" {
 
   tab.click("Next day")
   expect tab.texts(css(".lead .eyebrow")) == ["Day 2"]
-  question = saved(tab).question
-  answer(tab, question.day.time(question.answer()))
+  answer_rightly(tab)
   expect tab.texts(css(".lead .eyebrow"))
     == ["Day 2 · Built to check short pauses, after your last answer"]
 }
@@ -115,21 +114,19 @@ test "watching only a limit that runs out after the strip ends is named too" {
 test "if crediting either of two pauses gives her minute, the first is explained, and the longer drilled" {
   log = "06:00-07:30 driving / 07:30-07:40 pause / 07:40-07:45 loading / 07:45-08:20 pause / 08:20-08:40 driving"
   tab = open_tab("/")
-  enter(tab, ines(log))
+  enter(tab, form_of(log))
   answer(tab, "12:20")
   expect tab.texts(css("#headline")) == ["Ines must stop at 10:50, 1h30 before your mark."]
   expect tab.texts(css(".diagnosis p")) == [
     "Credited a short pause. Your minute follows if the 10 min pause at 07:30 cleared the counters. It's 30 min short of a break, and too short even to start a split.",
   ]
   tab.click("Next day")
-  question = saved(tab).question
-  expect slips.that_matter(question)
-    .any(slip => slip is :credited_pause(index) and 35 <= question.day.spans[index].minutes <= 39)
+  expect pauses_that_matter(saved(tab).question).any(minutes => 35 <= minutes <= 39)
 }
 
 test "taking loading for a break is explained" {
   tab = open_tab("/")
-  enter(tab, ines("06:00-07:40 driving / 07:40-08:25 loading"))
+  enter(tab, form_of("06:00-07:40 driving / 07:40-08:25 loading"))
   answer(tab, "12:25")
   expect tab.texts(css("#headline, .diagnosis p")) == [
     "Ines must stop at 10:45, 1h40 before your mark.",
@@ -140,7 +137,7 @@ test "taking loading for a break is explained" {
 test "leaving pauses out of the shift is explained, and counts against shift length" {
   log = "06:00-11:00 loading / 11:00-11:45 pause / 11:45-15:05 loading / 15:05-15:55 pause"
   tab = open_tab("/")
-  enter(tab, ines(log))
+  enter(tab, form_of(log))
   answer(tab, "19:35")
   expect tab.texts(css("#headline, .diagnosis p")) == [
     "Ines must stop at 18:00, 1h35 before your mark.",
@@ -152,7 +149,7 @@ test "leaving pauses out of the shift is explained, and counts against shift len
 test "three limits that are reached together are all named" {
   log = "06:00-09:00 driving / 09:00-09:40 pause / 09:40-11:10 driving / 11:10-11:50 pause / 11:50-13:05 loading"
   tab = open_tab("/")
-  enter(tab, ines(log))
+  enter(tab, form_of(log))
   answer(tab, "17:05")
   expect tab.texts(css("#headline, .brief")) == [
     "Right. Ines must stop at 17:05.",

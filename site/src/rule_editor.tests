@@ -1,8 +1,7 @@
-import json
 import test_tabs { BrowserTab, css, open_tab }
 import ./drill { seen_under }
 import ./rules { Rule, Rules, Split, invented }
-import ./visits { answer, saved }
+import ./visits { answer, answer_rightly, saved, store }
 
 with test_tabs
 
@@ -83,10 +82,9 @@ test "whichever rules are switched off, the card and the counters show just thos
   }
 
   tab.click("Save rules")
-  question = saved(tab).question
-  expect question.rules.limits().map(limit => Text(limit.title)) == titles
+  expect saved(tab).question.rules.limits().map(limit => Text(limit.title)) == titles
   expect tab.texts(css(".rule-card dt")) == titles + ["Break", "Split break"]
-  answer(tab, question.day.time(question.answer()))
+  answer_rightly(tab)
   expect tab.texts(css(".lane b")) == titles
 }
 
@@ -127,7 +125,7 @@ test "whatever another tab changes meanwhile, saving changes just the rule that 
   tab = open_tab("/")
   tab.click("Edit rules")
   tab.type(field, text)
-  tab.store(:local, "drill", json.encode(seen_under(theirs)), is_heard: is_heard)
+  store(tab, seen_under(theirs), is_heard: is_heard)
   tab.click("Save rules")
 
   // A tab that hadn't heard first shows her the rules as they now are.

@@ -1,6 +1,7 @@
 import test_tabs { css, open_blank_tab }
+import ./helpers { pauses_that_matter }
 import ./slips
-import ./visits { answer, saved }
+import ./visits { answer_rightly, open_save, saved }
 
 with test_tabs
 
@@ -10,18 +11,14 @@ const two_of_four: Str = embed "samples/two_of_four.json"
 
 test "a save keeps her score, her results, her ended run and the pause that she credited" {
   set_time_limit(120s)
-  tab = open_blank_tab()
-  tab.store(:local, "drill", two_of_four)
-  tab.visit("/")
+  tab = open_save(two_of_four)
   expect tab.texts(css(".score, .skill-short_pauses .badge")) == ["2 of 4 right", "Shaky"]
   expect tab.attribute(css(".skill-short_pauses .results"), "aria-label")
     == "Oldest first: slip, right, right"
   for standing in ["Shaky", "Shaky", "Solid"] {
     tab.click("Practice short pauses")
-    question = saved(tab).question
-    expect slips.that_matter(question)
-      .any(slip => slip is :credited_pause(index) and 35 <= question.day.spans[index].minutes <= 39)
-    answer(tab, question.day.time(question.answer()))
+    expect pauses_that_matter(saved(tab).question).any(minutes => 35 <= minutes <= 39)
+    answer_rightly(tab)
     expect tab.texts(css(".skill-short_pauses .badge")) == [standing]
   }
 }

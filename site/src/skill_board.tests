@@ -1,11 +1,9 @@
-import json
 import test_tabs { BrowserTab, css, open_tab }
 import ./drill { Drill, showing }
-import ./helpers { drive, ines, load, pause, question_of }
+import ./helpers { drive, form_of, load, pause, pauses_that_matter, question_of }
 import ./rules { Rules, invented }
-import ./slips
 import ./verdict { exposes }
-import ./visits { answer, enter, open_on, saved }
+import ./visits { answer, answer_late, answer_rightly, enter, open_on, saved, store }
 
 with test_tabs
 
@@ -21,8 +19,7 @@ test "a slip is reported as a habit, and three right days clear it" {
 
   for standing in ["Shaky", "Shaky", "Solid"] {
     tab.click("Practice short pauses")
-    question = saved(tab).question
-    answer(tab, question.day.time(question.answer()))
+    answer_rightly(tab)
     expect tab.texts(css(".skill-short_pauses .badge")) == [standing]
   }
 
@@ -39,8 +36,7 @@ test "a slip is reported as a habit, and three right days clear it" {
 // Answers a day for short pauses this many minutes late, and gives that skill's standing.
 fn practice_pauses(tab: BrowserTab, late: Int) -> Text {
   tab.click("Practice short pauses")
-  question = saved(tab).question
-  answer(tab, question.day.time(question.answer() + late))
+  answer_late(tab, late)
   tab.texts(css(".skill-short_pauses .badge")).join("")
 }
 
@@ -66,10 +62,8 @@ test "after she credits Marta's 35 min pause, her days turn on one as long, unti
   ] {
     tab.reload()
     tab.click(button)
-    question = saved(tab).question
-    expect slips.that_matter(question)
-      .any(slip => slip is :credited_pause(index) and 35 <= question.day.spans[index].minutes <= 39)
-    answer(tab, question.day.time(question.answer()))
+    expect pauses_that_matter(saved(tab).question).any(minutes => 35 <= minutes <= 39)
+    answer_rightly(tab)
     expect tab.texts(css(".skill-short_pauses .badge")) == [standing]
   }
 }
@@ -80,7 +74,7 @@ test "a day with only a shorter pause than she credited counts for its other ski
   if has_slipped { answer(tab, "15:10") }
   question = question_of([drive(80), load(20), pause(10), drive(35), load(40)])
   drill = if has_slipped { saved(tab) } else { Drill() }
-  tab.store(:local, "drill", json.encode(showing(drill, question)))
+  store(tab, showing(drill, question))
   answer(tab, "11:10")
   expect tab.attribute(css(".skill-loading .results"), "aria-label") == "Oldest first: right"
   expect tab.attribute(css(".skill-short_pauses .results"), "aria-label")
@@ -96,7 +90,7 @@ test "watching only one limit is charged to the limit that was missed" {
   // Wheel time has 30 minutes left at 10:00, and the shift runs to 12:00.
   rules = Rules { ..invented, shift: 360 }
   question = question_of([drive(210), load(30)], rules: rules)
-  tab.store(:local, "drill", json.encode(showing(saved(tab), question)))
+  store(tab, showing(saved(tab), question))
   answer(tab, "12:00")
   expect tab.texts(css(".last-slip")) == ["Last slip: watched only shift length"]
 }
@@ -169,9 +163,9 @@ test "three habits are listed in the order of their skills" {
   expect tab.texts(css(".diagnosis p")) == [
     "Watched only work time. Your minute is when work time runs out, but wheel time runs out first. Work out what's left of every limit, and take the least.",
   ]
-  enter(tab, ines("06:00-07:40 driving / 07:40-08:25 loading"))
+  enter(tab, form_of("06:00-07:40 driving / 07:40-08:25 loading"))
   answer(tab, "12:25")
-  enter(tab, ines("06:00-07:00 driving / 07:00-07:20 pause"))
+  enter(tab, form_of("06:00-07:00 driving / 07:00-07:20 pause"))
   answer(tab, "11:20")
   expect tab.texts(css("#findings")) == [
     "Watch out for crediting pauses that are too short, taking loading for a break and losing track of wheel time. More days are built on which that matters.",

@@ -1,5 +1,5 @@
 import test_tabs { BrowserTab, css, open_tab }
-import ./helpers { busy_log, by_turns, drive, ines, load, question_of }
+import ./helpers { busy_log, by_turns, drive, form_of, load, question_of }
 import ./rules { Rules, invented }
 import ./visits { answer, enter, open_on }
 
@@ -14,7 +14,7 @@ test "a leg stops at the strip's edge, and has an arrow only if it goes on" {
   (leg, label, arrows) =
     each(("4h30", "4h30 leg", 0), ("4h31", "4h31 leg →", 1), ("8h30", "8h30 leg →", 1))
   tab = open_tab("/")
-  enter(tab, ines(busy_log, leg: leg))
+  enter(tab, form_of(busy_log, leg: leg))
   expect tab.texts(css(".bar.leg")) == [label] and tab.count(css(".leg.onward")) == arrows
   expect (right_edge(tab, ".bar.leg") - right_edge(tab, ".plot")).abs() < 1.0
 }
@@ -40,7 +40,7 @@ test "a busy day with a long leg is tidy, before and after the answer" {
   set_time_limit(120s)
   tab = open_tab("/")
   tab.resize(each(360, 1280), 800)
-  enter(tab, ines(busy_log, leg: "6h40"))
+  enter(tab, form_of(busy_log, leg: "6h40"))
   expect_tidy(tab)
   expect (right_edge(tab, ".bar.leg") - right_edge(tab, ".plot")).abs() < 1.0
   answer(tab, "14:34")
@@ -53,7 +53,7 @@ test "a busy day with a long leg is tidy, before and after the answer" {
 test "a past day's strip is laid out for its own width" {
   tab = open_tab("/")
   tab.resize(360, 800)
-  enter(tab, ines(busy_log, leg: "6h40"))
+  enter(tab, form_of(busy_log, leg: "6h40"))
   answer(tab, "13:00")
   tab.click("Open day 1")
   boxes = tab.bounding_boxes(css(".past-day .lettering"))
@@ -67,14 +67,14 @@ test "a hundred spans can't all be labeled, so the list is already open" {
   tab = open_tab("/")
   tab.resize(each(360, 1280), 800)
   expect not is_list_open(tab)
-  enter(tab, ines(by_turns(100)))
+  enter(tab, form_of(by_turns(100)))
   expect tab.texts(css(".now")) == ["Now 07:40"]
   expect is_list_open(tab) and tab.texts(css(".log li")).size == 100
   expect_tidy(tab)
   tab.click("Just show the answer")
   expect tab.texts(css("#headline")) == ["Ines must stop at 10:50."] and is_list_open(tab)
   expect_tidy(tab)
-  enter(tab, ines(by_turns(101)))
+  enter(tab, form_of(by_turns(101)))
   expect tab.has_text(css(".day-entry [role=alert]"), "too many spans")
 }
 
@@ -83,7 +83,7 @@ test "the list opens when a narrower window loses a label, and she can close it"
   tab.resize(1280, 800)
   enter(
     tab,
-    ines(
+    form_of(
       "6:00-9:00 driving / 9:00-9:10 pause / 9:10-9:15 loading / 9:15-9:25 pause / 9:25-9:30 loading / 9:30-9:40 pause / 9:40-10:20 driving"
     ),
   )
@@ -99,7 +99,7 @@ test "the shortest and longest histories are tidy, under the shortest and longes
   set_time_limit(120s)
   rules = Rules { ..invented, wheel: each(60, 480), work: none, shift: none }
   log = each("06:00-06:01 pause", "06:00-20:30 loading / 20:30-20:45 pause / 20:45-21:00 driving")
-  question = ines(log, leg: "8h30").question(rules)
+  question = form_of(log, leg: "8h30").question(rules)
   tab = open_on(question)
   tab.resize(each(360, 740, 1280), 800)
   expect_tidy(tab)

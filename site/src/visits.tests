@@ -5,17 +5,43 @@ import ./day_form { DayForm }
 import ./drill { Drill, showing }
 import ./question { Question }
 
-pub fn open_on(question: Question) -> BrowserTab {
+pub fn stored_text(tab: BrowserTab) -> Text? { tab.stored(:local, "drill") }
+
+pub fn saved(tab: BrowserTab) -> Drill {
+  json.decode<Drill>(stored_text(tab) else panic("nothing is saved"))
+}
+
+// Saves this as another tab would. A tab that doesn't hear of it has fallen behind.
+pub fn store_text(tab: BrowserTab, text: Str, is_heard: Bool = true) {
+  tab.store(:local, "drill", text, is_heard: is_heard)
+}
+
+pub fn store(tab: BrowserTab, drill: Drill, is_heard: Bool = true) {
+  store_text(tab, json.encode(drill), is_heard: is_heard)
+}
+
+pub fn open_save(text: Str) -> BrowserTab {
   tab = open_blank_tab()
-  tab.store(:local, "drill", json.encode(showing(Drill(), question)))
+  store_text(tab, text)
   tab.visit("/")
   tab
+}
+
+pub fn open_on(question: Question) -> BrowserTab {
+  open_save(json.encode(showing(Drill(), question)))
 }
 
 pub fn answer(tab: BrowserTab, time: Str) {
   tab.type("Must stop at", time)
   tab.click("Check and show counters")
 }
+
+pub fn answer_late(tab: BrowserTab, minutes: Int) {
+  question = saved(tab).question
+  answer(tab, question.day.time(question.answer() + minutes))
+}
+
+pub fn answer_rightly(tab: BrowserTab) { answer_late(tab, 0) }
 
 pub fn enter(tab: BrowserTab, form: DayForm) {
   tab.click("Enter a day")
@@ -25,6 +51,11 @@ pub fn enter(tab: BrowserTab, form: DayForm) {
   tab.type("Duty log", "")
   tab.paste("Duty log", form.log)
   tab.click("Use this day")
+}
+
+pub fn show_answer_to(tab: BrowserTab, form: DayForm) {
+  enter(tab, form)
+  tab.click("Just show the answer")
 }
 
 pub fn in_fields(tab: BrowserTab) -> DayForm {
@@ -41,8 +72,4 @@ pub fn reopened(tab: BrowserTab) -> DayForm {
   form = in_fields(tab)
   tab.click("Cancel")
   form
-}
-
-pub fn saved(tab: BrowserTab) -> Drill {
-  json.decode<Drill>(tab.stored(:local, "drill") else panic("nothing is saved"))
 }

@@ -87,7 +87,7 @@ class Tab:
         self.click("Check and show counters")
 
     def enter(self, log, leg="2h42"):
-        """As in the tickets, a slash stands for a new line."""
+        """Enters a day for Ines. In the log, a slash stands for a new line."""
         self.click("Enter a day")
         for place, text in enumerate(["Ines", "Corby", leg], 1):
             self.type(f".particulars label:nth-child({place}) input", text)
