@@ -1,5 +1,5 @@
 import ./counters { Activity, Span }
-import ./helpers { drive, form_of, load, night_log, pause, split_log }
+import ./helpers { drawn_spans, drive, form_of, load, night_log, pause, span_of, split_log }
 import ./model
 import ./rules { invented }
 
@@ -99,11 +99,10 @@ test "a log that's written from any minutes gives them back, and agrees with the
   steps: List<(Activity, Minutes)>,
 ) {
   var log = "", minutes = List<Activity>()
-  for (activity, length) in steps {
-    if minutes.size + length > 15 * 60 { continue }
+  for span in drawn_spans(steps.map(step => span_of(step)), _ => true) {
     start = clock_in + minutes.size
-    log.add("{clock.time(start)}-{clock.time(start + length)} {activity.name}\n")
-    minutes.extend(List.filled(length, activity))
+    log.add("{clock.time(start)}-{clock.time(start + span.minutes)} {span.activity.name}\n")
+    minutes.extend(List.filled(span.minutes, span.activity))
   }
 
   if not (1 <= log.count("\n") <= 100) {

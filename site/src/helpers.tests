@@ -1,6 +1,6 @@
 import ./clock
-import ./counters { Span }
-import ./day { Day, Leg }
+import ./counters { Activity, Span }
+import ./day { Day, Leg, length }
 import ./day_form { DayForm }
 import ./question { Question, ask }
 import ./rules { Rules, invented }
@@ -17,6 +17,20 @@ pub fn day_of(spans: [Span]) -> Day {
 
 pub fn question_of(spans: [Span], rules: Rules = invented) -> Question {
   ask(rules, day_of(spans)) else panic("this history breaks the rules")
+}
+
+pub fn span_of(step: (Activity, Int)) -> Span { Span { activity: step.0, minutes: step.1 } }
+
+// Makes a history of generated steps. It passes over each step that would take it past 15 hours, or
+// give spans that aren't allowed.
+pub fn drawn_spans(steps: [Span], is_allowed: fn([Span]) -> Bool) -> List<Span> {
+  var spans = List<Span>()
+  for step in steps {
+    longer = spans + [step]
+    if length(longer) <= 15 * 60 and is_allowed(longer) { spans = longer }
+  }
+
+  spans
 }
 
 // The lengths of the pauses that give a wrong minute if they're credited.

@@ -1,7 +1,7 @@
 import ./counters { Span }
 import ./day { Day, Leg, LegLength, TimeOfDay }
 import ./drill { Drill }
-import ./helpers { day_of, drive, load, pause, question_of }
+import ./helpers { day_of, drawn_spans, drive, load, pause, question_of, span_of }
 import ./question { ask }
 import ./rules { Rules, invented }
 
@@ -58,12 +58,13 @@ test "on any day, the flags and the leg are labeled, and any other label is by i
   room: Room,
   ahead: u16,
 ) {
-  var question = question_of([drive(1)], rules: rules)
-  for (activity, minutes) in steps {
-    spans = question.day.spans + [Span { activity, minutes }]
-    if not day.has_whole_spans(spans) or day.length(spans) > day.longest_history { continue }
-    longer = Day { ..day_of(spans), clock_in, leg: Leg { to: "Corby", minutes: leg } }
-    question = ask(rules, longer) else continue
+  spans = drawn_spans(
+    [drive(1)] + steps.map(step => span_of(step)),
+    spans => day.has_whole_spans(spans) and ask(rules, day_of(spans)) is not none,
+  )
+  question = Question {
+    rules,
+    day: Day { ..day_of(spans), clock_in, leg: Leg { to: "Corby", minutes: leg } },
   }
 
   mark = min(question.day.now() + ahead, question.last_mark())

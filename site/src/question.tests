@@ -1,5 +1,5 @@
 import ./counters { Activity }
-import ./helpers { day_of, drive, load, pause, question_of }
+import ./helpers { day_of, drawn_spans, drive, load, pause, question_of }
 import ./model
 import ./rules { invented }
 
@@ -41,12 +41,10 @@ test "questions and answers agree with the plain model" (
   drawn: Rules,
   steps: List<(Activity, Fives)>,
 ) {
-  var spans = List<Span>()
-  for (activity, fives) in steps {
-    if spans.last()?.activity == activity or length(spans) > 12 * 60 { continue }
-    spans.push(Span { activity, minutes: 5 * fives })
-  }
-
+  spans = drawn_spans(
+    steps.map(((activity, fives)) => Span { activity, minutes: 5 * fives }),
+    day.has_whole_spans,
+  )
   for rules in [drawn, invented] {
     expected = model.first_minute_at_a_limit(rules, spans)
     answer = ask(rules, day_of(spans)).map(question => question.answer())

@@ -1,6 +1,6 @@
 import ./counters { Activity }
 import ./day { length }
-import ./helpers { day_of, drive, load, pause, question_of }
+import ./helpers { day_of, drawn_spans, drive, load, pause, question_of, span_of }
 import ./model
 import ./rules { Rules, Split, invented }
 
@@ -48,10 +48,9 @@ test "a rest can't take the history over 15 hours" {
 type Minutes = Int where 1 <= it <= 120
 
 test "rests agree with the plain model" (drawn: Rules, steps: List<(Activity, Minutes)>) {
-  var spans = List<Span>()
-  for (activity, minutes) in steps {
-    if spans.last()?.activity == activity or length(spans) + minutes > 15 * 60 { continue }
-    spans.push(Span { activity, minutes })
+  whole_day = drawn_spans(steps.map(step => span_of(step)), day.has_whole_spans)
+  for size in 1..=whole_day.size {
+    spans = whole_day[..size]
     for rules in [drawn, invented] {
       question = ask(rules, day_of(spans)) else continue
       expected = model.rested(rules, spans)
