@@ -1,4 +1,4 @@
-import ./counters { Activity, Span }
+import ./counters { Activity }
 import ./helpers { drawn_spans, drive, form_of, load, night_log, pause, span_of, split_log }
 import ./model
 import ./rules { invented }

@@ -1,4 +1,4 @@
-import ./counters { Span }
+import ./counters
 import ./day { Day, Leg, LegLength, TimeOfDay }
 import ./drill { Drill }
 import ./helpers { day_of, drawn_spans, drive, load, pause, question_of, span_of }

@@ -1,4 +1,4 @@
-import test_tabs { css, open_blank_tab }
+import test_tabs { css }
 import ./helpers { pauses_that_matter }
 import ./slips
 import ./visits { answer_rightly, open_save, saved }
