@@ -1,7 +1,6 @@
-import json
 import test_tabs { css, open_tab }
 import ./drill { Drill, seen_under }
-import ./helpers { form_of, night_log, split_log }
+import ./helpers { form_of, night_log, save_text, split_log }
 import ./rules { Rules, invented }
 import ./visits {
   answer, enter, in_fields, reopened, saved, show_answer_to, store, store_text, stored_text,
@@ -171,7 +170,7 @@ test "a day is judged by rules that another tab has just saved" {
 test "a mark for an entered day isn't taken for a dealt one with the same history" {
   tab = open_tab("/")
   enter(tab, form_of(split_log))
-  dealt = json.encode(saved(tab)).replace(`"reason":"entered"`, `"reason":"opening"`)
+  dealt = save_text(saved(tab)).replace(`"reason":"entered"`, `"reason":"opening"`)
   store_text(tab, dealt, is_heard: false)
   answer(tab, "14:46")
   expect saved(tab).answered == 0 and tab.texts(css(".eyebrow")) == ["Day 1"]

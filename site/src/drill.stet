@@ -9,9 +9,11 @@ import ./day_form { DayForm, Refusal }
 import ./question { Question, every_mark_can_be_typed }
 import ./rest { RestLength }
 import ./rules { Rules, invented }
-import ./skills { Progress, Record, Skill, gains, loses_run }
+import ./skills { Progress, Record, Run, Skill, gains, loses_run }
 import ./slips { Slip }
 import ./verdict { Verdict, blamed_pause, exposes, judge, skills_tested, turns_on_pause }
+
+part saves
 
 pub const attempts_kept = 50
 
@@ -41,7 +43,7 @@ pub type Drill {
   pub readonly right: Size = 0,
   // The last day that was entered and accepted, as it was typed.
   pub readonly last_entered: DayForm? = none,
-  // What `longest_credited` gave at the last answer. An earlier save doesn't have it.
+  // What `longest_credited` gave at the last answer.
   longest_pause: SpanLength? = none,
 }
   where (attempt is none or attempt?.question == question)
@@ -65,8 +67,6 @@ pub type Drill {
   }
   // The form's day is kept through other days and other rules.
   claim every method except [enter, start_over] { @last_entered == old @last_entered }
-
-pub Drill is Json
 
 spec fn follows_rules(before: Drill, after: Drill) -> Bool {
   every skill: Skill {
@@ -102,13 +102,7 @@ pub fn Drill.awaits_mark(self) -> Bool { @attempt is none and not @is_answer_sho
 // The longest pause that she has been blamed for crediting since short pauses last turned shaky,
 // for as long as they stay so.
 pub fn Drill.longest_credited(self) -> SpanLength? {
-  record = @progress.record(:short_pauses)
-  if record.standing() != :shaky { return none }
-  if @longest_pause is not none { return @longest_pause }
-
-  // An earlier save may still have those slips in its logbook.
-  pauses = @log.filter_map(attempt => blamed_pause(attempt.question, attempt.mark))
-  pauses[max(0, pauses.size - record.slips_since_solid())..].max()
+  if @progress.record(:short_pauses).standing() == :shaky { @longest_pause } else { none }
 }
 
 // A day has to turn on a pause this long to be built for a skill, or to count in its favor. Where
@@ -174,7 +168,7 @@ pub fn Drill.answer(edit self, mark: Int) {
   // already.
   claim if is_taken and @reason != :entered and mark != @question.answer() {
     every skill in skills_tested(@question) {
-      @progress.record(skill).streak() == 0 or old @progress.record(skill).standing() == :solid
+      @progress.record(skill).run.length == 0 or old @progress.record(skill).standing() == :solid
     }
   }
 
@@ -182,13 +176,13 @@ pub fn Drill.answer(edit self, mark: Int) {
   // only turns solid as that makes three.
   claim every skill: Skill {
     (before, after) = (old @progress.record(skill), @progress.record(skill))
-    if after.streak() > before.streak()
+    if after.run.length > before.run.length
         or (after.standing() == :solid and before.standing() != :solid) {
       mark == @question.answer()
         and @reason != :entered
         and skills_tested(@question).has(skill)
-        and after.streak() == before.streak() + 1
-        and (after.standing() == :solid) == (after.streak() >= 3)
+        and after.run.length == before.run.length + 1
+        and (after.standing() == :solid) == (after.run.length >= 3)
     }
   }
 
@@ -203,7 +197,8 @@ pub fn Drill.answer(edit self, mark: Int) {
       and can_build(@question.rules, :short_pauses, least_pause: minutes)
       and not turns_on_pause(@question, minutes) {
     @progress.record(:short_pauses).standing() == :shaky
-      and @progress.record(:short_pauses).streak() <= old @progress.record(:short_pauses).streak()
+      and @progress.record(:short_pauses).run.length
+        <= old @progress.record(:short_pauses).run.length
   }
 
   // Nor does a right answer ever make a skill shaky, or cost one its standing as solid.
@@ -220,7 +215,8 @@ pub fn Drill.answer(edit self, mark: Int) {
   claim if @reason == :entered {
     every skill: Skill {
       @progress.record(skill) == old @progress.record(skill)
-        or (@progress.record(skill).streak() == 0 and @progress.record(skill).standing() == :shaky)
+        or (@progress.record(skill).run.length == 0
+          and @progress.record(skill).standing() == :shaky)
     }
   }
 
@@ -467,7 +463,7 @@ fn Drill.show(edit self, take question: Question, reason: Reason) {
   self = Drill { ..self, question, reason, attempt: none, is_answer_shown: false }
 }
 
-// Days get longer as a skill's streak does.
+// Days get longer as a skill's run does.
 fn Drill.deal(self, rules: Rules, skill: Skill, edit rng: Rng) -> Question? {
   claim if result is some(question) {
     question.rules == rules and suits(question, :chosen(skill), @longest_credited())
@@ -475,7 +471,7 @@ fn Drill.deal(self, rules: Rules, skill: Skill, edit rng: Rng) -> Question? {
 
   claim if can_build(rules, skill) { result is not none }
 
-  size = 5 + 2 * min(@progress.record(skill).streak(), 3)
+  size = 5 + 2 * min(@progress.record(skill).run.length, 3)
   least = least_pause(rules, skill, @longest_credited())
   builder.deal(rules, skill, size, 1 + rng.below(1_000_000_000), least_pause: least)
 }

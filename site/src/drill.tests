@@ -1,6 +1,9 @@
-import ./helpers { drive, form_of, load, pause, question_of, split_log }
-import ./model
+import ./helpers { drive, form_of, load, loaded, pause, question_of, save_text, split_log }
 import ./slips
+import ./trainee {
+  credit_an_entered_pause, expect_never_cleared, mark_by_habit, mark_rightly,
+  practice_pauses_rightly, results,
+}
 import ./verdict { exposes }
 
 // On the first day, now is minute 360, and wheel time has 110 minutes left.
@@ -17,12 +20,6 @@ pub fn seen_under(rules: Rules) -> Drill {
   var drill = Drill { question: builder.plain(rules) }
   for skill in Skill.all { drill.progress.note(skill, true) }
   drill
-}
-
-fn results(drill: Drill) -> List<(Skill, List<Bool>)> {
-  Skill.all
-    .map(skill => (skill, drill.progress.record(skill).results))
-    .filter(pair => not pair.1.is_empty())
 }
 
 test "a right answer counts once, for just the skills that the day tested" {
@@ -84,34 +81,6 @@ test "a trainee with one bad habit is found out, and cleared of the others" {
   expect drill.log.map(attempt => Int(attempt.number)) == List.filled_by(50, i => i + 11)
 }
 
-// She takes any pause of `habit` minutes or more for a break, and is otherwise right.
-fn answer_by_habit(edit drill: Drill, habit: Int) {
-  day = drill.question.day
-  stop = model.first_minute_at_a_limit(drill.question.rules, day.spans, habit: habit)
-  drill.answer(max(stop, day.now()))
-}
-
-// Every day that's built for her habit catches it, and she's never cleared of it.
-fn expect_never_cleared(take drill: Drill, habit: Int, days: Int, seed: Int) {
-  for day in 0..days {
-    expect drill.progress.record(:short_pauses).standing() == :shaky
-    if day % 5 == 4 {
-      drill.practice(:short_pauses, seed + day)
-    } else {
-      drill.next_day(seed + day)
-    }
-
-    answer_by_habit(edit drill, habit)
-    if drill.reason is :after_slip(:short_pauses)
-        | :chosen(:short_pauses)
-        | :in_turn(:short_pauses) {
-      expect drill.attempt?.is_right() == false
-    }
-  }
-
-  expect drill.progress.record(:short_pauses).standing() == :shaky
-}
-
 test "someone who goes on taking 30 or 35 min for a break stays shaky after Marta's day" {
   set_time_limit(120s)
   var drill = Drill()
@@ -134,44 +103,31 @@ test "whatever pause she's caught taking for a break, she isn't cleared while sh
   if has_shorter_pause { spans.extend([pause(1), load(5)]) }
   spans.extend([pause(max(habit, drawn)), drive(20)])
   var drill = showing(Drill(), question_of(spans))
-  answer_by_habit(edit drill, habit)
+  mark_by_habit(edit drill, habit)
   expect_never_cleared(drill, habit, 6, seed)
-}
-
-// She credits the one pause of a day that she has entered.
-fn credit(edit drill: Drill, minutes: Int) {
-  drill.enter(form_of("06:00-07:00 driving / 07:00-07:{minutes} pause"))
-  answer_by_habit(edit drill, minutes)
-}
-
-fn get_right(edit drill: Drill, days: Int) {
-  for seed in 0..days {
-    drill.practice(:short_pauses, seed)
-    drill.answer(drill.question.answer())
-  }
 }
 
 test "the longest pause that she credited is gone by until she's solid, and then afresh" {
   var drill = Drill()
   for (minutes, longest) in [(20, 20), (37, 37), (10, 37)] {
-    credit(edit drill, minutes)
+    credit_an_entered_pause(edit drill, minutes)
     expect drill.longest_credited() == longest
   }
 
-  get_right(edit drill, 2)
+  practice_pauses_rightly(edit drill, 2)
   expect drill.longest_credited() == 37
-  get_right(edit drill, 1)
+  practice_pauses_rightly(edit drill, 1)
   expect drill.longest_credited() is none
-  credit(edit drill, 10)
+  credit_an_entered_pause(edit drill, 10)
   expect drill.longest_credited() == 10
 }
 
 test "that pause outlasts the logbook and other rules, but not a reset of short pauses" {
   var drill = Drill()
-  credit(edit drill, 35)
-  for _ in 0..attempts_kept { credit(edit drill, 10) }
+  credit_an_entered_pause(edit drill, 35)
+  for _ in 0..attempts_kept { credit_an_entered_pause(edit drill, 10) }
   drill.change_rules(Rules { ..invented, wheel: 270 }, 1)
-  expect json.decode<Drill>(json.encode(drill)).longest_credited() == 35
+  expect loaded(save_text(drill)).longest_credited() == 35
   match each(0..3) {
     0 => drill.change_rules(Rules { ..invented, full_break: 45 }, 1)
     1 => drill.change_rules(Rules { ..invented, split: none }, 1)
@@ -179,7 +135,7 @@ test "that pause outlasts the logbook and other rules, but not a reset of short 
   }
 
   expect drill.longest_credited() is none
-  credit(edit drill, 10)
+  credit_an_entered_pause(edit drill, 10)
   expect drill.longest_credited() == 10
 }
 
@@ -188,50 +144,17 @@ test "where no day has room for so long a pause, any day for short pauses is dea
   rules = Rules { ..invented, wheel: 60, full_break: 120 }
   drill.change_rules(rules, 1)
   drill = showing(drill, question_of([drive(30), pause(115)], rules: rules))
-  answer_by_habit(edit drill, 115)
+  mark_by_habit(edit drill, 115)
   drill.change_rules(Rules { ..rules, shift: 115 }, 1)
   expect drill.longest_credited() == 115
-  get_right(edit drill, 3)
-  expect drill.progress.record(:short_pauses).standing() == :solid
-}
-
-// The drill as it was saved before runs and pauses were.
-fn as_saved_earlier(drill: Drill) -> Drill {
-  records = Map.of(results(drill), ((skill, results)) => (skill, Record { results }))
-  Drill { ..drill, progress: Progress { records }, longest_pause: none }
-}
-
-test "an earlier save gives the pause by its logbook, from the slips since she was solid or reset" {
-  var drill = Drill()
-  credit(edit drill, 39)
-  if each(true, false) {
-    get_right(edit drill, 3)
-  } else {
-    drill.change_rules(Rules { ..invented, split: none }, 1)
-  }
-
-  credit(edit drill, 30)
-  credit(edit drill, 10)
-  drill = as_saved_earlier(drill)
-  expect drill.longest_credited() == 30
-  expect_never_cleared(drill, 30, 10, 1)
-}
-
-test "if an earlier save doesn't give the pause, any day for short pauses counts" {
-  var drill = json.decode<Drill>(early_save)
-  expect drill.longest_credited() is none
-  for _ in 0..3 {
-    drill = showing(drill, question_of([drive(80), pause(10), drive(35)]))
-    drill.answer(drill.question.answer())
-  }
-
+  practice_pauses_rightly(edit drill, 3)
   expect drill.progress.record(:short_pauses).standing() == :solid
 }
 
 test "a trainee who is always right ends up solid at everything" {
   var drill = Drill()
   for seed in 0..40 {
-    drill.answer(drill.question.answer())
+    mark_rightly(edit drill)
     drill.next_day(seed)
   }
 
@@ -294,15 +217,9 @@ test "any rules can be put in force, and survive starting over" (rules: Rules, s
   var drill = Drill()
   drill.answer(first_answer)
   drill.change_rules(rules, seed)
-  expect json.try_decode<Drill>(json.encode(drill)) == drill
+  expect loaded(save_text(drill)) == drill
   drill.start_over(seed)
   expect (drill.question.rules, drill.answered, results(drill)) == (rules, 0, [])
-}
-
-test "a saved day that breaks its rules isn't read" {
-  saved = json.encode(Drill())
-  expect json.try_decode<Drill>(saved.replace(`"minutes":100`, `"minutes":239`)) is not none
-  expect json.try_decode<Drill>(saved.replace(`"minutes":100`, `"minutes":240`)) is none
 }
 
 // A hundred days that are dealt in turn, after these results for short pauses.
@@ -322,7 +239,7 @@ test "a shaky skill comes up about one day in three, and a solid one seldom" {
     <= 10
 }
 
-test "a skill's days get longer with its streak" {
+test "a skill's days get longer with its run" {
   var drill = Drill(), totals = List<Int>()
   for _ in 0..4 {
     var total = 0
@@ -336,27 +253,6 @@ test "a skill's days get longer with its streak" {
   }
 
   expect totals[0] < totals[1] < totals[2] < totals[3]
-}
-
-// Written out, so that a change to both the writer and the reader can't lose people's saves.
-const early_save = """
-  \{"question":\{"rules":\{"wheel":240,"work":315,"daily":510,"full_break":40,
-  "split":\{"first":15,"second":25}},"day":\{"driver":"Tomas","clock_in":420,"spans":[
-  \{"activity":"driving","minutes":140},\{"activity":"pause","minutes":25}],
-  "leg":\{"to":"Long Ford","minutes":150}}},"reason":\{"after_slip":"short_pauses"},
-  "progress":\{"records":[["short_pauses",\{"results":[false]}]]},"log":[\{"number":1,"question":
-  \{"rules":\{"wheel":240,"full_break":40},"day":\{"driver":"Marta","clock_in":360,"spans":[
-  \{"activity":"loading","minutes":30}],"leg":\{"to":"Harlow","minutes":130}}},"mark":250}],
-  "answered":1,"right":0}
-  """
-
-test "a save in the first layout is still read" {
-  drill = json.decode<Drill>(early_save)
-  expect drill.question.rules == Rules { ..invented, shift: none }
-  expect (drill.question.answer(), drill.reason) == (265, :after_slip(:short_pauses))
-  expect results(drill) == [(:short_pauses, [false])]
-  expect (drill.log.map(attempt => attempt.mark), drill.day_number()) == ([250], 2)
-  expect not drill.log[0].is_entered and drill.last_entered is none
 }
 
 test "where a skill's days are hard to find, practice doesn't deal the same one over again" {

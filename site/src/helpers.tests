@@ -1,7 +1,9 @@
+import json
 import ./clock
 import ./counters { Activity, Span }
 import ./day { Day, Leg, length }
 import ./day_form { DayForm }
+import ./drill { Drill, Save }
 import ./question { Question, ask }
 import ./rules { Rules, invented }
 import ./slips
@@ -32,6 +34,9 @@ pub fn drawn_spans(steps: [Span], is_allowed: fn([Span]) -> Bool) -> List<Span> 
 
   spans
 }
+
+pub fn save_text(drill: Drill) -> Text { json.encode(Save(drill)) }
+pub fn loaded(text: Str) -> Drill { json.decode<Save>(text).drill() }
 
 // The lengths of the pauses that give a wrong minute if they're credited.
 pub fn pauses_that_matter(question: Question) -> List<Int> {

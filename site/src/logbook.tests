@@ -1,5 +1,6 @@
 import test_tabs { css, open_tab }
 import ./drill { Drill }
+import ./trainee { mark_rightly }
 import ./visits { answer, answer_rightly, store }
 
 with test_tabs
@@ -36,7 +37,7 @@ test "a past day is opened under the rules that it had, and leaves today's mark 
 test "a full logbook's oldest day can be reached" {
   var drill = Drill()
   for seed in 0..52 {
-    drill.answer(drill.question.answer())
+    mark_rightly(edit drill)
     drill.next_day(seed)
   }
 

@@ -68,46 +68,19 @@ pub table Standing | title: Str     | weight: Int {
 // The right answers in a row up to the latest, and whether the skill was shaky before them.
 pub data Run is Json { length: Size, follows_slip: Bool }
 
-pub data Record is Json {
+pub data Record {
   // The latest results, oldest first. True is a day got right, and false is a slip.
   results: List<Bool> = [],
   // A run can end without a result, and a slip can drop out of the results before it's made good.
-  // This is none in an earlier save, which only has its results to go by.
-  run: Run? = none,
-}
-
-// How many days in a row have been got right, up to the latest.
-pub fn Record.streak(self) -> Int {
-  if @run is some(run) { return run.length }
-  last_slip = @results.find_last_where(is_right => not is_right) else return @results.size
-  @results.size - last_slip - 1
+  run: Run = Run { length: 0, follows_slip: false },
 }
 
 pub fn Record.standing(self) -> Standing {
-  spec size = @results.size
-  claim (result == :untested) == (size == 0)
-
-  // A record from an earlier save stands where it did.
-  claim if @run is none {
-    (result == :solid) == (size >= 3 and every i in size - 3..size { @results[i] })
-      and (result == :shaky) == any i in max(0, size - 3)..size { not @results[i] }
-  }
+  claim (result == :untested) == @results.is_empty()
 
   if @results.is_empty() { return :untested }
-  if @streak() >= passes_for_solid { return :solid }
-  if @run?.follows_slip else @results.has(false) { :shaky } else { :learning }
-}
-
-// How many of an earlier save's results are slips since the skill was last solid.
-pub fn Record.slips_since_solid(self) -> Int {
-  var count = 0, in_a_row = 0
-  for is_right in @results {
-    in_a_row = if is_right { in_a_row + 1 } else { 0 }
-    if not is_right { count += 1 }
-    if in_a_row >= passes_for_solid { count = 0 }
-  }
-
-  count
+  if @run.length >= passes_for_solid { return :solid }
+  if @run.follows_slip { :shaky } else { :learning }
 }
 
 // Whether `after` is `before` with one more result. Only the oldest may have gone to make room. A
@@ -115,19 +88,21 @@ pub fn Record.slips_since_solid(self) -> Int {
 pub spec fn gains(before: Record, after: Record, is_right: Bool) -> Bool {
   dropped = if before.results.size < results_kept { 0 } else { 1 }
   after.results == before.results[dropped..] + [is_right]
-    and after.streak() == (if is_right { before.streak() + 1 } else { 0 })
-    and (after.standing() == :solid) == (after.streak() >= 3)
+    and after.run.length == (if is_right { before.run.length + 1 } else { 0 })
+    and (after.standing() == :solid) == (after.run.length >= 3)
     and (after.standing() == :shaky)
-      == (not is_right or (before.standing() == :shaky and after.streak() < 3))
+      == (not is_right or (before.standing() == :shaky and after.run.length < 3))
 }
 
 // Whether `after` is `before` with its run ended, and nothing else changed. A solid skill keeps it.
 pub spec fn loses_run(before: Record, after: Record) -> Bool {
-  if before.standing() == :solid or before.streak() == 0 { return after == before }
-  after.streak() == 0 and after.results == before.results and after.standing() == before.standing()
+  if before.standing() == :solid or before.run.length == 0 { return after == before }
+  after.run.length == 0
+    and after.results == before.results
+    and after.standing() == before.standing()
 }
 
-pub data Progress is Json { records: Map<Skill, Record> = Map() }
+pub data Progress { records: Map<Skill, Record> = Map() }
 
 pub fn Progress.record(self, skill: Skill) -> Record { @records.get(skill) else Record {} }
 
@@ -138,7 +113,7 @@ pub fn Progress.note(edit self, skill: Skill, is_right: Bool) {
 
   before = @record(skill)
   run = Run {
-    length: if is_right { before.streak() + 1 } else { 0 },
+    length: if is_right { before.run.length + 1 } else { 0 },
     follows_slip: not is_right or before.standing() == :shaky,
   }
 
@@ -153,7 +128,7 @@ pub fn Progress.end_run(edit self, skill: Skill) {
   claim every other: Skill { other == skill or @record(other) == old @record(other) }
 
   before = @record(skill)
-  if before.standing() == :solid or before.streak() == 0 { return }
+  if before.standing() == :solid or before.run.length == 0 { return }
   run = Run { length: 0, follows_slip: before.standing() == :shaky }
   @records[skill] = Record { ..before, run }
 }

@@ -49,13 +49,3 @@ test "a skill stays shaky through runs that are ended, after its slip has left t
   for _ in 0..3 { progress.note(:work, true) }
   expect progress.record(:work).standing() == :solid
 }
-
-test "a record from an earlier save keeps its standing, and its run goes on or is ended" {
-  (results, standing) = each(("true,true", Standing.learning), ("false,true,true", :shaky))
-  var progress = json.decode<Progress>(`{"records":[["work",{"results":[` + results + "]}]]}")
-  expect progress.record(:work).standing() == standing
-  is_ended = each(false, true)
-  if is_ended { progress.end_run(:work) }
-  progress.note(:work, true)
-  expect progress.record(:work).standing() == (if is_ended { standing } else { :solid })
-}

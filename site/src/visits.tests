@@ -1,15 +1,13 @@
 // Steps that several files' page tests share.
-import json
 import test_tabs { BrowserTab, open_blank_tab }
 import ./day_form { DayForm }
 import ./drill { Drill, showing }
+import ./helpers { loaded, save_text }
 import ./question { Question }
 
 pub fn stored_text(tab: BrowserTab) -> Text? { tab.stored(:local, "drill") }
 
-pub fn saved(tab: BrowserTab) -> Drill {
-  json.decode<Drill>(stored_text(tab) else panic("nothing is saved"))
-}
+pub fn saved(tab: BrowserTab) -> Drill { loaded(stored_text(tab) else panic("nothing is saved")) }
 
 // Saves this as another tab would. A tab that doesn't hear of it has fallen behind.
 pub fn store_text(tab: BrowserTab, text: Str, is_heard: Bool = true) {
@@ -17,7 +15,7 @@ pub fn store_text(tab: BrowserTab, text: Str, is_heard: Bool = true) {
 }
 
 pub fn store(tab: BrowserTab, drill: Drill, is_heard: Bool = true) {
-  store_text(tab, json.encode(drill), is_heard: is_heard)
+  store_text(tab, save_text(drill), is_heard: is_heard)
 }
 
 pub fn open_save(text: Str) -> BrowserTab {
@@ -28,7 +26,7 @@ pub fn open_save(text: Str) -> BrowserTab {
 }
 
 pub fn open_on(question: Question) -> BrowserTab {
-  open_save(json.encode(showing(Drill(), question)))
+  open_save(save_text(showing(Drill(), question)))
 }
 
 pub fn answer(tab: BrowserTab, time: Str) {
