@@ -36,7 +36,7 @@ test "the first day reads the same on the strip and in the list" {
 }
 
 test "a long day fits a phone, and no two of its labels collide" {
-  tab = open_on(builder.deal(invented, :daily, 12, each(1, 2)) else panic("no day"))
+  tab = open_on(builder.deal(invented, :any_slip(:daily), 12, each(1, 2)) else panic("no day"))
   tab.resize(360, 740)
   expect not tab.overflows_horizontally(css("html"))
   question = saved(tab).question

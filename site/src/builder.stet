@@ -1,5 +1,6 @@
 // Builds a day on which a chosen skill matters. A sketch proposes, and the proved rules decide.
 import random { Rng }
+import ./aim { Aim }
 import ./counters { Span, SpanLength }
 import ./day { Day, Leg }
 import ./question { Question, ask }
@@ -7,7 +8,7 @@ import ./rules { Rules, invented }
 import ./sketch
 import ./skills { Skill }
 import ./slips
-import ./verdict { exposes, turns_on_pause }
+import ./verdict { turns_on_pause }
 
 const sketches_tried = 200
 const odd_sketches_tried = 1500
@@ -26,33 +27,24 @@ const depots: List<Text> = [
   "Iron Gate", "Kiln Road", "Long Ford", "Marsh End",
 ]
 
-// A day for this skill, with about `size` spans, or none if none was found. With `least_pause`,
-// crediting a pause at least that long has to give a wrong minute.
-pub fn build(
-  rules: Rules,
-  skill: Skill,
-  size: Int,
-  seed: Int,
-  least_pause: SpanLength? = none,
-) -> Question? {
-  claim if result is some(question) {
-    question.rules == rules and exposes(question, skill) and turns_on_pause(question, least_pause)
-  }
+// A day for this aim, with about `size` spans, or none if none was found.
+pub fn build(rules: Rules, aim: Aim, size: Int, seed: Int) -> Question? {
+  claim if result is some(question) { question.rules == rules and aim.is_met_by(question) }
 
-  if is_switched_off(rules, skill) { return none }
+  if is_switched_off(rules, aim.skill()) { return none }
   var rng = random.new(seed), found = List<Question>()
   for _ in 0..sketches_tried {
     if found.size >= days_compared { break }
-    found.append(cuts(rules, sketch.spans(rules, edit rng), skill, least_pause))
+    found.append(cuts(rules, sketch.spans(rules, edit rng), aim))
   }
 
   for _ in 0..odd_sketches_tried {
     if not found.is_empty() { break }
-    found = cuts(rules, sketch.odd_spans(rules, edit rng), skill, least_pause)
+    found = cuts(rules, sketch.odd_spans(rules, edit rng), aim)
   }
 
   nearest = try found.min_by(cut => (cut.day.spans.size - size).abs())
-  finished(nearest, rules, skill, least_pause, edit rng)
+  finished(nearest, rules, aim, edit rng)
 }
 
 // A search that finds nothing is slow, so it isn't begun where it's plain that there's nothing.
@@ -69,57 +61,41 @@ fn is_switched_off(rules: Rules, skill: Skill) -> Bool {
 
 // Some rules leave a skill nothing to do, as when work time always runs out before wheel time.
 // Whatever passes here can be dealt, since `deal` falls back on the same seed.
-pub fn can_build(rules: Rules, skill: Skill, least_pause: SpanLength? = none) -> Bool {
-  build(rules, skill, fewest_spans, 0, least_pause: least_pause) is not none
-}
+pub fn can_build(rules: Rules, aim: Aim) -> Bool { build(rules, aim, fewest_spans, 0) is not none }
+
+pub fn can_practice(rules: Rules, skill: Skill) -> Bool { can_build(rules, :any_slip(skill)) }
 
 // The compiler runs this search, so a builder that found nothing wouldn't get past the proof.
-const buildable_at_start = Skill.all.filter(skill => can_build(invented, skill))
+const buildable_at_start = Skill.all.filter(skill => can_practice(invented, skill))
 
 pub proof fn every_skill_can_be_built_at_start(skill: Skill) { claim buildable_at_start.has(skill) }
 
-pub fn deal(
-  rules: Rules,
-  skill: Skill,
-  size: Int,
-  seed: Int,
-  least_pause: SpanLength? = none,
-) -> Question? {
-  claim if result is some(question) {
-    question.rules == rules and exposes(question, skill) and turns_on_pause(question, least_pause)
-  }
+pub fn deal(rules: Rules, aim: Aim, size: Int, seed: Int) -> Question? {
+  claim if result is some(question) { question.rules == rules and aim.is_met_by(question) }
+  claim (result is not none) == can_build(rules, aim)
 
-  claim (result is not none) == can_build(rules, skill, least_pause: least_pause)
-
-  known = try build(rules, skill, fewest_spans, 0, least_pause: least_pause)
-  if build(rules, skill, size, seed, least_pause: least_pause) is some(question) { return question }
+  known = try build(rules, aim, fewest_spans, 0)
+  if build(rules, aim, size, seed) is some(question) { return question }
   var rng = random.new(seed)
-  finished(varied(known, skill, least_pause, edit rng), rules, skill, least_pause, edit rng)
-    else known
+  finished(varied(known, aim, edit rng), rules, aim, edit rng) else known
 }
 
-// Another day for the same skill, so that one that's hard to find isn't answered from memory.
-fn varied(known: Question, skill: Skill, least_pause: SpanLength?, edit rng: Rng) -> Question {
+// Another day for the same aim, so that one that's hard to find isn't answered from memory.
+fn varied(known: Question, aim: Aim, edit rng: Rng) -> Question {
   var kept = copy known
   for _ in 0..variations_tried {
     spans = sketch.stretched(kept.day.spans, edit rng) else continue
     cut = ask(kept.rules, unstaffed(spans)) else continue
-    if is_fair(cut, skill) and turns_on_pause(cut, least_pause) { kept = cut }
+    if is_fair(cut, aim) { kept = cut }
   }
 
   kept
 }
 
 // The day as it's shown, checked once more.
-fn finished(
-  cut: Question,
-  rules: Rules,
-  skill: Skill,
-  least_pause: SpanLength?,
-  edit rng: Rng,
-) -> Question? {
+fn finished(cut: Question, rules: Rules, aim: Aim, edit rng: Rng) -> Question? {
   question = try ask(rules, staffed(cut, edit rng))
-  if exposes(question, skill) and turns_on_pause(question, least_pause) { question } else { none }
+  if aim.is_met_by(question) { question } else { none }
 }
 
 // A day that's too short to break any rules, for those under which no skill can be drilled.
@@ -130,13 +106,17 @@ pub fn plain(rules: Rules) -> Question {
   ask(rules, unstaffed(spans)) else panic("every limit is at least an hour")
 }
 
-// The sketch, ended at each stop where the skill matters and there's some reckoning to do.
-fn cuts(rules: Rules, spans: [Span], skill: Skill, least_pause: SpanLength?) -> List<Question> {
+// The sketch, ended at each stop where the aim is met and there's some reckoning to do.
+fn cuts(rules: Rules, spans: [Span], aim: Aim) -> List<Question> {
   var found = List<Question>()
   for count in fewest_spans..=spans.size {
     if spans[count - 1].activity == :driving { continue }
     cut = ask(rules, unstaffed(spans[..count])) else continue
-    if is_fair(cut, skill) and lengthened(cut, least_pause) is some(fit) { found.push(fit) }
+    if not is_fair(cut, :any_slip(aim.skill())) { continue }
+    found.push(match aim {
+      :any_slip(_) => cut
+      :pause_of(minutes) => with_pause_of(cut, minutes) else continue
+    })
   }
 
   found
@@ -144,13 +124,13 @@ fn cuts(rules: Rules, spans: [Span], skill: Skill, least_pause: SpanLength?) -> 
 
 // A day that turns on too short a pause usually still does with a longer one in its place. That
 // finds days where waiting for a sketch to have such a pause wouldn't.
-fn lengthened(cut: Question, least_pause: SpanLength?) -> Question? {
-  if turns_on_pause(cut, least_pause) { return cut }
+fn with_pause_of(cut: Question, minutes: SpanLength) -> Question? {
+  if turns_on_pause(cut, minutes) { return cut }
   for slip in slips.that_matter(cut) {
     :credited_pause(index) = slip else continue
-    spans = sketch.resized(cut.day.spans, index, try least_pause) else continue
+    spans = sketch.resized(cut.day.spans, index, minutes) else continue
     longer = ask(cut.rules, unstaffed(spans)) else continue
-    if is_fair(longer, :short_pauses) and turns_on_pause(longer, least_pause) { return longer }
+    if is_fair(longer, :pause_of(minutes)) { return longer }
   }
 
   none
@@ -158,12 +138,12 @@ fn lengthened(cut: Question, least_pause: SpanLength?) -> Question? {
 
 // A slip that made the history itself look illegal would warn her off it, and so go unseen.
 // Where two limits tie, a right answer wouldn't show which of them she had watched.
-fn is_fair(cut: Question, skill: Skill) -> Bool {
+fn is_fair(cut: Question, aim: Aim) -> Bool {
   now = cut.day.now()
   least_room <= cut.answer() - now < cut.rules.wheel
-    and exposes(cut, skill)
+    and aim.is_met_by(cut)
     and cut.first_limits().size == 1
-    and slips.that_matter(cut).all(slip => slip.skill() != skill or slip.mark(cut) > now)
+    and slips.that_matter(cut).all(slip => slip.skill() != aim.skill() or slip.mark(cut) > now)
 }
 
 fn unstaffed(spans: [Span]) -> Day {

@@ -5,7 +5,7 @@ import ./verdict { judge }
 
 test "under the starting rules, a day for any skill catches someone who lacks it" (seed: u32) {
   for skill in Skill.all {
-    question = build(invented, skill, 6, seed) else panic("no day for {skill.name}")
+    question = build(invented, :any_slip(skill), 6, seed) else panic("no day for {skill.name}")
     traps = slips.that_matter(question).filter(slip => slip.skill() == skill)
     expect not traps.is_empty() and question.day.leg.minutes <= invented.wheel
     expect question.first_limits().size == 1
@@ -22,12 +22,12 @@ test "under any rules, the plain model agrees with a built day's answer" (
   seed: u32,
 ) {
   set_time_limit(120s)
-  question = deal(rules, skill, 8, seed) else plain(rules)
+  question = deal(rules, :any_slip(skill), 8, seed) else plain(rules)
   expect model.first_minute_at_a_limit(rules, question.day.spans) == question.answer()
   expect question.day.now() + question.day.leg.minutes <= question.horizon() < 24 * 60
 }
 
-fn drillable(rules: Rules) -> List<Skill> { Skill.all.filter(skill => can_build(rules, skill)) }
+fn drillable(rules: Rules) -> List<Skill> { Skill.all.filter(skill => can_practice(rules, skill)) }
 
 test "a skill is left out only where the rules give it nothing to do" {
   expect drillable(invented) == Skill.all
@@ -53,10 +53,12 @@ test "a skill is left out only where the rules give it nothing to do" {
 }
 
 test "days differ, grow with the size that's asked for, and have legs on both sides of the answer" {
-  small =
-    List.filled_by(30, seed => seed).filter_map(seed => build(invented, :short_pauses, 4, seed))
-  large =
-    List.filled_by(30, seed => seed).filter_map(seed => build(invented, :short_pauses, 10, seed))
+  small = List
+    .filled_by(30, seed => seed)
+    .filter_map(seed => build(invented, :any_slip(:short_pauses), 4, seed))
+  large = List
+    .filled_by(30, seed => seed)
+    .filter_map(seed => build(invented, :any_slip(:short_pauses), 10, seed))
   expect Set.of(small.map(question => question.day.spans)).size == 30
   expect small.sum(it => it.day.spans.size) + 30 < large.sum(it => it.day.spans.size)
   expect 8 <= small.count(question => question.leg_fits(question.answer())) <= 22
@@ -83,7 +85,7 @@ test "whichever rule is edited, a skill can't be made solid by remembering one d
   set_time_limit(120s)
   rules = each(with_one_edit())
   for skill in drillable(rules) {
-    histories = List.filled_by(3, seed => deal(rules, skill, 5, seed + 1)?.day.spans)
+    histories = List.filled_by(3, seed => deal(rules, :any_slip(skill), 5, seed + 1)?.day.spans)
     expect Set.of(histories).size == 3
   }
 }
@@ -91,22 +93,19 @@ test "whichever rule is edited, a skill can't be made solid by remembering one d
 test "whichever rule is edited, short pauses can be drilled by any pause that's too short" {
   set_time_limit(120s)
   rules = each(with_one_edit())
-  if not can_build(rules, :short_pauses) { return }
+  if not can_practice(rules, :short_pauses) { return }
   for minutes in [1, 12, 25, rules.full_break - 10, rules.full_break - 5, rules.full_break - 1] {
-    histories = List.filled_by(
-      3,
-      seed => deal(rules, :short_pauses, 5, seed + 1, least_pause: minutes)?.day.spans,
-    )
+    histories = List.filled_by(3, seed => deal(rules, :pause_of(minutes), 5, seed + 1)?.day.spans)
     expect Set.of(histories).size == 3
   }
 }
 
 test "a known day can be varied into others for the same skill" {
   skill = each(Skill.all)
-  known = build(invented, skill, fewest_spans, 0) else panic("no day for {skill.name}")
+  known = build(invented, :any_slip(skill), fewest_spans, 0) else panic("no day for {skill.name}")
   var rng = random.new(1)
-  days = List.filled_by(10, _ => varied(known, skill, none, edit rng))
-  expect days.all(question => is_fair(question, skill))
+  days = List.filled_by(10, _ => varied(known, :any_slip(skill), edit rng))
+  expect days.all(question => is_fair(question, :any_slip(skill)))
   expect Set.of(days.map(question => question.day.spans)).size == 10
 }
 
@@ -138,7 +137,8 @@ test "whichever rule is edited, a skill that some short day would drill can be p
   set_time_limit(120s)
   rules = each(with_one_edit())
   days = short_days(rules)
-  missed =
-    Skill.all.filter(skill => not can_build(rules, skill) and days.any(it => is_fair(it, skill)))
+  missed = Skill.all.filter(
+    skill => not can_practice(rules, skill) and days.any(it => is_fair(it, :any_slip(skill)))
+  )
   expect not days.is_empty() and missed == []
 }

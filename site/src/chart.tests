@@ -26,7 +26,7 @@ test "on a dealt day, each line shows its count at every minute, and a slip's en
   seed: u32,
 ) {
   set_time_limit(120s)
-  question = builder.deal(invented, skill, 7, seed) else panic("no day for {skill.name}")
+  question = builder.deal(invented, :any_slip(skill), 7, seed) else panic("no day for {skill.name}")
   for limit in Limit.all {
     line = true_line(question, limit, 0, question.answer())
     for minute in 0..=question.answer() {

@@ -1,8 +1,9 @@
 // The whole drill as one value: the day on show, the skills, and the days already answered.
 import json { Json }
 import random { Rng }
+import ./aim { Aim }
 import ./book
-import ./builder { can_build }
+import ./builder { can_build, can_practice }
 import ./counters { Span, SpanLength }
 import ./day { Day, Leg }
 import ./day_form { DayForm, Refusal }
@@ -11,7 +12,7 @@ import ./rest { RestLength }
 import ./rules { Rules, invented }
 import ./skills { Progress, Record, Run, Skill, gains, loses_run }
 import ./slips { Slip }
-import ./verdict { Verdict, blamed_pause, exposes, judge, skills_tested, turns_on_pause }
+import ./verdict { Verdict, blamed_pause, judge, skills_tested, turns_on_pause }
 
 part saves
 
@@ -105,16 +106,21 @@ pub fn Drill.longest_credited(self) -> SpanLength? {
   if @progress.record(:short_pauses).standing() == :shaky { @longest_pause } else { none }
 }
 
-// A day has to turn on a pause this long to be built for a skill, or to count in its favor. Where
-// no such day can be found, any will do.
-fn least_pause(rules: Rules, skill: Skill, credited: SpanLength?) -> SpanLength? {
-  claim result is none or (skill == :short_pauses and result == credited)
-  claim if skill == :short_pauses and credited is not none {
-    (result is not none) == can_build(rules, skill, least_pause: credited)
+// What a day has to catch to be built for a skill, or to count in its favor. Where no day with so
+// long a pause can be found, any will do.
+fn aim_for(rules: Rules, skill: Skill, credited: SpanLength?) -> Aim {
+  claim result.skill() == skill
+
+  if skill == :short_pauses and credited is some(minutes) and can_build(rules, :pause_of(minutes)) {
+    return :pause_of(minutes)
   }
 
-  if skill != :short_pauses or credited is none { return none }
-  if can_build(rules, skill, least_pause: credited) { credited } else { none }
+  :any_slip(skill)
+}
+
+fn is_telling(question: Question, aim: Aim) -> Bool {
+  :pause_of(minutes) = aim else return true
+  turns_on_pause(question, minutes)
 }
 
 // Takes a mark, unless the day has one already, its answer is on show or the minute can't be
@@ -194,7 +200,7 @@ pub fn Drill.answer(edit self, mark: Int) {
 
   // She makes no headway at them on a day that her habit would have got right.
   claim if old @longest_credited() is some(minutes)
-      and can_build(@question.rules, :short_pauses, least_pause: minutes)
+      and can_build(@question.rules, :pause_of(minutes))
       and not turns_on_pause(@question, minutes) {
     @progress.record(:short_pauses).standing() == :shaky
       and @progress.record(:short_pauses).run.length
@@ -271,7 +277,7 @@ spec fn is_learned(
   if judge(question, attempt.mark).blamed()?.skill() == skill { return gains(before, after, false) }
   if attempt.is_entered or not skills_tested(question).has(skill) { return after == before }
   if attempt.mark != question.answer() { return loses_run(before, after) }
-  if turns_on_pause(question, least_pause(question.rules, skill, credited)) {
+  if is_telling(question, aim_for(question.rules, skill, credited)) {
     gains(before, after, true)
   } else {
     after == before
@@ -301,7 +307,7 @@ fn learn(edit progress: Progress, attempt: Attempt, credited: SpanLength?) {
     } else if tested.has(skill) and not attempt.is_entered {
       if not attempt.is_right() {
         progress.end_run(skill)
-      } else if turns_on_pause(question, least_pause(question.rules, skill, credited)) {
+      } else if is_telling(question, aim_for(question.rules, skill, credited)) {
         progress.note(skill, true)
       }
     }
@@ -315,7 +321,7 @@ pub fn Drill.next_day(edit self, seed: Int) {
 
   // If a day can be built for a slip that she may have made, it's one of those.
   claim if old @attempt is some(attempt)
-      and attempt.verdict().suspects().any(slip => can_build(@question.rules, slip.skill())) {
+      and attempt.verdict().suspects().any(slip => can_practice(@question.rules, slip.skill())) {
     attempt.verdict().suspects().any(slip => @reason == :after_slip(slip.skill()))
   }
 
@@ -325,7 +331,7 @@ pub fn Drill.next_day(edit self, seed: Int) {
   while not untried.is_empty() {
     invariant every slip in untried { suspects.has(slip) }
     invariant every slip in suspects {
-      untried.has(slip) or not can_build(@question.rules, slip.skill())
+      untried.has(slip) or not can_practice(@question.rules, slip.skill())
     }
 
     suspect = untried.remove(rng.below(untried.size))
@@ -344,7 +350,7 @@ pub fn Drill.next_day(edit self, seed: Int) {
 pub fn Drill.practice(edit self, skill: Skill, seed: Int) {
   claim @question.rules == old @question.rules and @progress == old @progress
   claim (has_fresh_day(old self, self) and @reason == :chosen(skill))
-    or (not can_build(@question.rules, skill) and identical(self, old self))
+    or (not can_practice(@question.rules, skill) and identical(self, old self))
 
   var rng = random.new(seed)
   if @deal(@question.rules, skill, edit rng) is some(question) { @show(question, :chosen(skill)) }
@@ -452,9 +458,9 @@ spec fn has_fresh_day(before: Drill, after: Drill) -> Bool {
 // It's only dealt for none if none can be built.
 spec fn suits(question: Question, reason: Reason, credited: SpanLength?) -> Bool {
   match reason {
-    :after_slip(skill) | :chosen(skill) | :in_turn(skill) => exposes(question, skill)
-      and turns_on_pause(question, least_pause(question.rules, skill, credited))
-    :opening => every skill: Skill { not can_build(question.rules, skill) }
+    :after_slip(skill) | :chosen(skill) | :in_turn(skill) =>
+      aim_for(question.rules, skill, credited).is_met_by(question)
+    :opening => every skill: Skill { not can_practice(question.rules, skill) }
     :entered => false
   }
 }
@@ -469,11 +475,11 @@ fn Drill.deal(self, rules: Rules, skill: Skill, edit rng: Rng) -> Question? {
     question.rules == rules and suits(question, :chosen(skill), @longest_credited())
   }
 
-  claim if can_build(rules, skill) { result is not none }
+  claim if can_practice(rules, skill) { result is not none }
 
   size = 5 + 2 * min(@progress.record(skill).run.length, 3)
-  least = least_pause(rules, skill, @longest_credited())
-  builder.deal(rules, skill, size, 1 + rng.below(1_000_000_000), least_pause: least)
+  aim = aim_for(rules, skill, @longest_credited())
+  builder.deal(rules, aim, size, 1 + rng.below(1_000_000_000))
 }
 
 // Picks a skill by chance, with the shaky ones likeliest, and passes over any that can't be built.
@@ -482,7 +488,7 @@ fn Drill.deal_in_turn(self, rules: Rules, edit rng: Rng) -> (Question, Reason) {
 
   var untried: List<Skill> = Skill.all
   while not untried.is_empty() {
-    invariant every skill: Skill { untried.has(skill) or not can_build(rules, skill) }
+    invariant every skill: Skill { untried.has(skill) or not can_practice(rules, skill) }
 
     weights = untried.map(skill => F64(@progress.record(skill).standing().weight))
     skill = untried.remove(rng.weighted(weights) else panic("every standing has some weight"))

@@ -61,7 +61,7 @@ test "after an unclear mark, a suspect that no day is found for gives way to ano
     == [:short_pauses, :wheel, :work]
 
   // Under these rules, wheel time can tie with work time, but never comes first alone.
-  expect not can_build(rules, :wheel)
+  expect not can_practice(rules, :wheel)
   drill.next_day(each(0..30))
   expect drill.reason is :after_slip(:short_pauses | :work)
 }

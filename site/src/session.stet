@@ -11,7 +11,7 @@ live saved = storage.slot("drill", Save(Drill()))
 
 pub live drill = @saved.value.drill()
 pub live rules_in_force = @drill.question.rules
-pub live drillable = Skill.all.filter(skill => builder.can_build(@rules_in_force, skill))
+pub live drillable = Skill.all.filter(skill => builder.can_practice(@rules_in_force, skill))
 
 pub fn answer(question: Question, mark: Int) {
   is_entered = @drill.is_entered()

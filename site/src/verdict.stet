@@ -132,19 +132,16 @@ pub fn blamed_pause(question: Question, mark: Int) -> SpanLength? {
   suspects.filter_map(slip => slip.pause_length(question)).max()
 }
 
-// Whether crediting a pause at least this long gives a wrong minute. With no length, any day
-// passes.
-pub fn turns_on_pause(question: Question, least_pause: SpanLength?) -> Bool {
-  claim result
-    == (least_pause is none or any index, span in question.day.spans {
-      slips.can_be_made(question, :credited_pause(index))
-        and span.minutes >= (least_pause else 0)
-        and Slip.credited_pause(index).mark(question) != question.answer()
-    })
+// Whether crediting a pause of at least this many minutes gives a wrong minute.
+pub fn turns_on_pause(question: Question, minutes: SpanLength) -> Bool {
+  claim result == any index, span in question.day.spans {
+    slips.can_be_made(question, :credited_pause(index))
+      and span.minutes >= minutes
+      and Slip.credited_pause(index).mark(question) != question.answer()
+  }
 
-  least = least_pause else return true
   slips.that_matter(question)
-    .any(slip => slip.pause_length(question) is some(minutes) and minutes >= least)
+    .any(slip => slip.pause_length(question) is some(length) and length >= minutes)
 }
 
 // On a day that exposes a skill, whoever makes one of its slips is told so.
