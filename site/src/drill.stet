@@ -10,7 +10,7 @@ import ./day_form { DayForm, Refusal }
 import ./question { Question, every_mark_can_be_typed }
 import ./rest { RestLength }
 import ./rules { Rules, invented }
-import ./skills { Progress, Record, Run, Skill, gains, loses_run }
+import ./skills { Progress, Record, Run, Skill, follows_rules, gains, loses_run }
 import ./slips { Slip }
 import ./verdict { Verdict, blamed_pause, judge, skills_tested, turns_on_pause }
 
@@ -37,45 +37,28 @@ pub type Drill {
   pub readonly attempt: Attempt? = none,
   // Whether she asked for an entered day's answer in place of marking it.
   pub readonly is_answer_shown: Bool = false,
-  pub readonly progress: Progress = Progress {},
+  pub readonly progress: Progress = Progress(),
   // The latest attempts, oldest first.
   pub readonly log: List<Attempt> = [],
   pub readonly answered: Size = 0,
   pub readonly right: Size = 0,
   // The last day that was entered and accepted, as it was typed.
   pub readonly last_entered: DayForm? = none,
-  // What `longest_credited` gave at the last answer.
-  longest_pause: SpanLength? = none,
 }
   where (attempt is none or attempt?.question == question)
     and (not is_answer_shown or (reason == :entered and attempt is none))
   // Apart from an answer and starting over, nothing touches a skill unless it changes a rule that
   // the skill depends on. That goes for methods that are added later too. `show` is one private
   // step of the others, which answer for it.
-  claim every method except [answer, start_over, show] { follows_rules(old self, self) }
+  claim every method except [answer, start_over, show] {
+    follows_rules(old @progress, @progress, old @question.rules, @question.rules)
+  }
   // Nor does anything else touch the score or the logbook.
   claim every method except [answer, start_over] {
     @log == old @log and @answered == old @answered and @right == old @right
   }
-  // The pause that she credited is remembered until short pauses are reset.
-  claim every method except [answer, start_over, show] {
-    @longest_credited()
-      == (if skills.is_reset(:short_pauses, old @question.rules, @question.rules) {
-        none
-      } else {
-        old @longest_credited()
-      })
-  }
   // The form's day is kept through other days and other rules.
   claim every method except [enter, start_over] { @last_entered == old @last_entered }
-
-spec fn follows_rules(before: Drill, after: Drill) -> Bool {
-  every skill: Skill {
-    is_stale = skills.is_reset(skill, before.question.rules, after.question.rules)
-    after.progress.record(skill)
-      == (if is_stale { Record {} } else { before.progress.record(skill) })
-  }
-}
 
 // Everyone's first day has one real break, and one pause that's five minutes short of another.
 pub fn Drill.new() -> Drill {
@@ -100,18 +83,14 @@ pub fn Drill.day_number(self) -> Int { @attempt?.number else (@answered + 1) }
 
 pub fn Drill.awaits_mark(self) -> Bool { @attempt is none and not @is_answer_shown }
 
-// The longest pause that she has been blamed for crediting since short pauses last turned shaky,
-// for as long as they stay so.
-pub fn Drill.longest_credited(self) -> SpanLength? {
-  if @progress.record(:short_pauses).standing() == :shaky { @longest_pause } else { none }
-}
-
 // What a day has to catch to be built for a skill, or to count in its favor. Where no day with so
 // long a pause can be found, any will do.
-fn aim_for(rules: Rules, skill: Skill, credited: SpanLength?) -> Aim {
+fn aim_for(rules: Rules, skill: Skill, pause_to_drill: SpanLength?) -> Aim {
   claim result.skill() == skill
 
-  if skill == :short_pauses and credited is some(minutes) and can_build(rules, :pause_of(minutes)) {
+  if skill == :short_pauses
+      and pause_to_drill is some(minutes)
+      and can_build(rules, :pause_of(minutes)) {
     return :pause_of(minutes)
   }
 
@@ -153,7 +132,7 @@ pub fn Drill.answer(edit self, mark: Int) {
         @progress.record(skill),
         skill,
         attempt,
-        old @longest_credited(),
+        old @progress.pause_to_drill,
       )
     }
   }
@@ -193,13 +172,13 @@ pub fn Drill.answer(edit self, mark: Int) {
   }
 
   // While short pauses are shaky, the pause to go by is the longest that she has been blamed for.
-  spec longest = max(old @longest_credited() else 0, blamed_pause(old @question, mark) else 0)
+  spec longest = max(old @progress.pause_to_drill else 0, blamed_pause(old @question, mark) else 0)
   claim if is_taken and longest > 0 and @progress.record(:short_pauses).standing() == :shaky {
-    @longest_credited() == longest
+    @progress.pause_to_drill == longest
   }
 
   // She makes no headway at them on a day that her habit would have got right.
-  claim if old @longest_credited() is some(minutes)
+  claim if old @progress.pause_to_drill is some(minutes)
       and can_build(@question.rules, :pause_of(minutes))
       and not turns_on_pause(@question, minutes) {
     @progress.record(:short_pauses).standing() == :shaky
@@ -228,9 +207,8 @@ pub fn Drill.answer(edit self, mark: Int) {
 
   if not @awaits_mark() or not @question.can_mark(mark) { return }
   attempt = Attempt { number: @answered + 1, question: @question, mark, is_entered: @is_entered() }
-  credited = @longest_credited()
-  learn(edit @progress, attempt, credited)
-  @longest_pause = [credited, blamed_pause(@question, mark)].filter_map(pause => pause).max()
+  learn(edit @progress, attempt, copy @progress.pause_to_drill)
+  if blamed_pause(@question, mark) is some(minutes) { @progress.note_pause(minutes) }
   @answered += 1
   if attempt.is_right() { @right += 1 }
   if @log.size >= attempts_kept { _ = @log.remove(0) }
@@ -271,22 +249,22 @@ spec fn is_learned(
   after: Record,
   skill: Skill,
   attempt: Attempt,
-  credited: SpanLength?,
+  pause_to_drill: SpanLength?,
 ) -> Bool {
   question = attempt.question
   if judge(question, attempt.mark).blamed()?.skill() == skill { return gains(before, after, false) }
   if attempt.is_entered or not skills_tested(question).has(skill) { return after == before }
   if attempt.mark != question.answer() { return loses_run(before, after) }
-  if is_telling(question, aim_for(question.rules, skill, credited)) {
+  if is_telling(question, aim_for(question.rules, skill, pause_to_drill)) {
     gains(before, after, true)
   } else {
     after == before
   }
 }
 
-fn learn(edit progress: Progress, attempt: Attempt, credited: SpanLength?) {
+fn learn(edit progress: Progress, attempt: Attempt, pause_to_drill: SpanLength?) {
   claim every skill: Skill {
-    is_learned(old progress.record(skill), progress.record(skill), skill, attempt, credited)
+    is_learned(old progress.record(skill), progress.record(skill), skill, attempt, pause_to_drill)
   }
 
   question = attempt.question
@@ -296,7 +274,13 @@ fn learn(edit progress: Progress, attempt: Attempt, credited: SpanLength?) {
     // Just the skills that are done have changed.
     invariant every other: Skill {
       if Int(other) < i {
-        is_learned(old progress.record(other), progress.record(other), other, attempt, credited)
+        is_learned(
+          old progress.record(other),
+          progress.record(other),
+          other,
+          attempt,
+          pause_to_drill,
+        )
       } else {
         progress.record(other) == old progress.record(other)
       }
@@ -307,7 +291,7 @@ fn learn(edit progress: Progress, attempt: Attempt, credited: SpanLength?) {
     } else if tested.has(skill) and not attempt.is_entered {
       if not attempt.is_right() {
         progress.end_run(skill)
-      } else if is_telling(question, aim_for(question.rules, skill, credited)) {
+      } else if is_telling(question, aim_for(question.rules, skill, pause_to_drill)) {
         progress.note(skill, true)
       }
     }
@@ -409,17 +393,6 @@ pub fn Drill.rest_first(edit self) {
 // Puts new rules in force, with a day that obeys them.
 pub fn Drill.change_rules(edit self, rules: Rules, seed: Int) {
   claim @question.rules == rules
-
-  // A skill is reset if it depends on a rule that changed, and is otherwise left just as it was.
-  claim every skill: Skill {
-    @progress.record(skill)
-      == (if skills.is_reset(skill, old @question.rules, rules) {
-        Record {}
-      } else {
-        old @progress.record(skill)
-      })
-  }
-
   claim if rules == old @question.rules {
     identical(self, old self)
   } else {
@@ -448,7 +421,7 @@ pub fn Drill.start_over(edit self, seed: Int) {
 // Whether a day that suits its reason is waiting for a mark, with the score and the logbook kept.
 spec fn has_fresh_day(before: Drill, after: Drill) -> Bool {
   after.awaits_mark()
-    and suits(after.question, after.reason, after.longest_credited())
+    and suits(after.question, after.reason, after.progress.pause_to_drill)
     and after.log == before.log
     and after.answered == before.answered
     and after.right == before.right
@@ -456,10 +429,10 @@ spec fn has_fresh_day(before: Drill, after: Drill) -> Bool {
 
 // A day exposes the skill that it was dealt for, by a long enough pause if she has credited one.
 // It's only dealt for none if none can be built.
-spec fn suits(question: Question, reason: Reason, credited: SpanLength?) -> Bool {
+spec fn suits(question: Question, reason: Reason, pause_to_drill: SpanLength?) -> Bool {
   match reason {
     :after_slip(skill) | :chosen(skill) | :in_turn(skill) =>
-      aim_for(question.rules, skill, credited).is_met_by(question)
+      aim_for(question.rules, skill, pause_to_drill).is_met_by(question)
     :opening => every skill: Skill { not can_practice(question.rules, skill) }
     :entered => false
   }
@@ -472,19 +445,19 @@ fn Drill.show(edit self, take question: Question, reason: Reason) {
 // Days get longer as a skill's run does.
 fn Drill.deal(self, rules: Rules, skill: Skill, edit rng: Rng) -> Question? {
   claim if result is some(question) {
-    question.rules == rules and suits(question, :chosen(skill), @longest_credited())
+    question.rules == rules and suits(question, :chosen(skill), @progress.pause_to_drill)
   }
 
   claim if can_practice(rules, skill) { result is not none }
 
   size = 5 + 2 * min(@progress.record(skill).run.length, 3)
-  aim = aim_for(rules, skill, @longest_credited())
+  aim = aim_for(rules, skill, @progress.pause_to_drill)
   builder.deal(rules, aim, size, 1 + rng.below(1_000_000_000))
 }
 
 // Picks a skill by chance, with the shaky ones likeliest, and passes over any that can't be built.
 fn Drill.deal_in_turn(self, rules: Rules, edit rng: Rng) -> (Question, Reason) {
-  claim result.0.rules == rules and suits(result.0, result.1, @longest_credited())
+  claim result.0.rules == rules and suits(result.0, result.1, @progress.pause_to_drill)
 
   var untried: List<Skill> = Skill.all
   while not untried.is_empty() {

@@ -111,15 +111,15 @@ test "the longest pause that she credited is gone by until she's solid, and then
   var drill = Drill()
   for (minutes, longest) in [(20, 20), (37, 37), (10, 37)] {
     credit_an_entered_pause(edit drill, minutes)
-    expect drill.longest_credited() == longest
+    expect drill.progress.pause_to_drill == longest
   }
 
   practice_pauses_rightly(edit drill, 2)
-  expect drill.longest_credited() == 37
+  expect drill.progress.pause_to_drill == 37
   practice_pauses_rightly(edit drill, 1)
-  expect drill.longest_credited() is none
+  expect drill.progress.pause_to_drill is none
   credit_an_entered_pause(edit drill, 10)
-  expect drill.longest_credited() == 10
+  expect drill.progress.pause_to_drill == 10
 }
 
 test "that pause outlasts the logbook and other rules, but not a reset of short pauses" {
@@ -127,16 +127,16 @@ test "that pause outlasts the logbook and other rules, but not a reset of short 
   credit_an_entered_pause(edit drill, 35)
   for _ in 0..attempts_kept { credit_an_entered_pause(edit drill, 10) }
   drill.change_rules(Rules { ..invented, wheel: 270 }, 1)
-  expect loaded(save_text(drill)).longest_credited() == 35
+  expect loaded(save_text(drill)).progress.pause_to_drill == 35
   match each(0..3) {
     0 => drill.change_rules(Rules { ..invented, full_break: 45 }, 1)
     1 => drill.change_rules(Rules { ..invented, split: none }, 1)
     else => drill.start_over(1)
   }
 
-  expect drill.longest_credited() is none
+  expect drill.progress.pause_to_drill is none
   credit_an_entered_pause(edit drill, 10)
-  expect drill.longest_credited() == 10
+  expect drill.progress.pause_to_drill == 10
 }
 
 test "where no day has room for so long a pause, any day for short pauses is dealt, and counts" {
@@ -146,7 +146,7 @@ test "where no day has room for so long a pause, any day for short pauses is dea
   drill = showing(drill, question_of([drive(30), pause(115)], rules: rules))
   mark_by_habit(edit drill, 115)
   drill.change_rules(Rules { ..rules, shift: 115 }, 1)
-  expect drill.longest_credited() == 115
+  expect drill.progress.pause_to_drill == 115
   practice_pauses_rightly(edit drill, 3)
   expect drill.progress.record(:short_pauses).standing() == :solid
 }

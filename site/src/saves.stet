@@ -40,33 +40,34 @@ pub fn Save.new(drill: Drill) -> Save {
     answered: drill.answered,
     right: drill.right,
     last_entered: drill.last_entered,
-    longest_pause: drill.longest_pause,
+    longest_pause: drill.progress.pause_to_drill,
   }
 }
 
 pub fn Save.drill(self) -> Drill {
-  var records = Map<Skill, Record>()
-  for skill, saved in @progress.records { records[skill] = saved.record() }
-  progress = Progress { records }
-  short_pauses = progress.record(:short_pauses)
-  longest_pause = if short_pauses.standing() == :shaky {
-    @longest_pause else pause_in_logbook(@log, short_pauses.results)
-  } else {
-    none
-  }
-
   Drill {
     question: @question,
     reason: @reason,
     attempt: @attempt,
     is_answer_shown: @is_answer_shown,
-    progress,
+    progress: @restored_progress(),
     log: @log,
     answered: @answered,
     right: @right,
     last_entered: @last_entered,
-    longest_pause,
   }
+}
+
+// The builds that first saved the pause left it there after short pauses were solid or reset.
+fn Save.restored_progress(self) -> Progress {
+  var records = Map<Skill, Record>()
+  for skill, saved in @progress.records { records[skill] = saved.record() }
+  var progress = Progress(records: records)
+  short_pauses = progress.record(:short_pauses)
+  if short_pauses.standing() != :shaky { return progress }
+  pause = @longest_pause else pause_in_logbook(@log, short_pauses.results)
+  if pause is some(minutes) { progress.note_pause(minutes) }
+  progress
 }
 
 // A record that was saved with no run takes it from its results, and stands where it did then.

@@ -51,7 +51,7 @@ test "a pause that was left in a save after short pauses turned solid isn't take
   practice_pauses_rightly(edit drill, 3)
   drill = loaded(json.encode(Save { ..Save(drill), longest_pause: 35 }))
   credit_an_entered_pause(edit drill, 10)
-  expect drill.longest_credited() == 10
+  expect drill.progress.pause_to_drill == 10
 }
 
 // Written out, so that a change to both the writer and the reader can't lose people's saves.
@@ -105,13 +105,13 @@ test "an earlier save gives the pause by its logbook, from the slips since she w
   credit_an_entered_pause(edit drill, 30)
   credit_an_entered_pause(edit drill, 10)
   drill = as_saved_earlier(drill)
-  expect drill.longest_credited() == 30
+  expect drill.progress.pause_to_drill == 30
   expect_never_cleared(drill, 30, 10, 1)
 }
 
 test "if an earlier save doesn't give the pause, any day for short pauses counts" {
   var drill = loaded(early_save)
-  expect drill.longest_credited() is none
+  expect drill.progress.pause_to_drill is none
   for _ in 0..3 {
     drill = showing(drill, question_of([drive(80), pause(10), drive(35)]))
     mark_rightly(edit drill)

@@ -140,7 +140,7 @@ test "starting over asks first" {
 }
 
 test "she's only called solid once every skill that can be drilled is" {
-  var progress = Progress {}
+  var progress = Progress()
   for skill in [Skill.wheel, :wheel, :wheel, :work] { progress.note(skill, true) }
   expect findings(progress, [:wheel]).starts_with("Solid on every skill.")
   expect findings(progress, [:wheel, :work]).starts_with("No bad habit on record.")

@@ -1,5 +1,6 @@
 // What the drill has learned about the trainee, and what it forgets when a rule changes.
 import json { Json }
+import ./counters { SpanLength }
 import ./rules { Limit, Rule, Rules }
 
 pub table Skill | title: Str      | habit: Str {
@@ -102,7 +103,14 @@ pub spec fn loses_run(before: Record, after: Record) -> Bool {
     and after.standing() == before.standing()
 }
 
-pub data Progress { records: Map<Skill, Record> = Map() }
+pub type Progress {
+  pub readonly records: Map<Skill, Record>,
+  // The longest pause that she has been blamed for crediting since short pauses last turned shaky.
+  pub readonly pause_to_drill: SpanLength? = none,
+}
+  claim @pause_to_drill is none or @record(:short_pauses).standing() == :shaky
+
+pub fn Progress.new(take records: Map<Skill, Record> = Map()) -> Progress { Progress { records } }
 
 pub fn Progress.record(self, skill: Skill) -> Record { @records.get(skill) else Record {} }
 
@@ -110,6 +118,7 @@ pub fn Progress.note(edit self, skill: Skill, is_right: Bool) {
   claim @record(skill).results.last() == is_right
   claim gains(old @record(skill), @record(skill), is_right)
   claim every other: Skill { other == skill or @record(other) == old @record(other) }
+  claim if @record(:short_pauses).standing() == :shaky { @pause_to_drill == old @pause_to_drill }
 
   before = @record(skill)
   run = Run {
@@ -120,12 +129,22 @@ pub fn Progress.note(edit self, skill: Skill, is_right: Bool) {
   var results = before.results
   if results.size >= results_kept { _ = results.remove(0) }
   results.push(is_right)
-  @records[skill] = Record { results, run }
+  after = Record { results, run }
+  if skill == :short_pauses and after.standing() != :shaky { @pause_to_drill = none }
+  @records[skill] = after
+}
+
+// She has been blamed for crediting a pause of this length.
+pub fn Progress.note_pause(edit self, minutes: SpanLength) {
+  proved require @record(:short_pauses).standing() == :shaky
+
+  @pause_to_drill = max(minutes, @pause_to_drill else minutes)
 }
 
 pub fn Progress.end_run(edit self, skill: Skill) {
   claim loses_run(old @record(skill), @record(skill))
   claim every other: Skill { other == skill or @record(other) == old @record(other) }
+  claim @pause_to_drill == old @pause_to_drill
 
   before = @record(skill)
   if before.standing() == :solid or before.run.length == 0 { return }
@@ -133,11 +152,20 @@ pub fn Progress.end_run(edit self, skill: Skill) {
   @records[skill] = Record { ..before, run }
 }
 
-// Forgets the skills that depend on a changed rule, and no others.
 pub fn Progress.follow_change(edit self, before: Rules, after: Rules) {
-  claim every skill: Skill {
-    @record(skill) == (if is_reset(skill, before, after) { Record {} } else { old @record(skill) })
-  }
+  claim follows_rules(old self, self, before, after)
 
+  if is_reset(:short_pauses, before, after) { @pause_to_drill = none }
   @records.retain((skill, _) => not is_reset(skill, before, after))
+}
+
+// Whether the skills that depend on a changed rule are forgotten, and no others. The pause to drill
+// goes with short pauses.
+pub spec fn follows_rules(before: Progress, after: Progress, from: Rules, to: Rules) -> Bool {
+  (every skill: Skill {
+    after.record(skill)
+      == (if is_reset(skill, from, to) { Record {} } else { before.record(skill) })
+  })
+    and after.pause_to_drill
+      == (if is_reset(:short_pauses, from, to) { none } else { before.pause_to_drill })
 }

@@ -1,7 +1,7 @@
 import ./rules { Split, invented }
 
 fn reset_by(after: Rules) -> List<Skill> {
-  var progress = Progress {}
+  var progress = Progress()
   for skill in Skill.all { progress.note(skill, true) }
   progress.follow_change(invented, after)
   Skill.all.filter(skill => progress.record(skill).standing() == :untested)
@@ -20,7 +20,7 @@ test "each rule resets its own skills" {
 }
 
 test "a slip makes a skill shaky until three days in a row are right" {
-  var progress = Progress {}, standings = List<Standing>()
+  var progress = Progress(), standings = List<Standing>()
   for is_right in [true, false, true, true, true, false] {
     progress.note(:work, is_right)
     standings.push(progress.record(:work).standing())
@@ -30,14 +30,14 @@ test "a slip makes a skill shaky until three days in a row are right" {
 }
 
 test "only the latest results are kept" {
-  var progress = Progress {}
+  var progress = Progress()
   progress.note(:work, false)
   for _ in 0..results_kept { progress.note(:work, true) }
   expect progress.record(:work).results == List.filled(results_kept, true)
 }
 
 test "a skill stays shaky through runs that are ended, after its slip has left the results" {
-  var progress = Progress {}
+  var progress = Progress()
   progress.note(:work, false)
   for _ in 0..results_kept {
     progress.note(:work, true)
