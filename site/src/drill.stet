@@ -1,26 +1,21 @@
 // The whole drill as one value: the day on show, the skills, and the days already answered.
 import json { Json }
-import random { Rng }
 import ./aim { Aim }
 import ./book
 import ./builder { can_build, can_practice }
-import ./counters { Span, SpanLength }
-import ./day { Day, Leg }
+import ./counters { SpanLength }
 import ./day_form { DayForm, Refusal }
+import ./dealer { Reason, aim_for }
+import ./first_day
 import ./question { Question, every_mark_can_be_typed }
 import ./rest { RestLength }
 import ./rules { Rules, invented }
 import ./skills { Progress, Record, Run, Skill, follows_rules, gains, loses_run }
-import ./slips { Slip }
 import ./verdict { Verdict, blamed_pause, judge, skills_tested, turns_on_pause }
 
 part saves
 
 pub const attempts_kept = 50
-
-// Why a day is on show. If it was dealt, the trainee is only told once she has answered it.
-pub type Reason = opening | after_slip(Skill) | chosen(Skill) | in_turn(Skill) | entered
-Reason is Json
 
 pub data Attempt is Json { number: Size, question: Question, mark: Int, is_entered: Bool = false }
   where question.can_mark(mark)
@@ -60,21 +55,10 @@ pub type Drill {
   // The form's day is kept through other days and other rules.
   claim every method except [enter, start_over] { @last_entered == old @last_entered }
 
-// Everyone's first day has one real break, and one pause that's five minutes short of another.
 pub fn Drill.new() -> Drill {
   claim result.question.rules == invented
 
-  spans = [
-    Span { activity: :loading, minutes: 30 },
-    Span { activity: :driving, minutes: 100 },
-    Span { activity: :pause, minutes: 45 },
-    Span { activity: :driving, minutes: 80 },
-    Span { activity: :pause, minutes: 35 },
-    Span { activity: :driving, minutes: 50 },
-    Span { activity: :loading, minutes: 20 },
-  ]
-  day = Day { driver: "Marta", clock_in: 6 * 60, spans, leg: Leg { to: "Harlow", minutes: 130 } }
-  Drill { question: Question { rules: invented, day } }
+  Drill { question: first_day.question() }
 }
 
 pub fn Drill.is_entered(self) -> Bool { @reason == :entered }
@@ -82,20 +66,6 @@ pub fn Drill.is_entered(self) -> Bool { @reason == :entered }
 pub fn Drill.day_number(self) -> Int { @attempt?.number else (@answered + 1) }
 
 pub fn Drill.awaits_mark(self) -> Bool { @attempt is none and not @is_answer_shown }
-
-// What a day has to catch to be built for a skill, or to count in its favor. Where no day with so
-// long a pause can be found, any will do.
-fn aim_for(rules: Rules, skill: Skill, pause_to_drill: SpanLength?) -> Aim {
-  claim result.skill() == skill
-
-  if skill == :short_pauses
-      and pause_to_drill is some(minutes)
-      and can_build(rules, :pause_of(minutes)) {
-    return :pause_of(minutes)
-  }
-
-  :any_slip(skill)
-}
 
 fn is_telling(question: Question, aim: Aim) -> Bool {
   :pause_of(minutes) = aim else return true
@@ -309,24 +279,8 @@ pub fn Drill.next_day(edit self, seed: Int) {
     attempt.verdict().suspects().any(slip => @reason == :after_slip(slip.skill()))
   }
 
-  var rng = random.new(seed)
-  var untried: List<Slip> = @attempt.map(attempt => attempt.verdict().suspects()) else []
-  spec suspects = untried
-  while not untried.is_empty() {
-    invariant every slip in untried { suspects.has(slip) }
-    invariant every slip in suspects {
-      untried.has(slip) or not can_practice(@question.rules, slip.skill())
-    }
-
-    suspect = untried.remove(rng.below(untried.size))
-    prove suspects.has(suspect)
-    skill = suspect.skill()
-    if @deal(@question.rules, skill, edit rng) is some(question) {
-      return @show(question, :after_slip(skill))
-    }
-  }
-
-  (question, reason) = @deal_in_turn(@question.rules, edit rng)
+  suspects = @attempt.map(attempt => attempt.verdict().suspects()) else []
+  (question, reason) = dealer.next(@question.rules, @progress, suspects, seed)
   @show(question, reason)
 }
 
@@ -336,8 +290,8 @@ pub fn Drill.practice(edit self, skill: Skill, seed: Int) {
   claim (has_fresh_day(old self, self) and @reason == :chosen(skill))
     or (not can_practice(@question.rules, skill) and identical(self, old self))
 
-  var rng = random.new(seed)
-  if @deal(@question.rules, skill, edit rng) is some(question) { @show(question, :chosen(skill)) }
+  question = dealer.chosen(@question.rules, @progress, skill, seed) else return
+  @show(question, :chosen(skill))
 }
 
 // Puts a day that she has typed in place of the one on show, unless it's refused.
@@ -401,8 +355,7 @@ pub fn Drill.change_rules(edit self, rules: Rules, seed: Int) {
 
   if rules == @question.rules { return }
   @progress.follow_change(@question.rules, rules)
-  var rng = random.new(seed)
-  (question, reason) = @deal_in_turn(rules, edit rng)
+  (question, reason) = dealer.next(rules, @progress, [], seed)
   @show(question, reason)
 }
 
@@ -421,52 +374,12 @@ pub fn Drill.start_over(edit self, seed: Int) {
 // Whether a day that suits its reason is waiting for a mark, with the score and the logbook kept.
 spec fn has_fresh_day(before: Drill, after: Drill) -> Bool {
   after.awaits_mark()
-    and suits(after.question, after.reason, after.progress.pause_to_drill)
+    and dealer.suits(after.question, after.reason, after.progress)
     and after.log == before.log
     and after.answered == before.answered
     and after.right == before.right
 }
 
-// A day exposes the skill that it was dealt for, by a long enough pause if she has credited one.
-// It's only dealt for none if none can be built.
-spec fn suits(question: Question, reason: Reason, pause_to_drill: SpanLength?) -> Bool {
-  match reason {
-    :after_slip(skill) | :chosen(skill) | :in_turn(skill) =>
-      aim_for(question.rules, skill, pause_to_drill).is_met_by(question)
-    :opening => every skill: Skill { not can_practice(question.rules, skill) }
-    :entered => false
-  }
-}
-
 fn Drill.show(edit self, take question: Question, reason: Reason) {
   self = Drill { ..self, question, reason, attempt: none, is_answer_shown: false }
-}
-
-// Days get longer as a skill's run does.
-fn Drill.deal(self, rules: Rules, skill: Skill, edit rng: Rng) -> Question? {
-  claim if result is some(question) {
-    question.rules == rules and suits(question, :chosen(skill), @progress.pause_to_drill)
-  }
-
-  claim if can_practice(rules, skill) { result is not none }
-
-  size = 5 + 2 * min(@progress.record(skill).run.length, 3)
-  aim = aim_for(rules, skill, @progress.pause_to_drill)
-  builder.deal(rules, aim, size, 1 + rng.below(1_000_000_000))
-}
-
-// Picks a skill by chance, with the shaky ones likeliest, and passes over any that can't be built.
-fn Drill.deal_in_turn(self, rules: Rules, edit rng: Rng) -> (Question, Reason) {
-  claim result.0.rules == rules and suits(result.0, result.1, @progress.pause_to_drill)
-
-  var untried: List<Skill> = Skill.all
-  while not untried.is_empty() {
-    invariant every skill: Skill { untried.has(skill) or not can_practice(rules, skill) }
-
-    weights = untried.map(skill => F64(@progress.record(skill).standing().weight))
-    skill = untried.remove(rng.weighted(weights) else panic("every standing has some weight"))
-    if @deal(rules, skill, edit rng) is some(question) { return (question, :in_turn(skill)) }
-  }
-
-  (builder.plain(rules), :opening)
 }

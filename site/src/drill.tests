@@ -1,18 +1,21 @@
+import ./counters { Span }
 import ./helpers { drive, form_of, load, loaded, pause, question_of, save_text, split_log }
 import ./slips
 import ./trainee {
-  credit_an_entered_pause, expect_never_cleared, mark_by_habit, mark_rightly,
-  practice_pauses_rightly, results,
+  credit_an_entered_pause, expect_never_cleared, first_answer, first_short_pause_mark,
+  mark_by_habit, mark_rightly, practice_pauses_rightly, results,
 }
-import ./verdict { exposes }
 
-// On the first day, now is minute 360, and wheel time has 110 minutes left.
-const first_answer = 470
-const first_short_pause_mark = 550
-
-// For the page tests, which can't build a Drill themselves.
+// Other files' tests can't build a Drill themselves, so they use these three.
 pub fn showing(drill: Drill, question: Question) -> Drill {
   Drill { ..drill, question, attempt: none }
+}
+
+// The first day's drill, with these results for one skill.
+pub fn after_results(skill: Skill, outcomes: [Bool]) -> Drill {
+  var drill = Drill()
+  for is_right in outcomes { drill.progress.note(skill, is_right) }
+  drill
 }
 
 // A drill under these rules, with one result for every skill.
@@ -40,30 +43,6 @@ test "a minute in the history, or further off than the longest limit, isn't take
   var drill = Drill()
   drill.answer(each(359, 1081))
   expect drill == Drill()
-}
-
-test "the day after a slip is built for that slip" (seed: u32) {
-  var drill = Drill()
-  drill.answer(first_short_pause_mark)
-  expect results(drill) == [(:short_pauses, [false])]
-  drill.next_day(seed)
-  expect drill.reason == :after_slip(:short_pauses) and exposes(drill.question, :short_pauses)
-  expect drill.attempt is none and drill.day_number() == 2
-}
-
-test "after an unclear mark, a suspect that no day is found for gives way to another" {
-  // Crediting the last pause, and watching only daily driving, both lead to minute 560.
-  rules = Rules { ..invented, work: 240 }
-  spans = [drive(200), pause(40), drive(180), pause(10)]
-  var drill = Drill { question: question_of(spans, rules: rules) }
-  drill.answer(560)
-  expect judge(drill.question, 560).suspects().map(slip => slip.skill())
-    == [:short_pauses, :wheel, :work]
-
-  // Under these rules, wheel time can tie with work time, but never comes first alone.
-  expect not can_practice(rules, :wheel)
-  drill.next_day(each(0..30))
-  expect drill.reason is :after_slip(:short_pauses | :work)
 }
 
 test "a trainee with one bad habit is found out, and cleared of the others" {
@@ -220,50 +199,6 @@ test "any rules can be put in force, and survive starting over" (rules: Rules, s
   expect loaded(save_text(drill)) == drill
   drill.start_over(seed)
   expect (drill.question.rules, drill.answered, results(drill)) == (rules, 0, [])
-}
-
-// A hundred days that are dealt in turn, after these results for short pauses.
-fn days_after(results: [Bool]) -> List<Drill> {
-  var start = Drill()
-  for is_right in results { start.progress.note(:short_pauses, is_right) }
-  List.filled_by(100, seed => {
-    var drill = copy start
-    drill.next_day(seed)
-    drill
-  })
-}
-
-test "a shaky skill comes up about one day in three, and a solid one seldom" {
-  expect days_after([false]).count(drill => drill.reason == :in_turn(:short_pauses)) >= 25
-  expect days_after([true, true, true]).count(drill => drill.reason == :in_turn(:short_pauses))
-    <= 10
-}
-
-test "a skill's days get longer with its run" {
-  var drill = Drill(), totals = List<Int>()
-  for _ in 0..4 {
-    var total = 0
-    for seed in 0..20 {
-      drill.practice(:short_pauses, seed)
-      total += drill.question.day.spans.size
-    }
-
-    totals.push(total)
-    drill.progress.note(:short_pauses, true)
-  }
-
-  expect totals[0] < totals[1] < totals[2] < totals[3]
-}
-
-test "where a skill's days are hard to find, practice doesn't deal the same one over again" {
-  var drill = Drill(), histories = Set<List<Span>>()
-  drill.change_rules(Rules { ..invented, daily: 180 }, 0)
-  for seed in 0..3 {
-    drill.practice(:short_pauses, seed)
-    _ = histories.add(drill.question.day.spans)
-  }
-
-  expect drill.reason == :chosen(:short_pauses) and histories.size == 3
 }
 
 // On the day of `split_log`, now is minute 377, and wheel time has 162 minutes left.

@@ -1,7 +1,8 @@
 // Puts an answered day into words.
 import ./clock { length }
 import ./day { longest_history }
-import ./drill { Attempt, Reason }
+import ./dealer { Reason }
+import ./drill { Attempt }
 import ./question { Question }
 import ./rest { RestLength }
 import ./slips { Slip }

@@ -4,6 +4,10 @@ import ./helpers { form_of }
 import ./model
 import ./skills { Skill }
 
+// On the first day, now is minute 360, and wheel time has 110 minutes left.
+pub const first_answer = 470
+pub const first_short_pause_mark = 550
+
 pub fn mark_rightly(edit drill: Drill) { drill.answer(drill.question.answer()) }
 
 // She takes any pause of `habit` minutes or more for a break, and is otherwise right.
