@@ -3,7 +3,6 @@ import json { Json }
 import random { Rng }
 import ./aim { Aim }
 import ./builder { can_build, can_practice }
-import ./counters { SpanLength }
 import ./question { Question }
 import ./rules { Rules }
 import ./skills { Progress, Skill }
@@ -71,19 +70,14 @@ fn deal(rules: Rules, progress: Progress, skill: Skill, edit rng: Rng) -> Questi
   claim if can_practice(rules, skill) { result is not none }
 
   size = 5 + 2 * min(progress.record(skill).run.length, 3)
-  builder.deal(
-    rules,
-    aim_for(rules, skill, progress.pause_to_drill),
-    size,
-    1 + rng.below(1_000_000_000),
-  )
+  builder.deal(rules, aim_for(rules, progress, skill), size, 1 + rng.below(1_000_000_000))
 }
 
 // What a day has to catch to be built for a skill, or to count in its favor. Where no day with so
 // long a pause is found, any day for short pauses will do.
-pub fn aim_for(rules: Rules, skill: Skill, pause_to_drill: SpanLength?) -> Aim {
+pub fn aim_for(rules: Rules, progress: Progress, skill: Skill) -> Aim {
   if skill == :short_pauses
-      and pause_to_drill is some(minutes)
+      and progress.pause_to_drill is some(minutes)
       and can_build(rules, :pause_of(minutes)) {
     return :pause_of(minutes)
   }

@@ -1,27 +1,22 @@
-// The whole drill as one value: the day on show, the skills, and the days already answered.
+// The whole drill as one value, and what each of the page's controls does to it.
 import json { Json }
-import ./aim { Aim }
+import ./attempt { Attempt }
 import ./book
-import ./builder { can_build, can_practice }
+import ./builder { can_practice }
 import ./counters { SpanLength }
 import ./day_form { DayForm, Refusal }
-import ./dealer { Reason, aim_for }
+import ./dealer { Reason }
 import ./first_day
+import ./learning
 import ./question { Question, every_mark_can_be_typed }
 import ./rest { RestLength }
 import ./rules { Rules, invented }
-import ./skills { Progress, Record, Run, Skill, follows_rules, gains, loses_run }
-import ./verdict { Verdict, blamed_pause, judge, skills_tested, turns_on_pause }
+import ./skills { Progress, Record, Run, Skill, follows_rules }
+import ./verdict { blamed_pause }
 
 part saves
 
 pub const attempts_kept = 50
-
-pub data Attempt is Json { number: Size, question: Question, mark: Int, is_entered: Bool = false }
-  where question.can_mark(mark)
-
-pub fn Attempt.verdict(self) -> Verdict { judge(@question, @mark) }
-pub fn Attempt.is_right(self) -> Bool { @mark == @question.answer() }
 
 // Other files can only change it through its methods, so their claims cover the whole page.
 pub type Drill {
@@ -67,26 +62,21 @@ pub fn Drill.day_number(self) -> Int { @attempt?.number else (@answered + 1) }
 
 pub fn Drill.awaits_mark(self) -> Bool { @attempt is none and not @is_answer_shown }
 
-fn is_telling(question: Question, aim: Aim) -> Bool {
-  :pause_of(minutes) = aim else return true
-  turns_on_pause(question, minutes)
-}
-
 // Takes a mark, unless the day has one already, its answer is on show or the minute can't be
 // marked.
 pub fn Drill.answer(edit self, mark: Int) {
   spec is_taken =
     old @attempt is none and not old @is_answer_shown and (old @question).can_mark(mark)
   claim @question == old @question and @reason == old @reason
-  claim if old @attempt is not none or old @is_answer_shown { identical(self, old self) }
+  claim is_taken or identical(self, old self)
+
+  // The mark is scored.
   claim if is_taken {
     @answered == old @answered + 1
       and @right == old @right + (if mark == @question.answer() { 1 } else { 0 })
   }
 
-  claim if not @question.can_mark(mark) { identical(self, old self) }
-
-  // The mark is put on show and in the logbook, from which only the oldest day can drop out.
+  // It's put on show and in the logbook, from which only the oldest day can drop out.
   claim if is_taken {
     @attempt is some(attempt)
       and attempt.mark == mark
@@ -95,90 +85,14 @@ pub fn Drill.answer(edit self, mark: Int) {
       and @log == (old @log)[if (old @log).size < attempts_kept { 0 } else { 1 }..] + [attempt]
   }
 
+  // The skills learn from it, so every rule in learning.stet holds of them.
   claim if is_taken and @attempt is some(attempt) {
-    every skill: Skill {
-      is_learned(
-        old @progress.record(skill),
-        @progress.record(skill),
-        skill,
-        attempt,
-        old @progress.pause_to_drill,
-      )
-    }
-  }
-
-  // Whatever the verdicts say, a wrong answer changes one skill's results or standing at most, and
-  // never for the better.
-  claim if mark != @question.answer() {
-    every skill: Skill {
-      if not shows_the_same(old @progress.record(skill), @progress.record(skill)) {
-        @progress.record(skill).standing() == :shaky and every other: Skill {
-          other == skill or shows_the_same(old @progress.record(other), @progress.record(other))
-        }
-      }
-    }
-  }
-
-  // No run outlasts a wrong answer on a dealt day that tests its skill, unless that's solid
-  // already.
-  claim if is_taken and @reason != :entered and mark != @question.answer() {
-    every skill in skills_tested(@question) {
-      @progress.record(skill).run.length == 0 or old @progress.record(skill).standing() == :solid
-    }
-  }
-
-  // A run only grows by a right answer on a dealt day that tests its skill, and by one. A skill
-  // only turns solid as that makes three.
-  claim every skill: Skill {
-    (before, after) = (old @progress.record(skill), @progress.record(skill))
-    if after.run.length > before.run.length
-        or (after.standing() == :solid and before.standing() != :solid) {
-      mark == @question.answer()
-        and @reason != :entered
-        and skills_tested(@question).has(skill)
-        and after.run.length == before.run.length + 1
-        and (after.standing() == :solid) == (after.run.length >= 3)
-    }
-  }
-
-  // While short pauses are shaky, the pause to go by is the longest that she has been blamed for.
-  spec longest = max(old @progress.pause_to_drill else 0, blamed_pause(old @question, mark) else 0)
-  claim if is_taken and longest > 0 and @progress.record(:short_pauses).standing() == :shaky {
-    @progress.pause_to_drill == longest
-  }
-
-  // She makes no headway at them on a day that her habit would have got right.
-  claim if old @progress.pause_to_drill is some(minutes)
-      and can_build(@question.rules, :pause_of(minutes))
-      and not turns_on_pause(@question, minutes) {
-    @progress.record(:short_pauses).standing() == :shaky
-      and @progress.record(:short_pauses).run.length
-        <= old @progress.record(:short_pauses).run.length
-  }
-
-  // Nor does a right answer ever make a skill shaky, or cost one its standing as solid.
-  claim if mark == @question.answer() {
-    every skill: Skill {
-      (@progress.record(skill).standing() != :shaky
-          or old @progress.record(skill).standing() == :shaky)
-        and (@progress.record(skill).standing() == :solid
-          or old @progress.record(skill).standing() != :solid)
-    }
-  }
-
-  // No entered day ever improves a skill: a record that changes has just gained a slip.
-  claim if @reason == :entered {
-    every skill: Skill {
-      @progress.record(skill) == old @progress.record(skill)
-        or (@progress.record(skill).run.length == 0
-          and @progress.record(skill).standing() == :shaky)
-    }
+    identical(@progress, learning.after(old @progress, attempt))
   }
 
   if not @awaits_mark() or not @question.can_mark(mark) { return }
   attempt = Attempt { number: @answered + 1, question: @question, mark, is_entered: @is_entered() }
-  learn(edit @progress, attempt, copy @progress.pause_to_drill)
-  if blamed_pause(@question, mark) is some(minutes) { @progress.note_pause(minutes) }
+  @progress = learning.after(@progress, attempt)
   @answered += 1
   if attempt.is_right() { @right += 1 }
   if @log.size >= attempts_kept { _ = @log.remove(0) }
@@ -205,67 +119,6 @@ pub fn the_answer_can_be_typed(drill: Drill) -> Bool {
   proof every_mark_can_be_typed(drill.question, drill.question.answer())
   after.answer(drill.question.read_mark(typed) else return false)
   after.attempt?.is_right() == true and after.right == drill.right + 1
-}
-
-spec fn shows_the_same(before: Record, after: Record) -> Bool {
-  after.results == before.results and after.standing() == before.standing()
-}
-
-// A wrong answer counts against a skill only if that alone explains it. Otherwise, an entered day
-// changes nothing. A dealt one ends the run of each skill that it tested if it's got wrong, and
-// else counts for it, unless its pauses are too short to catch her habit.
-spec fn is_learned(
-  before: Record,
-  after: Record,
-  skill: Skill,
-  attempt: Attempt,
-  pause_to_drill: SpanLength?,
-) -> Bool {
-  question = attempt.question
-  if judge(question, attempt.mark).blamed()?.skill() == skill { return gains(before, after, false) }
-  if attempt.is_entered or not skills_tested(question).has(skill) { return after == before }
-  if attempt.mark != question.answer() { return loses_run(before, after) }
-  if is_telling(question, aim_for(question.rules, skill, pause_to_drill)) {
-    gains(before, after, true)
-  } else {
-    after == before
-  }
-}
-
-fn learn(edit progress: Progress, attempt: Attempt, pause_to_drill: SpanLength?) {
-  claim every skill: Skill {
-    is_learned(old progress.record(skill), progress.record(skill), skill, attempt, pause_to_drill)
-  }
-
-  question = attempt.question
-  blamed = attempt.verdict().blamed()?.skill()
-  tested = skills_tested(question)
-  for i, skill in Skill.all {
-    // Just the skills that are done have changed.
-    invariant every other: Skill {
-      if Int(other) < i {
-        is_learned(
-          old progress.record(other),
-          progress.record(other),
-          other,
-          attempt,
-          pause_to_drill,
-        )
-      } else {
-        progress.record(other) == old progress.record(other)
-      }
-    }
-
-    if blamed == skill {
-      progress.note(skill, false)
-    } else if tested.has(skill) and not attempt.is_entered {
-      if not attempt.is_right() {
-        progress.end_run(skill)
-      } else if is_telling(question, aim_for(question.rules, skill, pause_to_drill)) {
-        progress.note(skill, true)
-      }
-    }
-  }
 }
 
 // Deals the next day. After a slip, that's a day on which the same slip matters.

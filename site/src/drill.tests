@@ -5,6 +5,7 @@ import ./trainee {
   credit_an_entered_pause, expect_never_cleared, first_answer, first_short_pause_mark,
   mark_by_habit, mark_rightly, practice_pauses_rightly, results,
 }
+import ./verdict { judge, skills_tested }
 
 // Other files' tests can't build a Drill themselves, so they use these three.
 pub fn showing(drill: Drill, question: Question) -> Drill {

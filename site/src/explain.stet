@@ -1,8 +1,8 @@
 // Puts an answered day into words.
+import ./attempt { Attempt }
 import ./clock { length }
 import ./day { longest_history }
 import ./dealer { Reason }
-import ./drill { Attempt }
 import ./question { Question }
 import ./rest { RestLength }
 import ./slips { Slip }

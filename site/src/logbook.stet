@@ -2,7 +2,8 @@
 import fields
 import extra/data_table
 import widgets/dialog
-import ./drill { Attempt }
+import ./attempt { Attempt }
+import ./drill
 import ./explain
 import ./review { Review }
 import ./rule_card { RuleCard }

@@ -1,7 +1,7 @@
 // A day once it's answered: the verdict, the strip, and the counters that were hidden.
 import icons { Icon }
+import ./attempt { Attempt }
 import ./chart { percent }
-import ./drill { Attempt }
 import ./explain
 import ./labels { Labels, lay_out, usual_room }
 import ./lanes { Lanes }
