@@ -121,6 +121,7 @@ pub proof fn a_right_answer_costs_nothing(before: Progress, attempt: Attempt, sk
   spec was = before.record(skill)
 
   require attempt.mark == attempt.question.answer()
+
   claim if after(before, attempt).record(skill) returns now {
     (now.standing() != :shaky or was.standing() == :shaky)
       and (now.standing() == :solid or was.standing() != :solid)

@@ -8,6 +8,10 @@ import ./skills { Skill }
 pub const first_answer = 470
 pub const first_short_pause_mark = 550
 
+// On the day of `split_log`, now is minute 377, and wheel time has 162 minutes left.
+pub const split_now = 377
+pub const split_answer = 539
+
 pub fn mark_rightly(edit drill: Drill) { drill.answer(drill.question.answer()) }
 
 // She takes any pause of `habit` minutes or more for a break, and is otherwise right.
