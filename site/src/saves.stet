@@ -25,17 +25,12 @@ pub data SavedProgress is Json { records: Map<Skill, SavedRecord> = Map() }
 pub data SavedRecord is Json { results: List<Bool> = [], run: Run? = none }
 
 pub fn Save.new(drill: Drill) -> Save {
-  var records = Map<Skill, SavedRecord>()
-  for skill, record in drill.progress.records {
-    records[skill] = SavedRecord { results: record.results, run: record.run }
-  }
-
   Save {
     question: drill.question,
     reason: drill.reason,
     attempt: drill.attempt,
     is_answer_shown: drill.is_answer_shown,
-    progress: SavedProgress { records },
+    progress: SavedProgress(drill.progress),
     log: drill.log,
     answered: drill.answered,
     right: drill.right,
@@ -58,16 +53,47 @@ pub fn Save.drill(self) -> Drill {
   }
 }
 
+// Every change to the drill goes through a Save, and loses nothing on the way.
+pub proof fn a_save_gives_back_its_drill(drill: Drill) {
+  claim if Save(drill).drill() returns back {
+    back == Drill { ..drill, progress: back.progress }
+      and (every skill: Skill { back.progress.record(skill) == drill.progress.record(skill) })
+      and (drill.progress.pause_to_drill is none
+        or back.progress.pause_to_drill == drill.progress.pause_to_drill)
+  }
+}
+
 // The builds that first saved the pause left it there after short pauses were solid or reset.
 fn Save.restored_progress(self) -> Progress {
-  var records = Map<Skill, Record>()
-  for skill, saved in @progress.records { records[skill] = saved.record() }
-  var progress = Progress(records: records)
+  var progress = @progress.without_pause()
   short_pauses = progress.record(:short_pauses)
   if short_pauses.standing() != :shaky { return progress }
   pause = @longest_pause else pause_in_logbook(@log, short_pauses.results)
   if pause is some(minutes) { progress.note_pause(minutes) }
   progress
+}
+
+fn SavedProgress.new(progress: Progress) -> SavedProgress {
+  claim every skill: Skill {
+    result.records.get(skill) == progress.records.get(skill).map(record => SavedRecord(record))
+  }
+
+  SavedProgress {
+    records: Map.of(progress.records.keys(), skill => (skill, SavedRecord(progress.record(skill)))),
+  }
+}
+
+fn SavedProgress.without_pause(self) -> Progress {
+  claim result.pause_to_drill is none
+  claim every skill: Skill {
+    result.records.get(skill) == @records.get(skill).map(saved => saved.record())
+  }
+
+  Progress(records: Map.of(@records.keys(), skill => (skill, @records[skill].record())))
+}
+
+fn SavedRecord.new(record: Record) -> SavedRecord {
+  SavedRecord { results: record.results, run: record.run }
 }
 
 // A record that was saved with no run takes it from its results, and stands where it did then.
