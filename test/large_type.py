@@ -55,7 +55,7 @@ def page_faults(tab):
 def strip_faults(tab):
     yield from overlaps(tab.boxes(".sheet :is(.lettering, .marker span)"))
     is_labeled = len(tab.boxes(".sheet .bar > span")) == len(tab.boxes(".sheet .bar"))
-    if not is_labeled and not tab.boxes(".sheet .log[open]"):
+    if not is_labeled and not tab.boxes(".sheet .day-list[open]"):
         yield "a length is left out, and the list is shut"
 
 

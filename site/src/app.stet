@@ -36,7 +36,7 @@ view Page() {
     <DepotRules/>
     <Today/>
     <SkillBoard/>
-    <Logbook log={session.drill.log}/>
+    <Logbook attempts={session.drill.logbook}/>
   </main>
   <dialog.ConfirmDialog/>
 }

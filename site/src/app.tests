@@ -28,7 +28,7 @@ test "the first day reads the same on the strip and in the list" {
   expect tab.texts(css(".hour")).join(" ") == "06 07 08 09 10 11 12 13 14 15 16"
   expect tab.texts(css(".now")) == ["Now 12:00"]
   tab.click("Read the day as a list")
-  expect tab.texts(css(".log li")) == [
+  expect tab.texts(css(".day-list li")) == [
     "06:00–06:30 Loading 30 min", "06:30–08:10 Driving 1h40", "08:10–08:55 Pause 45 min",
     "08:55–10:15 Driving 1h20", "10:15–10:50 Pause 35 min", "10:50–11:40 Driving 50 min",
     "11:40–12:00 Loading 20 min",

@@ -1,17 +1,17 @@
 // A day before it's answered, when the counters are hidden.
 import ./chart { percent }
 import ./clock
-import ./labels { Labels, lay_out, usual_room }
+import ./labels { Labels, lay_out, usual_strip_width }
 import ./question { Question }
-import ./strip { Log, Pin, Strip }
+import ./strip { DayList, Pin, Strip }
 
 pub view Asking(question: Question, number: Int, is_entered: Bool, on.answer: Int, on.show_answer) {
   // The strip writes its marks into the field, so the two always agree.
   var typed = ""
   var has_tried = false
   live mark = question.read_mark(@typed)
-  var room = usual_room
-  live labels = lay_out(question, @room, @mark, false)
+  var strip_width = usual_strip_width
+  live labels = lay_out(question, @strip_width, @mark, false)
 
   fn set_mark(minute: Int?) {
     @typed = minute.map(it => question.day.time(it)) else ""
@@ -46,7 +46,7 @@ pub view Asking(question: Question, number: Int, is_entered: Bool, on.answer: In
       </p>
     </div>
   </header>
-  <Strip question={question} labels={@labels} room={edit @room}>
+  <Strip question={question} labels={@labels} strip_width={edit @strip_width}>
     <Marker
       question={question}
       labels={@labels}
@@ -89,7 +89,7 @@ pub view Asking(question: Question, number: Int, is_entered: Bool, on.answer: In
       </button>
     }
   </form>
-  <Log question={question} is_open={@labels.is_crowded}/>
+  <DayList question={question} is_open={@labels.is_crowded}/>
 }
 
 // What a mark means for the leg, whether or not it's right.

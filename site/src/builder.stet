@@ -15,7 +15,9 @@ const odd_sketches_tried = 1500
 const variations_tried = 100
 const days_compared = 12
 const fewest_spans = 3
-const least_room = 10
+
+// In minutes from now.
+const soonest_stop = 10
 
 const drivers: List<Text> = [
   "Amara", "Bogdan", "Carmen", "Dev", "Elke", "Farid", "Greta", "Hollis", "Imani", "Jonas", "Keiko",
@@ -140,7 +142,7 @@ fn with_pause_of(cut: Question, minutes: SpanLength) -> Question? {
 // Where two limits tie, a right answer wouldn't show which of them she had watched.
 fn is_fair(cut: Question, aim: Aim) -> Bool {
   now = cut.day.now()
-  least_room <= cut.answer() - now < cut.rules.wheel
+  soonest_stop <= cut.answer() - now < cut.rules.wheel
     and aim.is_met_by(cut)
     and cut.first_limits().size == 1
     and slips.that_matter(cut).all(slip => slip.skill() != aim.skill() or slip.mark(cut) > now)
@@ -152,11 +154,11 @@ fn unstaffed(spans: [Span]) -> Day {
 
 // Gives the day a driver, a clock-in time, and a leg that's as likely to fit as not.
 fn staffed(cut: Question, edit rng: Rng) -> Day {
-  room = cut.answer() - cut.day.now()
+  left = cut.answer() - cut.day.now()
   minutes = if rng.below(2) == 0 {
-    sketch.fives(max(room / 2, room - 60), room, edit rng)
+    sketch.fives(max(left / 2, left - 60), left, edit rng)
   } else {
-    sketch.fives(room + 1, min(room + 60, cut.rules.wheel), edit rng)
+    sketch.fives(left + 1, min(left + 60, cut.rules.wheel), edit rng)
   }
 
   Day {

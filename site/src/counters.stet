@@ -118,7 +118,7 @@ pub fn Counters.left(self, rules: Rules, limit: Limit) -> Int? {
 }
 
 // How long the driver could drive from here before some limit is reached.
-pub fn Counters.room(self, rules: Rules) -> Int {
+pub fn Counters.least_left(self, rules: Rules) -> Int {
   claim every limit: Limit {
     if @left(rules, limit) is some(left) { result <= left }
   }

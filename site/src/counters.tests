@@ -34,9 +34,9 @@ test "parts count for nothing where split breaks are off" {
   expect counts([drive(60), pause(15), drive(30), pause(25)], rules: rules) == [90, 90, 90, 130]
 }
 
-test "a limit that's switched off leaves the room alone" {
+test "a limit that's switched off has no say in what's left" {
   counters = Counters { wheel: 10, work: 10, daily: 500, shift: 700 }
-  expect counters.room(invented) == 10
-  expect counters.room(Rules { ..invented, daily: none }) == 20
-  expect counters.room(Rules { ..invented, daily: none, shift: none }) == 230
+  expect counters.least_left(invented) == 10
+  expect counters.least_left(Rules { ..invented, daily: none }) == 20
+  expect counters.least_left(Rules { ..invented, daily: none, shift: none }) == 230
 }

@@ -38,7 +38,7 @@ pub view DayEntry(on.accept, on.close) {
           id="duty-log"
           placeholder="06:00-06:30 loading"
           aria-describedby="log-help"
-          value={edit @form.log}
+          value={edit @form.duty_log}
         />
       </div>
       <p id="log-help" class="muted">

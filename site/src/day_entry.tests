@@ -145,8 +145,8 @@ test "a day's list pastes in as the same history" {
   tab = open_tab("/")
   answer(tab, "13:50")
   tab.click("Read the day as a list")
-  listed = tab.texts(css(".log li")).join("\n")
-  enter(tab, DayForm { driver: "Marta", to: "Harlow", leg: "2h10", log: listed })
+  listed = tab.texts(css(".day-list li")).join("\n")
+  enter(tab, DayForm { driver: "Marta", to: "Harlow", leg: "2h10", duty_log: listed })
   expect saved(tab).question == Drill().question and saved(tab).is_entered()
 }
 

@@ -10,7 +10,8 @@ import ./rules { Limit, Rules }
 
 const longest_name = 30
 
-pub data DayForm is Json { driver: Text = "", to: Text = "", leg: Text = "", log: Text = "" }
+pub data DayForm { driver: Text = "", to: Text = "", leg: Text = "", duty_log: Text = "" }
+pub DayForm is Json { duty_log as "log" }
 
 // If several apply, the one that's given is the first here.
 pub type Refusal =
@@ -53,12 +54,12 @@ pub fn DayForm.question(self, rules: Rules) -> Question fails Refusal {
 
 // The day that the form describes, whatever the rules.
 fn DayForm.day(self) -> Day fails Refusal {
-  spec lines_typed = duty_log.written(@log.lines())
+  spec lines_typed = duty_log.written(@duty_log.lines())
   claim succeeds
     == (read_name(@driver) is not none
       and read_name(@to) is not none
       and read_leg(@leg) is not none
-      and duty_log.is_well_formed(@log)
+      and duty_log.is_well_formed(@duty_log)
       and lines_typed.sum(line => line.minutes()) <= 15 * 60)
   claim if fails refusal { refusal is not :reaches(_, _) }
 
@@ -72,7 +73,7 @@ fn DayForm.day(self) -> Day fails Refusal {
   driver = read_name(@driver) else fail Refusal.bad_driver
   to = read_name(@to) else fail Refusal.bad_destination
   minutes = read_leg(@leg) else fail Refusal.bad_leg
-  lines = duty_log.read_lines(@log) catch fault { fail Refusal.bad_log(fault) }
+  lines = duty_log.read_lines(@duty_log) catch fault { fail Refusal.bad_log(fault) }
   if duty_log.length(lines) > longest_history { fail Refusal.too_long(duty_log.length(lines)) }
   Day { driver, clock_in: lines[0].from, spans: duty_log.spans(lines), leg: Leg { to, minutes } }
 }

@@ -10,8 +10,15 @@ import ./slips { Slip }
 import ./verdict { exposes, turns_on_pause }
 
 // Why a day is on show. If it was dealt, the trainee is only told once she has answered it.
-pub type Reason = opening | after_slip(Skill) | chosen(Skill) | in_turn(Skill) | entered
-pub Reason is Json
+pub type Reason =
+  // It was built for no skill, as the first day is, and any day under rules that leave none.
+  | no_skill
+  | after_slip(Skill)
+  | chosen(Skill)
+  | in_turn(Skill)
+  | entered
+
+pub Reason is Json { no_skill as "opening" }
 
 // Deals a day for one of the slips that she may just have made, or else for any skill.
 pub fn next(rules: Rules, progress: Progress, suspects: [Slip], seed: Int) -> (Question, Reason) {
@@ -58,7 +65,7 @@ fn in_turn(rules: Rules, progress: Progress, edit rng: Rng) -> (Question, Reason
     }
   }
 
-  (builder.plain(rules), :opening)
+  (builder.plain(rules), :no_skill)
 }
 
 // Days get longer as a skill's run does.
@@ -91,7 +98,7 @@ pub spec fn suits(question: Question, reason: Reason, progress: Progress) -> Boo
   match reason {
     :after_slip(skill) | :chosen(skill) | :in_turn(skill) => exposes(question, skill)
       and not (skill == :short_pauses and misses_her_pause(question, progress))
-    :opening => every skill: Skill { not can_practice(question.rules, skill) }
+    :no_skill => every skill: Skill { not can_practice(question.rules, skill) }
     :entered => false
   }
 }

@@ -22,14 +22,14 @@ pub const attempts_kept = 50
 pub type Drill {
   // The rules in force are the question's own, so the two can't disagree.
   pub readonly question: Question,
-  pub readonly reason: Reason = :opening,
+  pub readonly reason: Reason = :no_skill,
   // This is none until the question is answered.
   pub readonly attempt: Attempt? = none,
   // Whether she asked for an entered day's answer in place of marking it.
   pub readonly is_answer_shown: Bool = false,
   pub readonly progress: Progress = Progress(),
   // The latest attempts, oldest first.
-  pub readonly log: List<Attempt> = [],
+  pub readonly logbook: List<Attempt> = [],
   pub readonly answered: Size = 0,
   pub readonly right: Size = 0,
   // The last day that was entered and accepted, as it was typed.
@@ -45,7 +45,7 @@ pub type Drill {
   }
   // Nor does anything else touch the score or the logbook.
   claim every method except [answer, start_over] {
-    @log == old @log and @answered == old @answered and @right == old @right
+    @logbook == old @logbook and @answered == old @answered and @right == old @right
   }
   // The form's day is kept through other days and other rules.
   claim every method except [enter, start_over] { @last_entered == old @last_entered }
@@ -82,7 +82,8 @@ pub fn Drill.answer(edit self, mark: Int) {
       and attempt.mark == mark
       and attempt.number == @answered
       and attempt.is_entered == (@reason == :entered)
-      and @log == (old @log)[if (old @log).size < attempts_kept { 0 } else { 1 }..] + [attempt]
+      and @logbook
+        == (old @logbook)[if (old @logbook).size < attempts_kept { 0 } else { 1 }..] + [attempt]
   }
 
   // The skills learn from it, so every rule in learning.stet holds of them.
@@ -95,8 +96,8 @@ pub fn Drill.answer(edit self, mark: Int) {
   @progress = learning.after(@progress, attempt)
   @answered += 1
   if attempt.is_right() { @right += 1 }
-  if @log.size >= attempts_kept { _ = @log.remove(0) }
-  @log.push(attempt)
+  if @logbook.size >= attempts_kept { _ = @logbook.remove(0) }
+  @logbook.push(attempt)
   @attempt = attempt
 }
 
@@ -176,7 +177,7 @@ pub fn Drill.rest_to_try(self) -> RestLength? {
   rest.shortest(@question)
 }
 
-// Asks the day again after that rest, if there's room for it. She made the new day herself, so it
+// Asks the day again after that rest, if nothing forbids it. She made the new day herself, so it
 // counts as entered.
 pub fn Drill.rest_first(edit self) {
   claim if (old self).rest_to_try() is some(minutes)
@@ -212,10 +213,10 @@ pub fn Drill.change_rules(edit self, rules: Rules, seed: Int) {
   @show(question, reason)
 }
 
-// Forgets the skills, the log and the last day that was entered, and keeps the rules.
+// Forgets the skills, the logbook and the last day that was entered, and keeps the rules.
 pub fn Drill.start_over(edit self, seed: Int) {
   claim @question.rules == old @question.rules and @awaits_mark()
-  claim @log.is_empty() and @answered == 0 and @right == 0
+  claim @logbook.is_empty() and @answered == 0 and @right == 0
   claim @last_entered is none and @reason != :entered
   claim every skill: Skill { @progress.record(skill) == Record {} }
 
@@ -228,7 +229,7 @@ pub fn Drill.start_over(edit self, seed: Int) {
 spec fn has_fresh_day(before: Drill, after: Drill) -> Bool {
   after.awaits_mark()
     and dealer.suits(after.question, after.reason, after.progress)
-    and after.log == before.log
+    and after.logbook == before.logbook
     and after.answered == before.answered
     and after.right == before.right
 }

@@ -76,7 +76,7 @@ test "a day whose answer is on show takes no mark until it's entered again" {
   drill.enter(form_of(split_log))
   drill.show_answer()
   drill.answer(each(split_now, split_answer))
-  expect (drill.answered, drill.log.size, results(drill)) == (0, 0, [])
+  expect (drill.answered, drill.logbook.size, results(drill)) == (0, 0, [])
   drill.enter(form_of(split_log))
   drill.answer(split_answer)
   expect drill.right == 1
@@ -95,7 +95,7 @@ test "a rest changes only the day on show, and getting that right counts for no 
   expect drill == Drill { ..before, question: drill.question, reason: :entered, attempt: none }
   drill.answer(rested_answer)
   expect (drill.answered, drill.right, results(drill)) == (2, before.right + 1, results(before))
-  expect drill.log.map(attempt => attempt.is_entered) == [false, true]
+  expect drill.logbook.map(attempt => attempt.is_entered) == [false, true]
 }
 
 test "no rest is taken before the answer, for a leg that fits, after a break or without room" {

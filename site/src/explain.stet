@@ -109,7 +109,7 @@ fn why_too_short(question: Question, index: Int) -> Text {
 
 pub fn reason(why: Reason) -> Text? {
   match why {
-    :opening => none
+    :no_skill => none
     :after_slip(skill) => "Built to check {skill.title.lower_ascii()}, after your last answer"
     :chosen(skill) => "Built for {skill.title.lower_ascii()}, as you asked"
     :in_turn(skill) => "Built to test {skill.title.lower_ascii()}"

@@ -19,8 +19,8 @@ test "a missed split names both of its parts" {
 }
 
 // The leg is two hours long, and both numbers are minutes from now.
-fn leg_words(room: Int, marked: Int) -> Text {
-  question = question_of([drive(240 - room), load(10)])
+fn leg_words(left: Int, marked: Int) -> Text {
+  question = question_of([drive(240 - left), load(10)])
   leg(question, question.day.now() + marked)
 }
 
@@ -45,7 +45,7 @@ test "after two splits, the one that's named is the last" {
 }
 
 test reason {
-  :opening          => none
+  :no_skill         => none
   :chosen(:loading) => "Built for long loading, as you asked"
   :in_turn(:daily)  => "Built to test daily driving"
 }

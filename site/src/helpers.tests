@@ -59,7 +59,7 @@ pub fn by_turns(count: Int) -> Text {
 
 // The form for Ines's day, with a leg to Corby. In the log, a slash stands for a new line.
 pub fn form_of(log: Str, leg: Str = "2h42") -> DayForm {
-  DayForm { driver: "Ines", to: "Corby", leg, log: log.replace(" / ", "\n") }
+  DayForm { driver: "Ines", to: "Corby", leg, duty_log: log.replace(" / ", "\n") }
 }
 
 // A split break, and then a leg that fits to the minute.

@@ -12,7 +12,7 @@ const upright_caption = 2 * digit
 const hour_steps: List<Int> = [1, 2, 3, 4, 6]
 
 // The strip's width in a desktop's window, which stands in until it has been measured.
-pub const usual_room = 137 * digit
+pub const usual_strip_width = 137 * digit
 
 // What a label is for. A span and its caption go by the span's index, and an hour by its minute.
 pub type Subject = now | mark | stop | leg | span(Int) | caption(Int) | hour(Int)
@@ -23,8 +23,7 @@ pub type Shelf = top | axis | over(Activity) | under(Activity) | bottom
 pub data Label { subject: Subject, text: Text, shelf: Shelf, left: Int, width: Int }
 
 pub type Labels {
-  // The strip's width.
-  pub readonly room: Int,
+  pub readonly strip_width: Int,
   pub readonly placed: List<Label> = [],
   // Whether a label had to be left out. Thinning the hours doesn't count.
   pub readonly is_crowded: Bool = false,
@@ -34,7 +33,7 @@ pub type Labels {
     every earlier in 0..later { not overlap(@placed[earlier], @placed[later]) }
   }
   claim every label in @placed {
-    label.shelf == :axis or (0 <= label.left and label.left + label.width <= @room)
+    label.shelf == :axis or (0 <= label.left and label.left + label.width <= @strip_width)
   }
 
 spec fn overlap(a: Label, b: Label) -> Bool {
@@ -45,14 +44,14 @@ pub fn Labels.find(self, subject: Subject) -> Label? {
   @placed.first_where(label => label.subject == subject)
 }
 
-pub fn Labels.percent(self, width: Int) -> F64 { 100.0 * F64(width) / F64(@room) }
+pub fn Labels.percent(self, width: Int) -> F64 { 100.0 * F64(width) / F64(@strip_width) }
 
 // On a narrow strip, the pauses' captions are turned on their sides.
-pub fn Labels.has_upright_captions(self) -> Bool { @room < 80 * digit }
+pub fn Labels.has_upright_captions(self) -> Bool { @strip_width < 80 * digit }
 
-// The labels choose in order of importance. `room` is the strip's width.
-pub fn lay_out(question: Question, room: Int, mark: Int?, shows_answer: Bool) -> Labels {
-  var labels = Labels { room }
+// The labels choose in order of importance.
+pub fn lay_out(question: Question, strip_width: Int, mark: Int?, shows_answer: Bool) -> Labels {
+  var labels = Labels { strip_width }
   labels.add_top_flags(question, mark)
   labels.add_leg(question)
   labels.add_spans(question)
@@ -72,11 +71,11 @@ pub fn Labels.history_end(self, question: Question) -> Int {
 }
 
 pub fn Labels.has_room_for_hint(self, question: Question) -> Bool {
-  @room - @history_end(question) >= 13 * digit
+  @strip_width - @history_end(question) >= 13 * digit
 }
 
 fn Labels.across(self, question: Question, minute: Int) -> Int {
-  @room * minute / question.horizon()
+  @strip_width * minute / question.horizon()
 }
 
 // Now's flag is to the left of its line, and hers to the right of that, unless an edge is in the
@@ -86,7 +85,7 @@ fn Labels.add_top_flags(edit self, question: Question, mark: Int?) {
   yours = mark.map(minute => @flag(question, :mark, :top, "You", minute))
   text = "Now {question.day.time(now)}"
   width = text_width(text) + flag_padding
-  end = yours.map(flag => @room - flag.width - gap) else @room
+  end = yours.map(flag => @strip_width - flag.width - gap) else @strip_width
   left = within(@across(question, now) - width, width, end)
   @add(Label { subject: :now, text, shelf: :top, left, width })
   if yours is some(flag) {
@@ -108,7 +107,7 @@ fn Labels.flag(
   text = "{title} {question.day.time(minute)}{if minute > place { " →" } else { "" }}"
   width = text_width(text) + flag_padding
   left = @across(question, place) - width * (place - now) / (horizon - now)
-  Label { subject, text, shelf, left: within(left, width, @room), width }
+  Label { subject, text, shelf, left: within(left, width, @strip_width), width }
 }
 
 fn Labels.add_leg(edit self, question: Question) {
@@ -116,7 +115,7 @@ fn Labels.add_leg(edit self, question: Question) {
   arrow = if chart.leg_on_strip(question) < minutes { " →" } else { "" }
   text = "{clock.short_length(minutes)} leg{arrow}"
   width = text_width(text)
-  left = within(@across(question, question.day.now()) + 2 * gap, width, @room)
+  left = within(@across(question, question.day.now()) + 2 * gap, width, @strip_width)
   @add(Label { subject: :leg, text, shelf: :over(:driving), left, width })
 }
 
@@ -142,7 +141,7 @@ fn Labels.add_captions(edit self, question: Question) {
     text = credits[index].caption
     width = if @has_upright_captions() { upright_caption } else { text_width(text) }
     middle = @across(question, question.day.start_of(index) + span.minutes / 2)
-    left = within(middle - width / 2, width, @room)
+    left = within(middle - width / 2, width, @strip_width)
     @add(Label { subject: :caption(index), text, shelf: :bottom, left, width })
   }
 }
@@ -164,7 +163,7 @@ fn Labels.add(edit self, label: Label) {
 }
 
 fn Labels.has_room_for(self, label: Label) -> Bool {
-  (label.shelf == :axis or (0 <= label.left and label.left + label.width <= @room))
+  (label.shelf == :axis or (0 <= label.left and label.left + label.width <= @strip_width))
     and @placed.all(
       other => other.shelf != label.shelf
         or other.left + other.width + gap <= label.left

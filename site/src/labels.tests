@@ -47,7 +47,7 @@ test "the hours thin out evenly by the clock, and that doesn't crowd the strip" 
   expect texts_on(lay_out(question, desk, none, false), :axis).size == 24
 }
 
-type Room = Int where 300 <= it <= 2000
+type StripWidth = Int where 300 <= it <= 2000
 type Minutes = Int where 1 <= it <= 200
 
 test "on any day, the flags and the leg are labeled, and any other label is by its span or missed" (
@@ -55,7 +55,7 @@ test "on any day, the flags and the leg are labeled, and any other label is by i
   clock_in: TimeOfDay,
   steps: List<(Activity, Minutes)>,
   leg: LegLength,
-  room: Room,
+  strip_width: StripWidth,
   ahead: u16,
 ) {
   spans = drawn_spans(
@@ -68,11 +68,12 @@ test "on any day, the flags and the leg are labeled, and any other label is by i
   }
 
   mark = min(question.day.now() + ahead, question.last_mark())
-  labels = lay_out(question, room, mark, true)
+  labels = lay_out(question, strip_width, mark, true)
   expect [Subject.now, :mark, :stop, :leg].all(subject => labels.find(subject) is not none)
   var is_any_missing = false
   for index, span in question.day.spans {
-    middle = room * (2 * question.day.start_of(index) + span.minutes) / (2 * question.horizon())
+    middle =
+      strip_width * (2 * question.day.start_of(index) + span.minutes) / (2 * question.horizon())
     for subject in [Subject.span(index), :caption(index)] {
       if labels.find(subject) is some(label) {
         expect label.left <= middle <= label.left + label.width

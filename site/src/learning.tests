@@ -8,7 +8,7 @@ test "a right answer counts once, for just the skills that the day tested" {
   drill.answer(first_answer)
   drill.answer(first_answer)
   expect results(drill) == [(:short_pauses, [true]), (:wheel, [true])]
-  expect (drill.answered, drill.right, drill.log.size, drill.day_number()) == (1, 1, 1, 1)
+  expect (drill.answered, drill.right, drill.logbook.size, drill.day_number()) == (1, 1, 1, 1)
 }
 
 test "a mark that no slip explains is wrong, but blames no skill" {
@@ -25,7 +25,7 @@ test "right answers on an entered day are scored and logged, and count for no sk
   }
 
   expect (drill.answered, drill.right, results(drill)) == (3, 3, [])
-  expect drill.log.map(attempt => attempt.is_entered) == [true, true, true]
+  expect drill.logbook.map(attempt => attempt.is_entered) == [true, true, true]
 
   // The same history counts when it's dealt.
   var dealt = showing(Drill(), drill.question)
@@ -56,7 +56,7 @@ test "a trainee with one bad habit is found out, and cleared of the others" {
 
   expect Skill.all.filter(skill => drill.progress.record(skill).standing() == :shaky) == [habit]
   expect days_for_habit >= 30
-  expect drill.log.map(attempt => Int(attempt.number)) == List.filled_by(50, i => i + 11)
+  expect drill.logbook.map(attempt => Int(attempt.number)) == List.filled_by(50, i => i + 11)
 }
 
 test "a trainee who is always right ends up solid at everything" {

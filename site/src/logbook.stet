@@ -35,7 +35,7 @@ fn entry(attempt: Attempt) -> Entry {
   }
 }
 
-pub view Logbook(log: List<Attempt>) {
+pub view Logbook(attempts: List<Attempt>) {
   var opened: Attempt? = none
   live columns = [
     data_table.column("number", "Day", width: 160),
@@ -46,7 +46,7 @@ pub view Logbook(log: List<Attempt>) {
     data_table.column("finding", "Finding", cell_class: "card-top"),
   ]
   live table =
-    data_table.table(log.map(entry), row => "{row.number}", @columns, default_sort: "-number")
+    data_table.table(attempts.map(entry), row => "{row.number}", @columns, default_sort: "-number")
 
   <section class="logbook" aria-labelledby="logbook-title">
     <header class="heading">
@@ -67,7 +67,7 @@ pub view Logbook(log: List<Attempt>) {
               <button
                 class="link"
                 aria-label="Open day {row.number}"
-                on.click={@opened = log.first_where(attempt => attempt.number == row.number)}
+                on.click={@opened = attempts.first_where(attempt => attempt.number == row.number)}
               >
                 "Day {row.number}"
               </button>

@@ -14,7 +14,7 @@ pub data Question is Json { rules: Rules, day: Day } where obeys(rules, Counters
 
 // Whether the driver gets through these spans with every counter still under its limit.
 pub fn obeys(rules: Rules, from: Counters, spans: [Span]) -> Bool {
-  if from.room(rules) <= 0 { return false }
+  if from.least_left(rules) <= 0 { return false }
   span = spans.first() else return true
   obeys(rules, from.after(rules, span.activity, span.minutes), spans[1..])
 }
@@ -206,11 +206,11 @@ pub fn Question.answer(self) -> Int {
   // That comes after the history, which therefore obeys the rules, and it's on the strip.
   claim @day.now() < result < @horizon()
 
-  proof ends_with_room(@rules, Counters(), @day.spans)
-  answer = @day.now() + @counters_now().room(@rules)
-  prove every minute in 0..answer { @counters_at(minute).room(@rules) > 0 } by {
+  proof ends_with_time_left(@rules, Counters(), @day.spans)
+  answer = @day.now() + @counters_now().least_left(@rules)
+  prove every minute in 0..answer { @counters_at(minute).least_left(@rules) > 0 } by {
     if minute <= @day.now() {
-      has_room_throughout(@rules, Counters(), @day.spans, minute)
+      has_time_left_throughout(@rules, Counters(), @day.spans, minute)
     } else {
       drives_on(@rules, Counters(), @day.spans, minute)
       prove @counters_at(minute) == @counters_now().after(@rules, :driving, minute - @day.now())

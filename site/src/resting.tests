@@ -25,7 +25,7 @@ test "a rest asks the day again as an entered one, which is scored and logged by
     "Marta clocked in at 06:00. It's 12:25 now, and a leg of 2h10 to Harlow is waiting.",
   )
   expect tab.count(css(".lane")) == 0 and tab.is_visible("Just show the answer")
-  expect buttons(tab) == [] and saved(tab).log == before.log
+  expect buttons(tab) == [] and saved(tab).logbook == before.logbook
 
   answer(tab, "16:25")
   expect tab.texts(css("#headline")) == ["Right. Marta must stop at 16:25."]
@@ -79,7 +79,8 @@ test "a rest lengthens the last pause to a break, under the rules in force" {
   show_answer_to(tab, form_of(log))
   tab.click("Rest {added} min first")
   tab.click("Read the day as a list")
-  expect tab.count(css(".log li")) == spans and tab.texts(css(".log li:last-child")) == [last]
+  expect tab.count(css(".day-list li")) == spans
+    and tab.texts(css(".day-list li:last-child")) == [last]
   tab.click("Just show the answer")
   expect tab.texts(css("#headline")) == ["Ines must stop at {stop}."]
 }

@@ -3,11 +3,11 @@ import icons { Icon }
 import ./attempt { Attempt }
 import ./chart { percent }
 import ./explain
-import ./labels { Labels, lay_out, usual_room }
+import ./labels { Labels, lay_out, usual_strip_width }
 import ./lanes { Lanes }
 import ./question { Question }
 import ./slips { Slip }
-import ./strip { Lettering, Log, Pin, Strip }
+import ./strip { Lettering, DayList, Pin, Strip }
 
 // `children` are the buttons that go beside the headline.
 pub view Review(attempt: Attempt, note: Text?, headline_id: HtmlName, children: view()) {
@@ -46,10 +46,10 @@ pub view JustTheAnswer(question: Question, children: view()) {
 }
 
 view Workings(question: Question, mark: Int?, suspects: List<Slip>) {
-  var room = usual_room
-  live labels = lay_out(question, @room, mark, true)
+  var strip_width = usual_strip_width
+  live labels = lay_out(question, @strip_width, mark, true)
 
-  <Strip question={question} labels={@labels} room={edit @room}>
+  <Strip question={question} labels={@labels} strip_width={edit @strip_width}>
     for i, slip in suspects key i {
       if slip.span() is some(index) { <Misread question={question} index={index}/> }
     }
@@ -66,7 +66,7 @@ view Workings(question: Question, mark: Int?, suspects: List<Slip>) {
     />
   </Strip>
   <Lanes question={question} mark={mark} suspects={suspects}/>
-  <Log question={question} is_open={@labels.is_crowded} shows_credits/>
+  <DayList question={question} is_open={@labels.is_crowded} shows_credits/>
 }
 
 view Diagnosis(attempt: Attempt) {

@@ -80,7 +80,7 @@ test "the list says what each pause counted as, once the day is answered" {
   tab = open_tab("/")
   answer(tab, "13:50")
   tab.click("Read the day as a list")
-  expect tab.texts(css(".log .pause")) == [
+  expect tab.texts(css(".day-list .pause")) == [
     "08:10–08:55 Pause 45 min, a full break",
     "10:15–10:50 Pause 35 min, only starts a split break",
   ]
@@ -94,7 +94,7 @@ test "each kind of pause has its caption, and only breaks are drawn as clearing 
   expect tab.texts(css(".credit")) == ["Short", "Part 1", "Part 2", "Break"]
   expect tab.texts(css(".credit.cleared")) == ["Part 2", "Break"]
   tab.click("Read the day as a list")
-  expect tab.texts(css(".log .pause")) == [
+  expect tab.texts(css(".day-list .pause")) == [
     "06:00–06:10 Pause 10 min, too short to count",
     "07:00–07:25 Pause 25 min, only starts a split break",
     "07:34–07:59 Pause 25 min, completes a split break",

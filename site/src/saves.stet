@@ -8,7 +8,7 @@ part of drill
 // These names are in people's browsers, so they stay as they are whatever a Drill calls its fields.
 pub data Save is Json {
   question: Question,
-  reason: Reason = :opening,
+  reason: Reason = :no_skill,
   attempt: Attempt? = none,
   is_answer_shown: Bool = false,
   progress: SavedProgress = SavedProgress {},
@@ -31,7 +31,7 @@ pub fn Save.new(drill: Drill) -> Save {
     attempt: drill.attempt,
     is_answer_shown: drill.is_answer_shown,
     progress: SavedProgress(drill.progress),
-    log: drill.log,
+    log: drill.logbook,
     answered: drill.answered,
     right: drill.right,
     last_entered: drill.last_entered,
@@ -46,7 +46,7 @@ pub fn Save.drill(self) -> Drill {
     attempt: @attempt,
     is_answer_shown: @is_answer_shown,
     progress: @restored_progress(),
-    log: @log,
+    logbook: @log,
     answered: @answered,
     right: @right,
     last_entered: @last_entered,

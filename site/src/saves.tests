@@ -71,8 +71,8 @@ test "a save in the first layout is still read" {
   expect drill.question.rules == Rules { ..invented, shift: none }
   expect (drill.question.answer(), drill.reason) == (265, :after_slip(:short_pauses))
   expect results(drill) == [(:short_pauses, [false])]
-  expect (drill.log.map(attempt => attempt.mark), drill.day_number()) == ([250], 2)
-  expect not drill.log[0].is_entered and drill.last_entered is none
+  expect (drill.logbook.map(attempt => attempt.mark), drill.day_number()) == ([250], 2)
+  expect not drill.logbook[0].is_entered and drill.last_entered is none
 }
 
 test "a record from an earlier save keeps its standing, and its run goes on or is ended" {

@@ -21,7 +21,7 @@ pub fn spans(rules: Rules, edit rng: Rng) -> List<Span> {
   while spans.size < most_spans {
     span = next_span(rules, counters, spans.last()?.activity, pace, edit rng)
     counters = counters.after(rules, span.activity, span.minutes)
-    if counters.room(rules) <= 0 or counters.shift > longest_history { break }
+    if counters.least_left(rules) <= 0 or counters.shift > longest_history { break }
     spans.push(span)
   }
 
@@ -38,7 +38,7 @@ pub fn odd_spans(rules: Rules, edit rng: Rng) -> List<Span> {
     if kept.last()?.activity == activity { continue }
     minutes = fives(5, longest[Int(activity)], edit rng)
     after = counters.after(rules, activity, minutes)
-    if after.room(rules) <= 0 or after.shift > longest_history { continue }
+    if after.least_left(rules) <= 0 or after.shift > longest_history { continue }
     kept.push(Span { activity, minutes })
     counters = after
   }

@@ -25,7 +25,7 @@ pub view SkillBoard() {
     }
   }
 
-  live blamed = session.drill.log.filter_map(attempt => attempt.verdict().blamed())
+  live blamed = session.drill.logbook.filter_map(attempt => attempt.verdict().blamed())
 
   <section class="skills" aria-labelledby="skills-title">
     <header class="heading">

@@ -100,13 +100,13 @@ pub fn Slip.mark(self, question: Question) -> Int {
     question.rules.limits()
   }
 
-  rooms = limits.filter_map(
+  minutes_left = limits.filter_map(
     limit => (try question.rules.allowance(limit)) - @count_at(question, limit, now)
   )
 
   // No counter is further from its limit than this, so the sum can't overflow.
-  prove every room in rooms { room <= 2 * 24 * 60 }
-  now + max(0, rooms.min() else panic("she watches at least one limit"))
+  prove every left in minutes_left { left <= 2 * 24 * 60 }
+  now + max(0, minutes_left.min() else panic("she watches at least one limit"))
 }
 
 // The slips that matter on this day, because each leads to a wrong minute.

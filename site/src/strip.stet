@@ -6,13 +6,13 @@ import ./counters { Activity }
 import ./labels { Labels, Subject }
 import ./question { Question }
 
-// `children` are drawn over the strip, and place themselves across it by percentages. `room` is
-// kept at the strip's width, for laying out its labels.
-pub view Strip(question: Question, labels: Labels, edit room: Int, children: view()) {
+// `children` are drawn over the strip, and place themselves across it by percentages. The strip
+// measures itself into `strip_width`, for laying out its labels.
+pub view Strip(question: Question, labels: Labels, edit strip_width: Int, children: view()) {
   // The ruler is ten digits in the labels' type, so it's 100 of their units wide.
   fn measure(plot: Element, ruler: HTMLElement) {
     ratio = plot.get_bounding_client_rect().width / ruler.get_bounding_client_rect().width
-    if (100.0 * ratio).floor().to_int() is some(width) and width > 0 { @room = width }
+    if (100.0 * ratio).floor().to_int() is some(width) and width > 0 { @strip_width = width }
   }
 
   fn watch_width(ruler: HTMLElement) {
@@ -107,11 +107,11 @@ pub view Lettering(labels: Labels, subject: Subject, ...span) {
 }
 
 // The same day in words, for a screen reader, a small screen, or whoever prefers it.
-pub view Log(question: Question, is_open: Bool, shows_credits: Bool = false) {
+pub view DayList(question: Question, is_open: Bool, shows_credits: Bool = false) {
   day = question.day
   credits = question.credits()
 
-  <details class="log" open={is_open}>
+  <details class="day-list" open={is_open}>
     <summary>"Read the day as a list"</summary>
     <ol>
       for index, span in day.spans key index {

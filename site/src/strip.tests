@@ -34,7 +34,7 @@ fn expect_tidy(tab: BrowserTab) {
   }
 }
 
-fn is_list_open(tab: BrowserTab) -> Bool { tab.attribute(css(".log"), "open") is not none }
+fn is_list_open(tab: BrowserTab) -> Bool { tab.attribute(css(".day-list"), "open") is not none }
 
 test "a busy day with a long leg is tidy, before and after the answer" {
   set_time_limit(120s)
@@ -69,7 +69,7 @@ test "a hundred spans can't all be labeled, so the list is already open" {
   expect not is_list_open(tab)
   enter(tab, form_of(by_turns(100)))
   expect tab.texts(css(".now")) == ["Now 07:40"]
-  expect is_list_open(tab) and tab.texts(css(".log li")).size == 100
+  expect is_list_open(tab) and tab.texts(css(".day-list li")).size == 100
   expect_tidy(tab)
   tab.click("Just show the answer")
   expect tab.texts(css("#headline")) == ["Ines must stop at 10:50."] and is_list_open(tab)

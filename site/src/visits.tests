@@ -47,7 +47,7 @@ pub fn enter(tab: BrowserTab, form: DayForm) {
   tab.type("Destination", form.to)
   tab.type("Leg length", form.leg)
   tab.type("Duty log", "")
-  tab.paste("Duty log", form.log)
+  tab.paste("Duty log", form.duty_log)
   tab.click("Use this day")
 }
 
@@ -61,7 +61,7 @@ pub fn in_fields(tab: BrowserTab) -> DayForm {
     driver: tab.value("Driver's name"),
     to: tab.value("Destination"),
     leg: tab.value("Leg length"),
-    log: tab.value("Duty log"),
+    duty_log: tab.value("Duty log"),
   }
 }
 

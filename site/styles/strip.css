@@ -68,11 +68,11 @@
 .flag { top: 0; margin-left: -1px; padding-block: 0.15rem; border-radius: 4px; line-height: 1.3; color: var(--paper); background: var(--pin); }
 .now .flag { margin-left: 0; border-bottom-right-radius: 0; }
 
-.log { margin-top: 0.75rem; padding: 0; border: 0; font-size: 0.875rem; }
-.log summary { width: fit-content; font-weight: 400; color: var(--muted-foreground); }
-.log ol { columns: 17rem; margin: 0.5rem 0 0; padding: 0; list-style: none; }
-.log li { margin: 0 0 0.25rem; padding-left: 0.5rem; border-left: 4px solid var(--ink); break-inside: avoid; }
-.log time { margin-right: 0.25rem; color: var(--muted-foreground); }
+.day-list { margin-top: 0.75rem; padding: 0; border: 0; font-size: 0.875rem; }
+.day-list summary { width: fit-content; font-weight: 400; color: var(--muted-foreground); }
+.day-list ol { columns: 17rem; margin: 0.5rem 0 0; padding: 0; list-style: none; }
+.day-list li { margin: 0 0 0.25rem; padding-left: 0.5rem; border-left: 4px solid var(--ink); break-inside: avoid; }
+.day-list time { margin-right: 0.25rem; color: var(--muted-foreground); }
 
 @media (max-width: max(720px, 45em)) {
   :root { --gutter: 0px; --least-row: 2.75rem; --least-bar-top: 1.05rem; --bar: 0.65rem; --lettering: 0.6875rem; }

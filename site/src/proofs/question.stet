@@ -29,9 +29,9 @@ proof fn agrees_all_day(rules: Rules, done: [Span], from: Counters, spans: [Span
   }
 }
 
-proof fn has_room_by_the_book(rules: Rules, day: Day, minute: Int) {
+proof fn has_time_left_by_the_book(rules: Rules, day: Day, minute: Int) {
   require book.is_in_reach(day.spans, minute)
-  claim (Counters().at(rules, day.spans, minute).room(rules) <= 0)
+  claim (Counters().at(rules, day.spans, minute).least_left(rules) <= 0)
     == book.is_any_reached(rules, day.spans, minute)
 
   agrees_all_day(rules, [], Counters(), day.spans, minute)
@@ -46,10 +46,10 @@ proof fn obeys_by_the_book(rules: Rules, day: Day) {
     prove every minute in 0..=book.elapsed(day.spans) {
       not book.is_any_reached(rules, day.spans, minute)
     } by {
-      has_room_throughout(rules, Counters(), day.spans, minute)
+      has_time_left_throughout(rules, Counters(), day.spans, minute)
     }
   } else {
-    has_room_by_the_book(rules, day, breach(rules, Counters(), day.spans))
+    has_time_left_by_the_book(rules, day, breach(rules, Counters(), day.spans))
   }
 }
 
@@ -58,34 +58,34 @@ spec fn breach(rules: Rules, from: Counters, spans: [Span]) -> Int {
   require from.shift + length(spans) <= Int.max_value()
   claim 0 <= result <= length(spans)
   claim if obeys(rules, from, spans) returns false {
-    from.at(rules, spans, result).room(rules) <= 0
+    from.at(rules, spans, result).least_left(rules) <= 0
   }
 
-  if from.room(rules) <= 0 { return 0 }
+  if from.least_left(rules) <= 0 { return 0 }
   span = spans.first() else return 0
   span.minutes + breach(rules, from.after(rules, span.activity, span.minutes), spans[1..])
 }
 
 // `obeys` looks only at the end of each span, and that's enough for every minute in between.
-proof fn has_room_throughout(rules: Rules, from: Counters, spans: [Span], minute: Int) {
+proof fn has_time_left_throughout(rules: Rules, from: Counters, spans: [Span], minute: Int) {
   require obeys(rules, from, spans)
     and 0 <= minute <= length(spans)
     and from.shift + minute <= Int.max_value()
-  claim from.at(rules, spans, minute).room(rules) > 0
+  claim from.at(rules, spans, minute).least_left(rules) > 0
 
   span = spans.first() else return
   next = from.after(rules, span.activity, span.minutes)
   if minute > span.minutes {
-    has_room_throughout(rules, next, spans[1..], minute - span.minutes)
+    has_time_left_throughout(rules, next, spans[1..], minute - span.minutes)
   }
 }
 
-proof fn ends_with_room(rules: Rules, from: Counters, spans: [Span]) {
+proof fn ends_with_time_left(rules: Rules, from: Counters, spans: [Span]) {
   require obeys(rules, from, spans) and from.shift + length(spans) <= Int.max_value()
-  claim 0 < from.at(rules, spans, length(spans)).room(rules) <= rules.wheel
+  claim 0 < from.at(rules, spans, length(spans)).least_left(rules) <= rules.wheel
 
   span = spans.first() else return
-  ends_with_room(rules, from.after(rules, span.activity, span.minutes), spans[1..])
+  ends_with_time_left(rules, from.after(rules, span.activity, span.minutes), spans[1..])
 }
 
 // After the history, the counters are those at its end, plus the minutes driven since.
