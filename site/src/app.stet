@@ -5,6 +5,7 @@ import ./clock
 import ./day_entry { DayEntry }
 import ./drill { Drill }
 import ./explain
+import ./headline
 import ./logbook { Logbook }
 import ./review { JustTheAnswer, Review }
 import ./rule_card { RuleCard }
@@ -46,7 +47,7 @@ view EnterADay() {
 
   fn show_day() {
     @is_open = false
-    Window.focus("headline")
+    headline.focus()
   }
 
   <button class="small" on.click={@is_open = true}>
@@ -83,21 +84,24 @@ view DepotRules() {
   </section>
 }
 
-// Each button here removes itself, so the focus is passed on to the new headline.
 view Today() {
   fn answer(mark: Int) {
     session.answer(session.drill.question, mark)
-    Window.focus("headline")
+    headline.focus()
   }
 
   fn show_answer() {
     session.show_answer(session.drill.question)
-    Window.focus("headline")
+    headline.focus()
   }
 
   <section class="sheet" aria-label="The day">
     if session.drill.attempt is some(attempt) {
-      <Review attempt={attempt} note={explain.reason(session.drill.reason)} headline_id="headline">
+      <Review
+        attempt={attempt}
+        note={explain.reason(session.drill.reason)}
+        headline_id={headline.id}
+      >
         <WhatNext/>
       </Review>
     } else if session.drill.is_answer_shown {
@@ -119,12 +123,12 @@ view Today() {
 view WhatNext() {
   fn next_day() {
     session.next_day()
-    Window.focus("headline")
+    headline.focus()
   }
 
   fn rest_first() {
     session.rest_first(session.drill.question)
-    Window.focus("headline")
+    headline.focus()
   }
 
   <div class="what-next">

@@ -1,8 +1,10 @@
 // A day before it's answered, when the counters are hidden.
 import ./chart { percent }
 import ./clock
+import ./headline
 import ./labels { Labels, lay_out, usual_strip_width }
 import ./question { Question }
+import ./rules { limit_names }
 import ./strip { DayList, Pin, Strip }
 
 pub view Asking(question: Question, number: Int, is_entered: Bool, on.answer: Int, on.show_answer) {
@@ -39,10 +41,10 @@ pub view Asking(question: Question, number: Int, is_entered: Bool, on.answer: In
       <p class="eyebrow">
         "Day {number}" if is_entered { " · Entered" }
       </p>
-      <h2 id="headline" tabindex="-1">"When must {day.driver} stop?"</h2>
+      <h2 id={headline.id} tabindex="-1">"When must {day.driver} stop?"</h2>
       <p class="brief">
         "{day.driver} clocked in at {day.time(0)}. It's {day.time(day.now())} now, and a leg of {clock.length(day.leg.minutes)} to {day.leg.to} is waiting. "
-        "If {day.driver} sets off now and keeps driving, at what minute is the first limit reached? A break clears only {cleared.map(limit => limit.title.lower_ascii()).join(" and ")}."
+        "If {day.driver} sets off now and keeps driving, at what minute is the first limit reached? A break clears only {limit_names(cleared)}."
       </p>
     </div>
   </header>

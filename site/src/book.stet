@@ -4,6 +4,9 @@
 import ./counters { Activity, Credit, Span }
 import ./rules { Limit, Rules }
 
+// The claims go by this, and the code by clock.stet's, so that one slip can't change both.
+pub const minutes_a_day = 24 * 60
+
 // What a limit's counter stands at, at a minute of the day.
 pub spec fn count_at(rules: Rules, spans: [Span], limit: Limit, minute: Int) -> Int {
   require is_in_reach(spans, minute)
@@ -45,7 +48,7 @@ pub spec fn is_any_reached(rules: Rules, spans: [Span], minute: Int) -> Bool {
 
 // From clock-in until 24 hours after the history, which is longer than any limit.
 pub spec fn is_in_reach(spans: [Span], minute: Int) -> Bool {
-  0 <= minute <= elapsed(spans) + 24 * 60
+  0 <= minute <= elapsed(spans) + minutes_a_day
 }
 
 // The day cut off at a minute. After the history, the driver drives on.
@@ -107,7 +110,7 @@ pub spec fn ends_in_break(rules: Rules, spans: [Span]) -> Bool {
 
 // The day after this many more minutes of pause, which lengthen a pause that it ends in.
 pub spec fn with_rest(spans: [Span], minutes: Int) -> [Span] {
-  require minutes >= 1 and elapsed(spans) + minutes <= 24 * 60
+  require minutes >= 1 and elapsed(spans) + minutes <= minutes_a_day
 
   if spans.last() is some(last) and last.activity == :pause {
     spans[..spans.size - 1] + [Span { activity: :pause, minutes: last.minutes + minutes }]

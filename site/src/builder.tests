@@ -1,3 +1,4 @@
+import ./clock
 import ./counters { Activity }
 import ./model
 import ./rules { Split, invented }
@@ -24,7 +25,7 @@ test "under any rules, the plain model agrees with a built day's answer" (
   set_time_limit(120s)
   question = deal(rules, :any_slip(skill), 8, seed) else plain(rules)
   expect model.first_minute_at_a_limit(rules, question.day.spans) == question.answer()
-  expect question.day.now() + question.day.leg.minutes <= question.horizon() < 24 * 60
+  expect question.day.now() + question.day.leg.minutes <= question.horizon() < clock.minutes_a_day
 }
 
 fn drillable(rules: Rules) -> List<Skill> { Skill.all.filter(skill => can_practice(rules, skill)) }

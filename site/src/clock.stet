@@ -1,7 +1,8 @@
 // Writes and reads times. A time of day has a colon and a length has an h, so that the two can't
 // be confused.
+import ./book
 
-const minutes_a_day = 24 * 60
+pub const minutes_a_day = 24 * 60
 
 // Such as "06:05". A minute that's past midnight wraps round.
 pub fn time(minute: Int) -> Text {
@@ -20,7 +21,7 @@ pub fn short_length(minutes: Int) -> Text { length(minutes).replace(" min", "m")
 
 // Reads a time of day as someone might type it: "13:50", "13.50", "1350" or "950".
 pub fn read_time(text: Str) -> Int? {
-  claim if result is some(minute) { 0 <= minute < 24 * 60 }
+  claim if result is some(minute) { 0 <= minute < book.minutes_a_day }
 
   typed = text.trim().replace(".", ":")
   (hours, minutes) = match typed.cut(':') {
@@ -36,7 +37,7 @@ pub fn read_time(text: Str) -> Int? {
 }
 
 pub proof fn a_time_reads_back(minute: Int) {
-  claim read_time(time(minute)) == minute.floor_mod(24 * 60)
+  claim read_time(time(minute)) == minute.floor_mod(book.minutes_a_day)
 }
 
 // Reads a length such as "4h30", "4:30", "4h" or "45 min". A bare number counts in `unit` minutes.

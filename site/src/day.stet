@@ -1,11 +1,14 @@
 // A driver's day, up to the moment when the dispatcher is asked about it.
 import json { Json }
-import ./clock
+import ./clock { minutes_a_day }
 import ./counters { Span }
 
 pub const longest_history = 15 * 60
 
+// Like a span's length, this is saved, so its bound is written out. With a name in its place,
+// `stet check` can't prove that every save is still read.
 pub type TimeOfDay = Int where 0 <= it < 24 * 60
+
 pub type LegLength = Int where 1 <= it <= 8 * 60 + 30
 
 // The next leg, which the dispatcher has to give out or hold back.
@@ -39,5 +42,5 @@ pub fn Day.time(self, minute: Int) -> Text { clock.time(@clock_in + minute) }
 
 // The first minute from now on at which the clock shows what was typed.
 pub fn Day.read_time(self, text: Str) -> Int? {
-  @now() + ((try clock.read_time(text)) - @clock_in - @now()).floor_mod(24 * 60)
+  @now() + ((try clock.read_time(text)) - @clock_in - @now()).floor_mod(minutes_a_day)
 }

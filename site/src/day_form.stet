@@ -6,7 +6,7 @@ import ./clock
 import ./day { Day, Leg, LegLength, TimeOfDay, longest_history }
 import ./duty_log { LineFault, LogFault }
 import ./question { Question, ask, first_breach }
-import ./rules { Limit, Rules }
+import ./rules { Limit, Rules, limit_names }
 
 const longest_name = 30
 
@@ -37,7 +37,7 @@ pub fn DayForm.question(self, rules: Rules) -> Question fails Refusal {
 
   claim if @day() returns typed and fails refusal {
     refusal is :reaches(limits, time) and any first in 0..=book.elapsed(typed.spans) {
-      time == (typed.clock_in + first) % (24 * 60)
+      time == (typed.clock_in + first) % book.minutes_a_day
         and not limits.is_empty()
         and (every limit: Limit {
           limits.has(limit) == book.is_reached(rules, typed.spans, limit, first)
@@ -49,7 +49,7 @@ pub fn DayForm.question(self, rules: Rules) -> Question fails Refusal {
   day = @day()
   if ask(rules, day) is some(question) { return question }
   (minute, limits) = first_breach(rules, day)
-  fail Refusal.reaches(limits, (day.clock_in + minute) % (24 * 60))
+  fail Refusal.reaches(limits, (day.clock_in + minute) % clock.minutes_a_day)
 }
 
 // The day that the form describes, whatever the rules.
@@ -66,7 +66,8 @@ fn DayForm.day(self) -> Day fails Refusal {
   // It runs from the log's first time to its last, with the log's activity in every minute.
   claim if succeeds {
     result.clock_in == lines_typed[0].from
-      and (result.clock_in + result.now()) % (24 * 60) == lines_typed[lines_typed.size - 1].to
+      and (result.clock_in + result.now()) % book.minutes_a_day
+        == lines_typed[lines_typed.size - 1].to
       and duty_log.tells(lines_typed, result.clock_in, result.spans)
   }
 
@@ -97,7 +98,7 @@ pub fn Refusal.words(self) -> Text {
     :too_long(minutes) =>
       "The history is {clock.length(minutes)} long, which is over {clock.length(longest_history)}."
     :reaches(limits, time) => {
-      names = limits.map(limit => limit.title.lower_ascii()).join(" and ")
+      names = limit_names(limits)
       verb = if limits.size == 1 { "is" } else { "are" }
       "In this log, {names} {verb} reached at {clock.time(time)}. A history has to stay under every limit."
     }

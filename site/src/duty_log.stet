@@ -11,7 +11,7 @@ const letters = ascii_set_where(byte => byte is 'a'..='z')
 // A line that ends at an earlier time than it starts runs past midnight.
 pub data Line { from: TimeOfDay, to: TimeOfDay, activity: Activity } where from != to
 
-pub fn Line.minutes(self) -> Int { (@to - @from).floor_mod(24 * 60) }
+pub fn Line.minutes(self) -> Int { (@to - @from).floor_mod(clock.minutes_a_day) }
 
 pub type LineFault =
   | bad_times
@@ -124,14 +124,14 @@ pub fn spans(lines: [Line]) -> List<Span> {
   require length(lines) <= day.longest_history
   proved require not lines.is_empty() and is_unbroken(lines)
   claim day.has_whole_spans(result) and book.elapsed(result) == length(lines)
-  claim (lines[0].from + book.elapsed(result)) % (24 * 60) == lines[lines.size - 1].to
+  claim (lines[0].from + book.elapsed(result)) % book.minutes_a_day == lines[lines.size - 1].to
   claim tells(lines, lines[0].from, result)
 
   var joined = List<Span>()
   for i, line in lines {
     invariant day.has_whole_spans(joined) and book.elapsed(joined) == length(lines[..i])
     invariant if i > 0 {
-      (lines[0].from + book.elapsed(joined)) % (24 * 60) == lines[i - 1].to
+      (lines[0].from + book.elapsed(joined)) % book.minutes_a_day == lines[i - 1].to
     }
 
     invariant tells(lines[..i], lines[0].from, joined)
@@ -149,8 +149,8 @@ pub fn spans(lines: [Line]) -> List<Span> {
 // Whether a history has just the minutes that these lines cover on the clock, each with its line's
 // activity.
 pub spec fn tells(lines: [Line], clock_in: Int, history: [Span]) -> Bool {
-  every minute in 0..24 * 60 {
-    time = (clock_in + minute) % (24 * 60)
+  every minute in 0..book.minutes_a_day {
+    time = (clock_in + minute) % book.minutes_a_day
     (minute < book.elapsed(history)) == (any line in lines { covers(line, time) })
       and every line in lines {
         not covers(line, time) or book.activity_at(history, minute) == line.activity

@@ -141,7 +141,7 @@ test "however a log is written, all of its spans are read, or it's refused where
     }
 
     from = lines.last()?.to else clock_in
-    to = (from + span.minutes + 1) % (24 * 60)
+    to = (from + span.minutes + 1) % clock.minutes_a_day
     name: Text = if span.is_upper { span.activity.name.upper_ascii() } else { span.activity.name }
     log.add("{spelled(from, span.from)}{dashes[span.dash % dashes.size]}{spelled(to, span.to)}")
     log.add(" {name}{remarks[span.remark % remarks.size]}")

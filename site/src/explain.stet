@@ -5,6 +5,7 @@ import ./day { longest_history }
 import ./dealer { Reason }
 import ./question { Question }
 import ./rest { RestLength }
+import ./rules { limit_names }
 import ./slips { Slip }
 
 pub fn headline(attempt: Attempt) -> Text {
@@ -21,7 +22,7 @@ pub fn must_stop(question: Question) -> Text {
 pub fn first_limit(question: Question) -> Text {
   limits = question.first_limits()
   left = length(question.answer() - question.day.now())
-  names = limits.map(limit => limit.title.lower_ascii()).join(" and ")
+  names = limit_names(limits)
   if limits.size > 1 {
     return "Several limits are reached together: {names}, each with {left} left."
   }

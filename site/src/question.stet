@@ -153,7 +153,7 @@ pub fn Question.can_mark(self, minute: Int) -> Bool { @day.now() <= minute <= @l
 pub fn Question.read_mark(self, typed: Str) -> Int? {
   claim never panics
   claim if result is some(minute) {
-    @can_mark(minute) and clock.read_time(typed) == (@day.clock_in + minute) % (24 * 60)
+    @can_mark(minute) and clock.read_time(typed) == (@day.clock_in + minute) % book.minutes_a_day
   }
 
   minute = try @day.read_time(typed)
@@ -181,7 +181,7 @@ pub fn Question.deadline(self, limit: Limit) -> Int? {
   }
 
   proof history_obeys_the_rules(self)
-  prove every minute in @day.now()..=@day.now() + 24 * 60 {
+  prove every minute in @day.now()..=@day.now() + book.minutes_a_day {
     book.count_at(@rules, @day.spans, limit, minute)
       == book.count(@rules, @day.spans, limit) + minute - @day.now()
   } by {

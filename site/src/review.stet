@@ -3,6 +3,7 @@ import icons { Icon }
 import ./attempt { Attempt }
 import ./chart { percent }
 import ./explain
+import ./headline
 import ./labels { Labels, lay_out, usual_strip_width }
 import ./lanes { Lanes }
 import ./question { Question }
@@ -35,7 +36,7 @@ pub view JustTheAnswer(question: Question, children: view()) {
   <header class="lead">
     <div>
       <p class="eyebrow">"Entered · Not scored"</p>
-      <h2 id="headline" tabindex="-1">"{explain.must_stop(question)}."</h2>
+      <h2 id={headline.id} tabindex="-1">"{explain.must_stop(question)}."</h2>
       <p class="brief">
         "{explain.first_limit(question)} {explain.leg(question, question.answer())}"
       </p>

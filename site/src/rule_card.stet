@@ -1,6 +1,6 @@
 // The rules in force, which are always on show beside the question.
 import ./clock
-import ./rules { Rule, Rules, invented }
+import ./rules { Rules, invented }
 
 pub view RuleCard(rules: Rules) {
   <dl class="rule-card">

@@ -9,6 +9,11 @@ pub table Limit | title: Str      | counts: Str                       | is_clear
   shift         | "Shift length"  | "all time since clock-in"         | false
 }
 
+// Such as "wheel time and work time", for the middle of a sentence.
+pub fn limit_names(limits: [Limit]) -> Text {
+  limits.map(limit => limit.title.lower_ascii()).join(" and ")
+}
+
 // What can be edited: the four limits, and the two ways to take a break.
 pub type Rule = wheel | work | daily | shift | full_break | split
 

@@ -2,6 +2,7 @@
 import icons { Icon }
 import widgets/dialog
 import ./explain
+import ./headline
 import ./session
 import ./skills { Progress, Record, Skill, Standing }
 import ./slips { Slip }
@@ -9,7 +10,7 @@ import ./slips { Slip }
 pub view SkillBoard() {
   fn practice(skill: Skill) {
     session.practice(skill)
-    Window.focus("headline")
+    headline.focus()
   }
 
   fn start_over() {
@@ -21,7 +22,7 @@ pub view SkillBoard() {
       is_destructive: true,
     ) {
       session.start_over()
-      Window.focus("headline")
+      headline.focus()
     }
   }
 

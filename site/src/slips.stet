@@ -46,7 +46,7 @@ pub fn Slip.is_about(self, question: Question) -> Bool {
 
 // What she believes that a counter stands at.
 pub fn Slip.count_at(self, question: Question, limit: Limit, minute: Int) -> Int {
-  claim result >= -24 * 60
+  claim result >= -book.minutes_a_day
   claim if can_be_made(question, self) and minute == question.day.now() {
     result == believed_count(question, self, limit)
   }
@@ -105,7 +105,7 @@ pub fn Slip.mark(self, question: Question) -> Int {
   )
 
   // No counter is further from its limit than this, so the sum can't overflow.
-  prove every left in minutes_left { left <= 2 * 24 * 60 }
+  prove every left in minutes_left { left <= 2 * book.minutes_a_day }
   now + max(0, minutes_left.min() else panic("she watches at least one limit"))
 }
 
