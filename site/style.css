@@ -1,6 +1,9 @@
 @import "stet/look";
 @import "./styles/page.css";
+@import "./styles/rule_card.css";
+@import "./styles/lead.css";
 @import "./styles/strip.css";
+@import "./styles/pins.css";
 @import "./styles/asking.css";
 @import "./styles/review.css";
 @import "./styles/lanes.css";
@@ -8,9 +11,11 @@
 @import "./styles/editor.css";
 @import "./styles/entry.css";
 @import "./styles/logbook.css";
-@import "./styles/ink.css";
+@import "./styles/contrast_and_paper.css";
 
-/* A width at which the layout changes is given in px and in em, so that it grows with the browser's font size. */
+/* The page's layout changes at widths that are given in both px and em, so they grow with the browser's
+   font size and never shrink. The two dialogs with forms also stack their fields at 22em. That's in em
+   alone, since only large type makes a 360 px window so narrow. */
 
 @palette { color: #1f5fa8; gray: warm; buttons: ink }
 

@@ -1,7 +1,5 @@
 /* Marking the strip. */
 
-.pin.yours { --pin: var(--yours); }
-
 .marker { position: absolute; inset-block: 0 var(--foot); right: 0; border-radius: 4px; cursor: crosshair; touch-action: pan-y; }
 .marker span {
   position: absolute;
@@ -19,6 +17,8 @@
 .answer { display: grid; grid-template-columns: var(--gutter) auto 1fr auto; align-items: center; gap: 0.5rem 0; max-width: none; }
 .answer label { font-size: 1rem; font-weight: 700; color: var(--yours); }
 .answer p { margin: 0 1rem; }
+/* An entered destination can be one long word. */
+#call { overflow-wrap: anywhere; }
 .answer button { align-self: center; height: auto; min-height: 2.6rem; }
 .answer .just-show { grid-column: -2; width: 100%; }
 .dial { display: flex; gap: 0.25rem; }

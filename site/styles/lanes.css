@@ -17,7 +17,6 @@
 .graph .count { stroke: var(--line); stroke-width: 2; }
 .graph .beyond { stroke: var(--line); opacity: 0.55; }
 .graph .believed { stroke: var(--yours); stroke-width: 2.5; stroke-dasharray: 6 4; }
-.graph .pin, .graph .pin.stop { inset-block: -0.3rem 0; }
 
 /* The limit is a sixth of the way down, since a graph has a fifth more room above it. */
 .reached { position: absolute; top: calc(100% / 6); width: 0.6rem; height: 0.6rem; translate: -50% -50%; border-radius: 50%; background: var(--line); outline: 2px solid var(--paper); z-index: 3; }
@@ -50,5 +49,5 @@
   .lane, .scrubber { display: block; }
   .sums { display: flex; flex-wrap: wrap; justify-content: space-between; align-items: baseline; gap: 0 0.4rem; font-size: 0.75rem; }
   .sums b { font-size: inherit; }
-  .graph .pin, .graph .pin.stop, .probe { inset-block: 0; }
+  .probe { inset-block: 0; }
 }

@@ -1,4 +1,4 @@
-/* The page's frame, and the card of rules. */
+/* The page's frame: the masthead, the sections' headings and the sheets of paper. */
 
 html { background: var(--desk); font-variant-numeric: tabular-nums; }
 
@@ -26,32 +26,7 @@ main { display: grid; grid-template-columns: minmax(0, 1fr); gap: 1rem; padding-
 .rules .heading button { border: 1px solid var(--input); background: var(--paper); }
 
 .sheet, .rule-card { background: var(--paper); border: 1px solid var(--grid); border-radius: 12px; }
-/* An entered name can be one long word. */
-.lead > div, #call { overflow-wrap: anywhere; }
 .sheet { padding: 1.25rem 1.5rem 0.75rem; box-shadow: 0 2px 10px #0000000d; }
-
-.lead { display: flex; align-items: start; justify-content: space-between; gap: 0.75rem 2rem; min-height: 7.25rem; }
-.lead h2 { margin: 0 0 0.35rem; font-size: 1.6rem; line-height: 1.2; }
-.lead p { margin: 0; max-width: 56rem; }
-.eyebrow { font-size: 0.75rem; font-weight: 700; letter-spacing: 0.08em; text-transform: uppercase; color: var(--muted-foreground); }
-
-.rule-card { display: flex; flex-wrap: wrap; margin: 0; overflow: hidden; }
-.rule-card > div {
-  flex: 1 1 9.5rem;
-  display: grid;
-  grid-template-columns: 1fr auto;
-  align-content: start;
-  padding: 0.55rem 0.8rem;
-  box-shadow: 1px 0 var(--grid), 0 1px var(--grid);
-}
-.rule-card dt { font-size: 0.8125rem; font-weight: 600; color: var(--foreground); }
-.rule-card dd { grid-column: 1 / -1; margin: 0; }
-.rule-card .figure { font-size: 1.35rem; font-weight: 700; line-height: 1.25; }
-.rule-card .relief { background: color-mix(in srgb, var(--pause) 7%, var(--paper)); }
-.rule-card .relief .figure { color: var(--success); }
-.rule-card .detail { font-size: 0.75rem; line-height: 1.3; color: var(--muted-foreground); }
-.rule-card .origin { grid-area: 1 / 2; align-self: center; font-size: 0.6875rem; font-style: italic; color: var(--muted-foreground); }
-.rule-card .edited { font-style: normal; font-weight: 700; color: var(--primary-text); }
 
 @media (max-width: max(720px, 45em)) {
   main, .masthead > div { padding-inline: 0.75rem; }
@@ -59,8 +34,4 @@ main { display: grid; grid-template-columns: minmax(0, 1fr); gap: 1rem; padding-
   .score { margin: 0; }
   .heading p { flex-basis: 100%; order: 1; font-size: 0.8125rem; }
   .sheet { padding: 1rem 0.75rem; }
-  .lead { flex-direction: column; min-height: 0; margin-bottom: 0.75rem; }
-  .lead h2 { font-size: 1.3rem; }
-  .rule-card > div { padding: 0.4rem 0.6rem; }
-  .rule-card .figure { font-size: 1.1rem; }
 }
