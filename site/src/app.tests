@@ -1,9 +1,9 @@
 import test_tabs { css, open_tab }
 import ./builder
 import ./drill { showing }
-import ./helpers { drive, load, pause, question_of }
+import ./helpers { drive, form_of, load, pause, question_of }
 import ./rules { invented }
-import ./visits { answer, open_on, saved, store, store_text, stored_text }
+import ./visits { answer, open_on, saved, show_answer_to, store, store_text, stored_text }
 
 with test_tabs
 
@@ -70,4 +70,19 @@ test "a mark from a tab that has fallen behind isn't taken for another day" {
   store(tab, newer, is_heard: false)
   tab.click("Check and show counters")
   expect saved(tab) == newer and tab.is_visible("When must Ana stop?")
+}
+
+test "the example in README.md runs as it's shown" {
+  tab = open_tab("/")
+  answer(tab, "15:10")
+  expect tab.texts(css("#headline, .brief, .diagnosis p")) == [
+    "Marta must stop at 13:50, 1h20 before your mark.",
+    "The first limit reached is wheel time, with 1h50 left at 12:00. You'd have sent Marta out, to be stranded 20 min short of Harlow.",
+    "Credited a short pause. Your minute follows if the 35 min pause at 10:15 cleared the counters. It's 5 min short of a break, and only starts a split.",
+  ]
+  show_answer_to(tab, form_of("06:00-07:40 driving / 07:40-08:25 loading"))
+  expect tab.texts(css("#headline, .brief")) == [
+    "Ines must stop at 10:45.",
+    "The first limit reached is wheel time, with 2h20 left at 08:25. The leg to Corby is 22 min too long.",
+  ]
 }
