@@ -1,9 +1,7 @@
 // The whole drill as one value, and what each of the page's controls does to it.
-import json { Json }
 import ./attempt { Attempt }
 import ./book
 import ./builder { can_practice }
-import ./counters { SpanLength }
 import ./day_form { DayForm, Refusal }
 import ./dealer { Reason }
 import ./first_day
@@ -11,8 +9,7 @@ import ./learning
 import ./question { Question, every_mark_can_be_typed }
 import ./rest { RestLength }
 import ./rules { Rules, invented }
-import ./skills { Progress, Record, Run, Skill, follows_rules }
-import ./verdict { blamed_pause }
+import ./skills { Progress, Record, Skill, follows_rules }
 
 part saves
 

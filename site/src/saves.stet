@@ -5,6 +5,11 @@
 // 0005, which have no pause. A tab of one of those builds still writes them, if it's left open.
 part of drill
 
+import json { Json }
+import ./counters { SpanLength }
+import ./skills { Run }
+import ./verdict { blamed_pause }
+
 // These names are in people's browsers, so they stay as they are whatever a Drill calls its fields.
 pub data Save is Json {
   question: Question,
@@ -63,7 +68,8 @@ pub proof fn a_save_gives_back_its_drill(drill: Drill) {
   }
 }
 
-// The builds that first saved the pause left it there after short pauses were solid or reset.
+// A save in the layout saved/0006 may still hold a pause after short pauses turned solid or were
+// reset, so the pause is only read while they're shaky.
 fn Save.restored_progress(self) -> Progress {
   var progress = @progress.without_pause()
   short_pauses = progress.record(:short_pauses)
