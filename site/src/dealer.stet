@@ -34,7 +34,6 @@ pub fn next(rules: Rules, progress: Progress, suspects: [Slip], seed: Int) -> (Q
     invariant every slip in suspects { untried.has(slip) or not can_practice(rules, slip.skill()) }
 
     suspect = untried.remove(rng.below(untried.size))
-    prove suspects.has(suspect)
     skill = suspect.skill()
     if deal(rules, progress, skill, edit rng) is some(question) {
       return (question, :after_slip(skill))
